@@ -1,0 +1,102 @@
+// Which brokers hold a copy of each partition, and which of them leads it when a run begins.
+import random
+
+// Positions in a Layout's lists.
+pub type BrokerId = Size
+pub type PartitionId = Size
+
+pub data Partition { name: Text, replicas: List<BrokerId>, first_leader: BrokerId }
+  where replicas.has(first_leader)
+
+pub data Layout { brokers: List<Text>, partitions: List<Partition> }
+
+pub table Mistake | message: Str {
+  bad_line        | "expected a partition and its brokers, as in `orders: a b c`"
+  unprintable     | "a name has a control character in it"
+  same_partition  | "this partition is already listed"
+  same_broker     | "a broker can hold only one copy of a partition"
+}
+
+pub data InvalidLayout { line_number: Int, mistake: Mistake }
+
+// Reads lines such as `orders: a b c`, where the first broker leads. A # begins a comment.
+pub fn parse(text: Str) -> Layout {
+  var ids = Map<Text, BrokerId>(), names = Set<Text>(), partitions = List<Partition>()
+  for index, line in text.lines() {
+    (content, _) = line.cut('#')
+    if content.is_blank() { continue }
+    partition = parse_partition(content, edit ids) catch mistake {
+      fail InvalidLayout { line_number: index + 1, mistake }
+    }
+
+    if names.has(partition.name) {
+      fail InvalidLayout { line_number: index + 1, mistake: :same_partition }
+    }
+
+    names.add(partition.name)
+    partitions.push(partition)
+  }
+
+  Layout { brokers: ids.keys(), partitions }
+}
+
+// Adds the brokers that it hasn't met before to `ids`.
+fn parse_partition(line: Str, edit ids: Map<Text, BrokerId>) -> Partition {
+  if line.chars.any(c => c != '\t' and c.is_unsafe_to_print()) { fail Mistake.unprintable }
+  (before, some(after)) = line.cut(':') else fail Mistake.bad_line
+  [name] = before.words().list() else fail Mistake.bad_line
+
+  var replicas = List<BrokerId>()
+  for word in after.words() {
+    next_id = ids.size
+    broker: BrokerId = ids.get_or_insert(word, next_id)
+    if replicas.has(broker) { fail Mistake.same_broker }
+    replicas.push(broker)
+  }
+
+  first_leader = replicas.first() else fail Mistake.bad_line
+  Partition { name, replicas, first_leader }
+}
+
+// A cluster whose copies are spread evenly around a ring of brokers. They have all restarted, and
+// each partition went to whichever of its replicas was back first.
+pub fn after_restarts(brokers: u32, partitions: u32, copies: u32, seed: Int) -> Layout {
+  require 1 <= copies <= brokers
+
+  var rng = random.new(seed), back_at = List.filled_by(brokers, broker => broker)
+  rng.shuffle(edit back_at)
+
+  Layout {
+    brokers: List.filled_by(brokers, broker => "b{broker}"),
+    partitions: List.filled_by(partitions, partition => {
+      start = Int(i128(partition) * brokers / partitions)
+      replicas = List.filled_by(copies, offset => BrokerId((start + offset) % brokers))
+      first_leader = replicas.min_by(broker => back_at[broker]) else panic("there's a copy")
+      Partition { name: "p{partition}", replicas, first_leader }
+    }),
+  }
+}
+
+// The lowest limit that leaves room for every partition's leader.
+pub fn Layout.fair_share(self) -> Size {
+  claim if @brokers.size > 0 {
+    (result - 1) * @brokers.size < @partitions.size <= result * @brokers.size
+  }
+
+  if @brokers.is_empty() { 0 } else { @partitions.size.ceil_div(@brokers.size) }
+}
+
+pub fn Layout.first_leaders(self) -> List<BrokerId> {
+  @partitions.map(partition => partition.first_leader)
+}
+
+pub fn Layout.copy_counts(self) -> List<Int> {
+  @tally(@partitions.flat_map(partition => partition.replicas))
+}
+
+// How many times each broker is in `brokers`.
+pub fn Layout.tally(self, brokers: [BrokerId]) -> List<Int> {
+  var counts = List.filled(@brokers.size, 0)
+  for broker in brokers { counts[broker] += 1 }
+  counts
+}
