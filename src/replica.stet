@@ -10,9 +10,32 @@ pub type WriteId = Size
 // The most writes that one message carries.
 pub const max_batch = 32
 
-pub type Role = follower | serving
+// The most writes that a successor may have left to copy when the leader pauses.
+pub const max_tail = 8
 
-pub fn Role.leads(self) -> Bool { self is :serving }
+// Why a handover failed.
+pub type Obstacle = lag | silent_successor | silent_leader | leader_restarted
+
+// A leader tries at most one handover in a term, so its role only moves down this list.
+pub type Role =
+  | follower
+  | serving
+  | asking(BrokerId)    // It still takes writes, while it asks how far behind this successor is.
+  | paused(BrokerId)    // It takes no writes, while this successor copies the last few.
+  | declined(Obstacle)  // The handover failed, and it takes writes as before.
+  | released(BrokerId)  // This successor holds the whole log, and it no longer leads.
+
+pub fn Role.leads(self) -> Bool { self is not :follower | :released(_) }
+
+// The broker that a handover in progress is waiting for.
+pub fn Role.awaited(self) -> BrokerId? {
+  if self is :asking(successor) | :paused(successor) { successor } else { none }
+}
+
+// The controller's word that a broker leads in this term, and that it should pass that on if
+// there's a successor. It's repeated until a Status answers it.
+pub data Order { term: Term, successor: BrokerId? = none }
+pub data Status { term: Term, role: Role }
 
 // A piece of the leader's log. With no writes, it just asks how much the follower holds.
 pub data Append { term: Term, start: Size, writes: List<WriteId>, acknowledged: Size }
@@ -31,7 +54,9 @@ pub fn Replica.new(take peers: List<BrokerId>, is_leader: Bool) -> Replica {
   Replica { peers, role: if is_leader { :serving } else { :follower } }
 }
 
-pub fn Replica.takes_writes(self) -> Bool { @role.leads() }
+pub fn Replica.takes_writes(self) -> Bool { @role.leads() and @role is not :paused(_) }
+
+pub fn Replica.status(self) -> Status { Status { term: @term, role: @role } }
 
 // Returns false if the write is refused.
 pub fn Replica.write(edit self, write: WriteId) -> Bool {
@@ -98,4 +123,45 @@ fn Replica.majority_holds(self, size: Size) -> Bool {
   holders * 2 > 1 + @peers.size
 }
 
-pub fn Replica.restart(edit self) { @held.clear() }
+pub fn Replica.obey(edit self, order: Order) {
+  // A late or repeated order can't bring back a leadership that was released.
+  claim if @role.leads() and not (old @role).leads() { @term > old @term }
+
+  if order.term > @term {
+    @term = order.term
+    @role = :serving
+    @held.clear()
+  }
+
+  if order.term == @term and @role is :serving and order.successor is some(successor) {
+    @role = :asking(successor)
+  }
+}
+
+// Takes a handover as far as it can go, now that `peer` has answered.
+pub fn Replica.advance_handover(edit self, peer: BrokerId) {
+  held = @held.get(peer) else return
+  if @role.awaited() != peer { return }
+
+  behind = @log.size - held
+  @role = if behind <= 0 {
+    :released(peer)
+  } else if behind <= max_tail {
+    :paused(peer)
+  } else {
+    :declined(:lag)
+  }
+}
+
+// Ends the handover of this term if it's still waiting. That needs nobody's leave, since the
+// controller passes a leadership on only after it has been released.
+pub fn Replica.time_out(edit self, term: Term) {
+  if term != @term { return }
+  if @role is :asking(_) { @role = :declined(:silent_successor) }
+  if @role is :paused(_) { @role = :declined(:lag) }
+}
+
+pub fn Replica.restart(edit self) {
+  @held.clear()
+  if @role.awaited() is not none { @role = :declined(:leader_restarted) }
+}

@@ -62,3 +62,69 @@ test "a long backlog goes in batches, and after a restart the leader asks before
   leader.restart()
   expect leader.append_for(1) == Append { term: 1, start: 100, writes: [], acknowledged: 0 }
 }
+
+// A leader that has been told to pass to broker 1, and has heard that it's this far behind.
+fn handing_over(behind: Size) -> Replica {
+  var leader = leader_with(20)
+  leader.obey(Order { term: 1, successor: 1 })
+  expect leader.role == :asking(1) and leader.takes_writes()
+  _ = leader.confirm(1, 20 - behind)
+  leader.advance_handover(1)
+  leader
+}
+
+test "a leader pauses, and releases only when its successor holds every write" {
+  var leader = handing_over(behind: 2)
+  expect leader.role == :paused(1) and not leader.write(20)
+  for (peer, size) in [(2, 20), (1, 19)] {
+    expect leader.confirm(peer, size)
+    leader.advance_handover(peer)
+    expect leader.role == :paused(1)
+  }
+
+  expect leader.confirm(1, 20)
+  leader.advance_handover(1)
+  expect leader.role == :released(1) and not leader.write(20)
+}
+
+test "a successor that's far behind is declined with no pause" {
+  expect handing_over(behind: 8).role == :paused(1)
+  expect handing_over(behind: 9).role == :declined(:lag)
+}
+
+test "writes start again after a timeout or a restart" {
+  var late = handing_over(behind: 1), crashed = handing_over(behind: 1)
+  late.time_out(1)
+  crashed.restart()
+  expect late.role == :declined(:lag) and late.write(20)
+  expect crashed.role == :declined(:leader_restarted) and crashed.write(20)
+}
+
+test "a handover is tried once in a term, and an old term's timeout doesn't end the next" {
+  var leader = handing_over(behind: 9)
+  leader.obey(Order { term: 1, successor: 1 })
+  expect leader.role == :declined(:lag)
+  leader.obey(Order { term: 2, successor: 1 })
+  leader.time_out(1)
+  expect leader.role == :asking(1)
+  leader.time_out(2)
+  expect leader.role == :declined(:silent_successor)
+}
+
+test "only a new term brings back a leadership that was released" {
+  var leader = handing_over(behind: 0)
+  leader.obey(Order { term: 1 })
+  leader.time_out(1)
+  leader.restart()
+  expect leader.status() == Status { term: 1, role: :released(1) }
+  leader.obey(Order { term: 2 })
+  expect leader.status() == Status { term: 2, role: :serving }
+}
+
+test "a new leader acknowledges the writes that the old one hadn't" {
+  var heir = new_follower()
+  heir.store(Append { term: 1, start: 0, writes: [5, 6, 7], acknowledged: 1 })
+  heir.obey(Order { term: 2 })
+  expect heir.confirm(0, 3)
+  expect heir.acknowledge() == [6, 7]
+}
