@@ -1,0 +1,90 @@
+// The controller's saved record of who leads each partition. Only this module begins a term, and
+// it keeps to the leader limit whatever handovers are asked of it.
+import ./chains { Handover }
+import ./layout { BrokerId, Layout, PartitionId }
+import ./replica { Order, Status, Term }
+
+pub type Assignment { pub readonly term: Term, pub readonly leader: BrokerId }
+
+pub fn Assignment.new(leader: BrokerId) -> Assignment { Assignment { term: 1, leader } }
+
+// Begins the next term with the successor, if this term's leader has released the partition to it.
+pub fn Assignment.pass_on(edit self, successor: BrokerId, status: Status) -> Bool {
+  if status != Status { term: @term, role: :released(successor) } { return false }
+  @term += 1
+  @leader = successor
+  true
+}
+
+// Begins the next term with the same leader. That voids a release that's still on its way here.
+pub fn Assignment.renew(edit self) { @term += 1 }
+
+// A partition counts against its old leader until the handover is complete, so there's always room
+// to call one off.
+pub type Roster {
+  pub readonly limit: Size,
+  pub readonly assignments: List<Assignment>,
+  pub readonly handover: Handover? = none,  // There's at most one at a time.
+}
+  claim if @handover is some(handover) {
+    handover.partition < @assignments.size and @led_by(handover.to) < @limit
+  }
+
+  // No broker's count rises above the limit, and one that's already above it never rises.
+  claim every method {
+    @limit == old @limit
+      and every broker: BrokerId { @led_by(broker) <= max(@limit, (old self).led_by(broker)) }
+  }
+
+pub fn Roster.new(layout: Layout, limit: Size) -> Roster {
+  Roster { limit, assignments: layout.first_leaders().map(leader => Assignment(leader)) }
+}
+
+pub fn Roster.led_by(self, broker: BrokerId) -> Int {
+  @assignments.count(assignment => assignment.leader == broker)
+}
+
+pub fn Roster.leaders(self) -> List<BrokerId> { @assignments.map(assignment => assignment.leader) }
+
+// Returns false, and changes nothing, if the handover isn't allowed now.
+pub fn Roster.begin(edit self, layout: Layout, handover: Handover) -> Bool {
+  claim @assignments == old @assignments
+  claim @handover == if result { some(handover) } else { old @handover }
+
+  // The successor already has a copy.
+  claim if result {
+    layout.partitions[handover.partition].replicas.has(handover.to)
+  }
+
+  is_allowed = @handover is none
+    and @assignments[handover.partition].leader == handover.from
+    and handover.to != handover.from
+    and layout.partitions[handover.partition].replicas.has(handover.to)
+    and @led_by(handover.to) < @limit
+  if is_allowed { @handover = handover }
+  is_allowed
+}
+
+// What to tell this partition's leader.
+pub fn Roster.order(self, partition: PartitionId) -> Order {
+  successor = if @handover is some(handover) and handover.partition == partition {
+    some(handover.to)
+  } else {
+    none
+  }
+
+  Order { term: @assignments[partition].term, successor }
+}
+
+// Completes the handover, if `status` says that its partition was released in the current term.
+pub fn Roster.complete(edit self, partition: PartitionId, status: Status) -> Bool {
+  handover = @handover else return false
+  if handover.partition != partition { return false }
+  if not @assignments[partition].pass_on(handover.to, status) { return false }
+  @handover = none
+  true
+}
+
+pub fn Roster.call_off(edit self) {
+  if @handover.take() is some(handover) { @assignments[handover.partition].renew() }
+}
