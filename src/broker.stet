@@ -1,0 +1,148 @@
+// A broker: it passes each packet to the right replica, and decides what to send and when.
+import ./layout { BrokerId, Layout, PartitionId }
+import ./packets { Message, Node, Packet }
+import ./replica { Replica, Term }
+
+// How long a leader waits for its successor. Only the end of that time is a pause.
+pub const handover_time = 60ms
+
+// How often a leader sends again to followers that are behind.
+pub const repair_interval = 100ms
+
+pub type Alarm = repair | handover_deadline(Term)
+pub data Timer { partition: PartitionId, alarm: Alarm }
+
+// What a broker asks of the machine that it runs on. A crash cancels its timers.
+pub type Action = send(Packet) | set_timer(Duration, Timer)
+
+pub type Broker {
+  id: BrokerId,
+  pub readonly replicas: Map<PartitionId, Replica> = Map(),
+  repairing: Set<PartitionId> = Set(),  // Those that have a repair timer set.
+  actions: List<Action> = [],
+}
+
+pub fn start_all(layout: Layout) -> List<Broker> {
+  var brokers = List.filled_by(layout.brokers.size, id => Broker { id })
+  for index, partition in layout.partitions {
+    for id in partition.replicas {
+      peers = partition.replicas.filter(other => other != id)
+      brokers[id].replicas[index] = Replica(peers, is_leader: id == partition.first_leader)
+    }
+  }
+
+  brokers
+}
+
+pub fn Broker.replica(self, partition: PartitionId) -> edit Replica {
+  @replicas.get(partition) else panic("a partition's packets only go to its replicas")
+}
+
+pub fn Broker.receive(edit self, packet: Packet) -> List<Action> {
+  partition = packet.partition
+  match packet.message {
+    :write(write) => if @replica(partition).write(write) {
+      @replicate(partition)
+    } else {
+      @send(packet.from, partition, :refused(write))
+    }
+    :append(append) => {
+      @replica(partition).store(append)
+      @send(packet.from, partition, :holds(@replica(partition).log.size))
+    }
+    :holds(size) => {
+      :broker(peer) = packet.from else panic("only a broker holds a log")
+      @hear_from(partition, peer, size)
+    }
+    :order(order) => @follow_order(partition, order)
+    :acknowledged(_) | :refused(_) | :status(_) => panic("those aren't sent to brokers")
+  }
+
+  replace(edit @actions, [])
+}
+
+pub fn Broker.wake(edit self, timer: Timer) -> List<Action> {
+  partition = timer.partition
+  match timer.alarm {
+    :repair => {
+      _ = @repairing.swap_remove(partition)
+      @replicate(partition)
+    }
+    :handover_deadline(term) => if @replica(partition).role.awaited() is not none {
+      @replica(partition).time_out(term)
+      @report(partition)
+    }
+  }
+
+  replace(edit @actions, [])
+}
+
+pub fn Broker.restart(edit self) -> List<Action> {
+  @repairing.clear()
+  for partition in @replicas.keys() {
+    @replica(partition).restart()
+    @replicate(partition)
+  }
+
+  replace(edit @actions, [])
+}
+
+fn Broker.follow_order(edit self, partition: PartitionId, order: replica.Order) {
+  before = @replica(partition).status()
+  @replica(partition).obey(order)
+  after = @replica(partition).status()
+  if after.term > before.term { @replicate(partition) }
+
+  if after.role.awaited() is some(successor) {
+    if after != before {
+      timer = Timer { partition, alarm: :handover_deadline(after.term) }
+      @actions.push(:set_timer(handover_time, timer))
+    }
+
+    // The controller repeats its order, which makes up for any of these that are lost.
+    @send_append(partition, successor)
+  }
+
+  @report(partition)
+}
+
+fn Broker.hear_from(edit self, partition: PartitionId, peer: BrokerId, size: Size) {
+  is_news = @replica(partition).confirm(peer, size)
+  @acknowledge(partition)
+
+  if @replica(partition).role.awaited() == peer {
+    @replica(partition).advance_handover(peer)
+    if @replica(partition).role.awaited() is none { @report(partition) }
+  }
+
+  if is_news and @replica(partition).peers_behind().has(peer) { @send_append(partition, peer) }
+}
+
+// Sends the followers what they lack, and sets a timer to do that again in case it's lost.
+fn Broker.replicate(edit self, partition: PartitionId) {
+  @acknowledge(partition)
+  behind = @replica(partition).peers_behind()
+  for peer in behind { @send_append(partition, peer) }
+
+  if not behind.is_empty() and not @repairing.has(partition) {
+    @repairing.add(partition)
+    @actions.push(:set_timer(repair_interval, Timer { partition, alarm: :repair }))
+  }
+}
+
+fn Broker.acknowledge(edit self, partition: PartitionId) {
+  writes = @replica(partition).acknowledge()
+  for write in writes { @send(:client, partition, :acknowledged(write)) }
+}
+
+fn Broker.send_append(edit self, partition: PartitionId, peer: BrokerId) {
+  @send(:broker(peer), partition, :append(@replica(partition).append_for(peer)))
+}
+
+fn Broker.report(edit self, partition: PartitionId) {
+  @send(:controller, partition, :status(@replica(partition).status()))
+}
+
+fn Broker.send(edit self, to: Node, partition: PartitionId, take message: Message) {
+  @actions.push(:send(Packet { from: :broker(@id), to, partition, message }))
+}
