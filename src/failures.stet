@@ -1,0 +1,51 @@
+// What the controller remembers of failed handovers, so that it tries other ways in the meantime
+// and doesn't pause writes forever for one that can't work.
+import ./chains { Handover }
+import ./layout { BrokerId, PartitionId }
+import ./replica { Obstacle }
+
+// After this many failures in a row from one broker to another, that link is given up.
+pub const max_attempts = 6
+
+// The wait after a link's first failure. It doubles with each one after that.
+const first_rest = 100ms
+
+pub data Link { from: BrokerId, to: BrokerId }
+pub data Streak { attempts: Size, last_obstacle: Obstacle, retry_at: Duration }
+
+pub fn Streak.is_final(self) -> Bool { @attempts >= max_attempts }
+
+pub type Failures {
+  pub readonly streaks: Map<Link, Streak> = Map(),
+  by_partition: Map<PartitionId, Int> = Map(),
+}
+
+fn link_of(handover: Handover) -> Link { Link { from: handover.from, to: handover.to } }
+
+pub fn Failures.add(edit self, handover: Handover, obstacle: Obstacle, now: Duration) {
+  earlier = @streaks.get(link_of(handover))?.attempts else 0
+  retry_at = now + first_rest * (1 << earlier)
+  @streaks[link_of(handover)] = Streak { attempts: earlier + 1, last_obstacle: obstacle, retry_at }
+  @by_partition.increment(handover.partition)
+}
+
+pub fn Failures.note_success(edit self, handover: Handover) {
+  _ = @streaks.swap_remove(link_of(handover))
+}
+
+// None while a handover's link is resting or given up. Otherwise it's how often its partition has
+// failed, so that one bad replica doesn't use up the attempts of a good link.
+pub fn Failures.cost(self, handover: Handover, now: Duration) -> Int? {
+  if @streaks.get(link_of(handover)) is some(streak)
+      and (streak.is_final() or now < streak.retry_at) {
+    return none
+  }
+
+  @by_partition.get(handover.partition) else 0
+}
+
+// When the next resting link can be tried again.
+pub fn Failures.next_retry(self, now: Duration) -> Duration? {
+  resting = @streaks.values().filter(streak => not streak.is_final() and now < streak.retry_at)
+  resting.map(streak => streak.retry_at).min()
+}
