@@ -20,6 +20,8 @@ pub type Failures {
   by_partition: Map<PartitionId, Int> = Map(),
 }
 
+pub fn Failures.new() -> Failures { Failures {} }
+
 fn link_of(handover: Handover) -> Link { Link { from: handover.from, to: handover.to } }
 
 pub fn Failures.add(edit self, handover: Handover, obstacle: Obstacle, now: Duration) {

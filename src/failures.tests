@@ -3,14 +3,14 @@ const same_link = Handover { partition: 1, from: 0, to: 1 }
 const other_link = Handover { partition: 1, from: 0, to: 2 }
 
 test "a link rests after a failure, and then prefers another partition" {
-  var failures = Failures {}
+  var failures = Failures()
   failures.add(first, :lag, 1s)
   expect failures.cost(same_link, 1099ms) is none and failures.cost(other_link, 1s) == 0
   expect failures.cost(first, 1100ms) == 1 and failures.cost(same_link, 1100ms) == 0
 }
 
 test "the rests double, and the sixth failure in a row is the last" {
-  var failures = Failures {}
+  var failures = Failures()
   for rest in [100ms, 200ms, 400ms, 800ms, 1600ms] {
     failures.add(first, :lag, 0s)
     expect failures.next_retry(0s) == rest and failures.next_retry(rest) is none
@@ -21,7 +21,7 @@ test "the rests double, and the sixth failure in a row is the last" {
 }
 
 test "a success starts the count again" {
-  var failures = Failures {}
+  var failures = Failures()
   for _ in 0..5 { failures.add(first, :lag, 0s) }
   failures.note_success(same_link)
   failures.add(first, :lag, 0s)

@@ -1,0 +1,125 @@
+// The controller: it finds a chain, and runs its handovers one at a time from the receiving end.
+// If one fails, it drops the rest of that chain and searches again from where things stand.
+import ./chains { Graph, Handover }
+import ./failures { Failures }
+import ./layout { Layout, PartitionId }
+import ./packets { Packet }
+import ./replica { Obstacle, Status, Term }
+import ./roster { Roster }
+
+// How often `tick` is called, which repeats the orders that haven't been answered.
+pub const tick_interval = 10ms
+
+// How long a leader has to say how a handover ended. It's well over the leader's own deadline.
+const answer_time = 200ms
+
+// How long it waits for a leader to accept a new term, once there's nothing else to do.
+const patience = 10s
+
+pub type Event = planned(List<Handover>) | completed(Handover, Term) | failed(Handover, Obstacle)
+
+pub type Action = send(Packet) | log(Event)
+
+// A crash loses `chain` and the two times. The rest is on disk.
+pub type Controller {
+  layout: read Layout,
+  pub readonly roster: Roster,
+  pub readonly failures: Failures = Failures(),
+  unanswered: Map<PartitionId, Duration> = Map(),  // New terms, and when each one began.
+  chain: Deque<Handover> = Deque(),                // The handovers that haven't begun.
+  deadline: Duration = 0s,                         // For the handover that has.
+  search_at: Duration? = 0s,                       // None once there's nothing left to try.
+  actions: List<Action> = [],
+}
+
+pub fn Controller.new(layout: read Layout, limit: Size) -> Controller {
+  Controller { layout, roster: Roster(layout, limit) }
+}
+
+pub fn Controller.is_done(self, now: Duration) -> Bool {
+  @search_at is none and @unanswered.all((_, since) => now - since >= patience)
+}
+
+pub fn Controller.tick(edit self, now: Duration) -> List<Action> {
+  for partition in @unanswered.keys() { @send_order(partition) }
+  if @roster.handover is some(handover) {
+    if now >= @deadline {
+      @call_off(handover, :silent_leader, now)
+    } else if not @unanswered.has(handover.partition) {
+      @send_order(handover.partition)
+    }
+  }
+
+  @proceed(now)
+  replace(edit @actions, [])
+}
+
+pub fn Controller.receive(edit self, packet: Packet, now: Duration) -> List<Action> {
+  :status(status) = packet.message else panic("only a status is sent to the controller")
+  if status.term != @roster.assignments[packet.partition].term { return [] }
+  _ = @unanswered.swap_remove(packet.partition)
+
+  if @roster.handover is some(handover) and handover.partition == packet.partition {
+    @hear_about(handover, status, now)
+  }
+
+  replace(edit @actions, [])
+}
+
+// A handover that had begun carries on, since its leader may have released the partition already.
+pub fn Controller.restart(edit self, now: Duration) {
+  @chain.clear()
+  @deadline = now + answer_time
+  @search_at = now
+}
+
+fn Controller.hear_about(edit self, handover: Handover, status: Status, now: Duration) {
+  if status.role is :declined(obstacle) {
+    @call_off(handover, obstacle, now)
+  } else if @roster.complete(handover.partition, status) {
+    @failures.note_success(handover)
+    @actions.push(:log(:completed(handover, @roster.assignments[handover.partition].term)))
+    @announce_term(handover.partition, now)
+  }
+
+  @proceed(now)
+}
+
+fn Controller.call_off(edit self, handover: Handover, obstacle: Obstacle, now: Duration) {
+  @roster.call_off()
+  @chain.clear()
+  @failures.add(handover, obstacle, now)
+  @actions.push(:log(:failed(handover, obstacle)))
+  @announce_term(handover.partition, now)
+}
+
+// Begins the next handover, unless one is under way.
+fn Controller.proceed(edit self, now: Duration) {
+  if @roster.handover is not none { return }
+  if @chain.is_empty() and @search_at is some(due) and now >= due { @search(now) }
+  handover = @chain.pop_front() else return
+  if not @roster.begin(@layout, handover) { panic("the search only finds handovers that fit") }
+  @deadline = now + answer_time
+  @send_order(handover.partition)
+}
+
+fn Controller.search(edit self, now: Duration) {
+  graph = Graph(@layout, @roster.leaders(), @roster.limit)
+  if graph.find_chain(handover => @failures.cost(handover, now)) is some(chain) {
+    @actions.push(:log(:planned(chain)))
+    @chain = Deque.of(chain)
+  } else {
+    @search_at = @failures.next_retry(now)
+  }
+}
+
+fn Controller.announce_term(edit self, partition: PartitionId, now: Duration) {
+  @unanswered[partition] = now
+  @send_order(partition)
+}
+
+fn Controller.send_order(edit self, partition: PartitionId) {
+  leader = @roster.assignments[partition].leader
+  message = packets.Message.order(@roster.order(partition))
+  @actions.push(:send(Packet { from: :controller, to: :broker(leader), partition, message }))
+}

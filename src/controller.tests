@@ -1,0 +1,69 @@
+import ./layout { BrokerId }
+import ./replica { Role }
+
+// With a limit of 1, the only way to relieve a is to pass y from b to c, and then x from a to b.
+const cluster = layout.parse("x: a b\ny: b c\nz: a")
+
+// Each order that's sent, as in "b y 1>c", and each failure.
+fn show(actions: [Action]) -> List<Text> {
+  actions.filter_map(action => match action {
+    :send(Packet { to: :broker(id), partition, message: :order(order), .. }) => {
+      successor = order.successor.map(to => ">{cluster.brokers[to]}") else ""
+      some("{cluster.brokers[id]} {cluster.partitions[partition].name} {order.term}{successor}")
+    }
+    :log(:failed(_, obstacle)) => some("failed: {obstacle.name}")
+    else => none
+  })
+}
+
+fn Controller.hear(
+  edit self,
+  from: BrokerId,
+  partition: PartitionId,
+  term: Term,
+  role: Role,
+) -> List<Text> {
+  message = packets.Message.status(Status { term, role })
+  show(@receive(Packet { from: :broker(from), to: :controller, partition, message }, 0s))
+}
+
+test "a chain runs from its receiving end, and orders are repeated until they're answered" {
+  var controller = Controller(cluster, 1)
+  expect show(controller.tick(0s)) == ["b y 1>c"]
+  expect controller.hear(1, 1, 1, :paused(2)) == []
+  expect show(controller.tick(10ms)) == ["b y 1>c"]
+  expect controller.hear(1, 1, 1, :released(2)) == ["c y 2", "a x 1>b"]
+  expect controller.hear(0, 0, 1, :released(1)) == ["b x 2"]
+  expect controller.hear(2, 1, 2, :serving) == []
+  expect show(controller.tick(20ms)) == ["b x 2"]
+
+  expect not controller.is_done(20ms) and controller.is_done(10s)
+  expect controller.hear(1, 0, 2, :serving) == []
+  expect controller.is_done(20ms)
+}
+
+test "a failure drops the rest of the chain, which is found again after a rest" {
+  var controller = Controller(cluster, 1)
+  _ = controller.tick(0s)
+  expect controller.hear(1, 1, 1, :declined(:lag)) == ["failed: lag", "b y 2"]
+  expect controller.hear(1, 1, 2, :serving) == []
+  expect show(controller.tick(99ms)) == [] and not controller.is_done(99ms)
+  expect show(controller.tick(100ms)) == ["b y 2>c"]
+}
+
+test "a leader that says nothing gets its partition back, and its late release is ignored" {
+  var controller = Controller(cluster, 1)
+  _ = controller.tick(0s)
+  expect show(controller.tick(200ms)) == ["failed: silent_leader", "b y 2"]
+  expect controller.hear(1, 1, 1, :released(2)) == []
+  expect show(controller.tick(210ms)) == ["b y 2"]
+  expect controller.roster.leaders() == [0, 1, 0]
+}
+
+test "after a restart, it finishes the handover that it had begun, and finds the rest again" {
+  var controller = Controller(cluster, 1)
+  _ = controller.tick(0s)
+  controller.restart(0s)
+  expect show(controller.tick(0s)) == ["b y 1>c"]
+  expect controller.hear(1, 1, 1, :released(2)) == ["c y 2", "a x 1>b"]
+}
