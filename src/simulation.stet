@@ -1,0 +1,182 @@
+// Runs the controller, the brokers and their clients in simulated time.
+import random
+import ./audit { Audit }
+import ./broker { Broker, Timer }
+import ./controller { Controller }
+import ./failures { Failures }
+import ./layout { BrokerId, Layout, PartitionId }
+import ./network { Network }
+import ./packets { Packet }
+
+// Clients write for this long before the controller starts, so that there's a log to lag behind.
+const warm_up = 500ms
+
+// After the controller is done, the writes stop, and their answers have this long to arrive.
+const cool_down = 1s
+
+pub data Settings {
+  limit: Size,
+  seed: Int = 1,
+  writes_per_second: u32 = 1000,
+  network: Network = Network {},
+}
+
+pub type Event = controller(controller.Event) | resumed(PartitionId, BrokerId, Duration)
+pub data Entry { at: Duration, event: Event }
+
+// What a client has heard about one write. It doesn't try again.
+pub type Answer = unanswered | acknowledged | refused
+
+pub data Outcome {
+  limit: Size,
+  leaders: List<BrokerId>,
+  failures: Failures,
+  still_paused: List<PartitionId>,
+  answers: List<Answer>,  // For each write.
+  log: List<Entry>,
+}
+
+type Task = deliver(Packet) | wake(BrokerId, Timer) | tick | write
+
+// The sequence number keeps tasks that are due together in the order that they were scheduled.
+data Scheduled { at: Duration, sequence: Int, task: Task }
+
+fn is_earlier(a: Scheduled, b: Scheduled) -> Bool { (a.at, a.sequence) < (b.at, b.sequence) }
+
+type World {
+  layout: read Layout,
+  settings: Settings,
+  rng: random.Rng,
+  controller: Controller,
+  brokers: List<Broker>,
+  audit: Audit,
+  now: Duration = 0s,
+  agenda: Heap<Scheduled> = Heap(),
+  scheduled: Int = 0,
+  is_writing: Bool = true,
+  answers: List<Answer> = [],
+  log: List<Entry> = [],
+}
+
+// Fails with an audit.Violation if the nodes break a rule.
+pub fn run(layout: Layout, settings: Settings) -> Outcome {
+  var world = World {
+    layout,
+    settings,
+    rng: random.stream(settings.seed, 1),
+    controller: Controller(layout, settings.limit),
+    brokers: broker.start_all(layout),
+    audit: Audit(layout, settings.limit),
+  }
+
+  world.schedule(warm_up, :tick)
+  if settings.writes_per_second > 0 and not layout.partitions.is_empty() {
+    world.schedule(0s, :write)
+  }
+
+  while not world.controller.is_done(world.now) { world.advance(controller.tick_interval) }
+  world.is_writing = false
+  world.advance(cool_down)
+  world.audit.check_final_logs(world.brokers)
+
+  Outcome {
+    limit: settings.limit,
+    leaders: world.controller.roster.leaders(),
+    failures: world.controller.failures,
+    still_paused: world.audit.still_paused(),
+    answers: world.answers,
+    log: world.log,
+  }
+}
+
+fn World.schedule(edit self, delay: Duration, take task: Task) {
+  @agenda.push(Scheduled { at: @now + delay, sequence: @scheduled, task }, is_earlier)
+  @scheduled += 1
+}
+
+fn World.advance(edit self, time: Duration) {
+  end = @now + time
+  while @agenda.peek() is some(first) and first.at <= end {
+    next = @agenda.pop(is_earlier) else panic("it was just seen")
+    @now = next.at
+    @perform(next.task)
+  }
+
+  @now = end
+}
+
+fn World.perform(edit self, task: Task) {
+  match task {
+    :deliver(packet) => @deliver(packet)
+    :wake(id, timer) => {
+      @act_for_broker(id, @brokers[id].wake(timer))
+      @observe(id, timer.partition)
+    }
+    :tick => {
+      @act_for_controller(@controller.tick(@now))
+      @schedule(controller.tick_interval, :tick)
+    }
+    :write => if @is_writing { @start_write() }
+  }
+}
+
+fn World.deliver(edit self, packet: Packet) {
+  match packet.to {
+    :broker(id) => {
+      @act_for_broker(id, @brokers[id].receive(packet))
+      @observe(id, packet.partition)
+    }
+    :controller => @act_for_controller(@controller.receive(packet, @now))
+    :client => match packet.message {
+      :acknowledged(write) => @answers[write] = :acknowledged
+      :refused(write) => @answers[write] = :refused
+      else => panic("a client only gets answers")
+    }
+  }
+}
+
+// Clients write evenly to all partitions, and always know whom the controller has named as leader.
+fn World.start_write(edit self) {
+  partition = PartitionId(@rng.below(@layout.partitions.size))
+  leader = @controller.roster.assignments[partition].leader
+  @send(Packet { from: :client, to: :broker(leader), partition, message: :write(@answers.size) })
+  @answers.push(:unanswered)
+
+  next_at = Duration.from_seconds(@answers.size) / @settings.writes_per_second
+  @schedule(next_at - @now, :write)
+}
+
+fn World.send(edit self, take packet: Packet) {
+  if packet.message is :acknowledged(write) { @audit.note_acknowledged(packet.partition, write) }
+  if @settings.network.transit(edit @rng) is some(delay) { @schedule(delay, :deliver(packet)) }
+}
+
+fn World.act_for_broker(edit self, id: BrokerId, take actions: List<broker.Action>) {
+  for action in take actions {
+    match take action {
+      :send(packet) => @send(packet)
+      :set_timer(delay, timer) => @schedule(delay, :wake(id, timer))
+    }
+  }
+}
+
+fn World.act_for_controller(edit self, take actions: List<controller.Action>) {
+  for action in take actions {
+    match take action {
+      :send(packet) => @send(packet)
+      :log(event) => @record(:controller(event))
+    }
+  }
+}
+
+fn World.observe(edit self, id: BrokerId, partition: PartitionId) {
+  if @audit.observe(@brokers, id, partition, @now) is some(pause) {
+    @record(:resumed(partition, id, pause))
+  }
+}
+
+fn World.record(edit self, take event: Event) { @log.push(Entry { at: @now, event }) }
+
+pub fn Outcome.pauses(self) -> List<Duration> {
+  @log.filter_map(entry => if entry.event is :resumed(_, _, pause) { some(pause) } else { none })
+}
