@@ -16,7 +16,11 @@ const answer_time = 200ms
 // How long it waits for a leader to accept a new term, once there's nothing else to do.
 const patience = 10s
 
-pub type Event = planned(List<Handover>) | completed(Handover, Term) | failed(Handover, Obstacle)
+pub type Event =
+  | planned(List<Handover>)
+  | began(Handover)
+  | completed(Handover, Term)
+  | failed(Handover, Obstacle)
 
 pub type Action = send(Packet) | log(Event)
 
@@ -100,6 +104,7 @@ fn Controller.proceed(edit self, now: Duration) {
   handover = @chain.pop_front() else return
   if not @roster.begin(@layout, handover) { panic("the search only finds handovers that fit") }
   @deadline = now + answer_time
+  @actions.push(:log(:began(handover)))
   @send_order(handover.partition)
 }
 

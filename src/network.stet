@@ -1,13 +1,24 @@
 // The simulated network. Each packet has its own delay, so packets overtake each other.
 import random
+import ./layout { BrokerId }
+import ./packets { Packet }
+
+// How much longer a slow broker takes to get a packet that has writes to copy.
+const slow_copy_time = 400ms
 
 pub type Percent = Int where 0 <= it <= 100, "must be from 0 to 100"
 pub type Delay = Duration where it > 0s, "must be more than 0s"
 
-pub data Network { loss: Percent = 0, max_delay: Delay = 5ms }
+pub data Network { loss: Percent = 0, max_delay: Delay = 5ms, slow: List<BrokerId> = [] }
 
 // How long a packet takes to arrive, or none if it's lost.
-pub fn Network.transit(self, edit rng: random.Rng) -> Duration? {
+pub fn Network.transit(self, packet: Packet, edit rng: random.Rng) -> Duration? {
   if rng.below(100) < @loss { return none }
-  rng.between(1, @max_delay.micros()) * 1us
+  delay = rng.between(1, @max_delay.micros()) * 1us
+  if @is_slow_copy(packet) { delay + slow_copy_time } else { delay }
+}
+
+fn Network.is_slow_copy(self, packet: Packet) -> Bool {
+  :append(append) = packet.message else return false
+  packet.to is :broker(id) and @slow.has(id) and not append.writes.is_empty()
 }

@@ -2,26 +2,40 @@
 import random
 import ./audit { Audit }
 import ./broker { Broker, Timer }
+import ./chains { Handover }
 import ./controller { Controller }
 import ./failures { Failures }
 import ./layout { BrokerId, Layout, PartitionId }
-import ./network { Network }
-import ./packets { Packet }
+import ./network { Network, Percent }
+import ./packets { Node, Packet }
 
 // Clients write for this long before the controller starts, so that there's a log to lag behind.
 const warm_up = 500ms
 
-// After the controller is done, the writes stop, and their answers have this long to arrive.
+// After the controller is done, the writes stop. Their answers have this long to arrive, and
+// crashed nodes to come back.
 const cool_down = 1s
+
+// A crash comes within this time of a handover's start, which is about as long as one takes.
+const crash_window = 20ms
+const min_downtime = 100ms
+const max_downtime = 600ms
 
 pub data Settings {
   limit: Size,
   seed: Int = 1,
   writes_per_second: u32 = 1000,
   network: Network = Network {},
+  crashes: Percent = 0,  // The chance that a handover's leader, successor or controller crashes.
+  down: List<BrokerId> = [],  // These never start.
 }
 
-pub type Event = controller(controller.Event) | resumed(PartitionId, BrokerId, Duration)
+pub type Event =
+  | controller(controller.Event)
+  | resumed(PartitionId, BrokerId, Duration)
+  | crashed(Node)
+  | restarted(Node)
+
 pub data Entry { at: Duration, event: Event }
 
 // What a client has heard about one write. It doesn't try again.
@@ -36,7 +50,7 @@ pub data Outcome {
   log: List<Entry>,
 }
 
-type Task = deliver(Packet) | wake(BrokerId, Timer) | tick | write
+type Task = deliver(Packet) | wake(BrokerId, Timer) | tick | write | crash(Node) | restart(Node)
 
 // The sequence number keeps tasks that are due together in the order that they were scheduled.
 data Scheduled { at: Duration, sequence: Int, task: Task }
@@ -50,6 +64,7 @@ type World {
   controller: Controller,
   brokers: List<Broker>,
   audit: Audit,
+  down: Set<Node>,
   now: Duration = 0s,
   agenda: Heap<Scheduled> = Heap(),
   scheduled: Int = 0,
@@ -67,6 +82,7 @@ pub fn run(layout: Layout, settings: Settings) -> Outcome {
     controller: Controller(layout, settings.limit),
     brokers: broker.start_all(layout),
     audit: Audit(layout, settings.limit),
+    down: Set.of(settings.down.map(id => Node.broker(id))),
   }
 
   world.schedule(warm_up, :tick)
@@ -107,16 +123,18 @@ fn World.advance(edit self, time: Duration) {
 
 fn World.perform(edit self, task: Task) {
   match task {
-    :deliver(packet) => @deliver(packet)
+    :deliver(packet) => if not @down.has(packet.to) { @deliver(packet) }
     :wake(id, timer) => {
       @act_for_broker(id, @brokers[id].wake(timer))
       @observe(id, timer.partition)
     }
     :tick => {
-      @act_for_controller(@controller.tick(@now))
+      if not @down.has(:controller) { @act_for_controller(@controller.tick(@now)) }
       @schedule(controller.tick_interval, :tick)
     }
     :write => if @is_writing { @start_write() }
+    :crash(node) => if not @down.has(node) { @crash(node) }
+    :restart(node) => @restart(node)
   }
 }
 
@@ -148,7 +166,9 @@ fn World.start_write(edit self) {
 
 fn World.send(edit self, take packet: Packet) {
   if packet.message is :acknowledged(write) { @audit.note_acknowledged(packet.partition, write) }
-  if @settings.network.transit(edit @rng) is some(delay) { @schedule(delay, :deliver(packet)) }
+  if @settings.network.transit(packet, edit @rng) is some(delay) {
+    @schedule(delay, :deliver(packet))
+  }
 }
 
 fn World.act_for_broker(edit self, id: BrokerId, take actions: List<broker.Action>) {
@@ -164,9 +184,44 @@ fn World.act_for_controller(edit self, take actions: List<controller.Action>) {
   for action in take actions {
     match take action {
       :send(packet) => @send(packet)
-      :log(event) => @record(:controller(event))
+      :log(event) => {
+        if event is :began(handover) { @maybe_plan_crash(handover) }
+        @record(:controller(event))
+      }
     }
   }
+}
+
+// Crashes are aimed at handovers, since one at a random time and place would seldom meet one.
+fn World.maybe_plan_crash(edit self, handover: Handover) {
+  if @rng.below(100) >= @settings.crashes { return }
+  victims: List<Node> = [:controller, :broker(handover.from), :broker(handover.to)]
+  victim = victims[@rng.below(victims.size)]
+  @schedule(@random_time(0s, crash_window), :crash(victim))
+}
+
+fn World.crash(edit self, node: Node) {
+  @down.add(node)
+  @agenda.retain(due => not (due.task is :wake(id, _) and node == :broker(id)), is_earlier)
+  @record(:crashed(node))
+  @schedule(@random_time(min_downtime, max_downtime), :restart(node))
+}
+
+fn World.restart(edit self, node: Node) {
+  _ = @down.swap_remove(node)
+  @record(:restarted(node))
+  match node {
+    :controller => @controller.restart(@now)
+    :broker(id) => {
+      @act_for_broker(id, @brokers[id].restart())
+      for partition in @brokers[id].replicas.keys() { @observe(id, partition) }
+    }
+    :client => panic("clients don't crash")
+  }
+}
+
+fn World.random_time(edit self, low: Duration, high: Duration) -> Duration {
+  @rng.between(low.micros(), high.micros()) * 1us
 }
 
 fn World.observe(edit self, id: BrokerId, partition: PartitionId) {

@@ -1,6 +1,6 @@
 // The audit watches every run here, so each test also checks all of its rules.
-import ./helpers { SmallCluster, SmallLimit, is_best, small_layout }
-import ./network { Percent }
+import ./helpers { SmallBroker, SmallCluster, SmallLimit, is_best, small_layout }
+import ./replica { Obstacle }
 
 test "with no faults, a run reaches the best spread, briefly pauses, and answers every write" (
   cluster: SmallCluster,
@@ -24,20 +24,79 @@ test "a fifth of the packets can be lost, and the leaders still end up even" {
   expect outcome.still_paused == [] and outcome.answers.has(:acknowledged)
 }
 
-test "no rule breaks, however lossy and slow the network" (
+test "no rule breaks, whatever fails" (
   cluster: SmallCluster,
   limit: SmallLimit,
   seed: Int,
   loss: Percent,
   delay_ms: u8,
+  crashes: Percent,
+  slow: SmallBroker?,
+  down: SmallBroker?,
 ) {
-  network = Network { loss, max_delay: 1ms + Int(delay_ms) * 1ms }
-  _ = run(small_layout(cluster), Settings { limit, seed, writes_per_second: 100, network })
+  network = Network { loss, max_delay: 1ms + Int(delay_ms) * 1ms, slow: listed(slow) }
+  settings = Settings { limit, seed, writes_per_second: 100, network, crashes, down: listed(down) }
+  _ = run(small_layout(cluster), settings)
+}
+
+fn listed(id: SmallBroker?) -> List<BrokerId> {
+  if id is some(only) { [only] } else { [] }
+}
+
+fn Outcome.obstacles(self) -> List<Obstacle> {
+  @log.filter_map(entry => {
+    if entry.event is :controller(:failed(_, obstacle)) { some(obstacle) } else { none }
+  })
+}
+
+test "through crashes, lag and loss, every pause ends, and only failed links hold the spread back" (
+  cluster: SmallCluster,
+  limit: SmallLimit,
+  seed: Int,
+  slow: SmallBroker?,
+) {
+  layout = small_layout(cluster)
+  network = Network { loss: 30, slow: listed(slow) }
+  outcome = run(layout, Settings { limit, seed, writes_per_second: 100, network, crashes: 100 })
+  expect outcome.still_paused == []
+  expect outcome.failures.streaks.any((_, streak) => streak.is_final())
+    or is_best(layout, layout.tally(outcome.leaders), limit)
+}
+
+test "a long chain gets through in the end, though it's interrupted in every way" {
+  cluster = layout.parse("s: a\nt: a b\nu: b c\nv: c d\nw: d e\nx: e f")
+  var seen = Set<Obstacle>()
+  for seed in 0..60 {
+    outcome = run(cluster, Settings { limit: 1, seed, network: Network { loss: 25 }, crashes: 30 })
+    expect outcome.leaders == [0, 1, 2, 3, 4, 5] and outcome.still_paused == []
+    seen.extend(outcome.obstacles())
+  }
+
+  expect seen == Set.of(Obstacle.all)
+}
+
+test "a chain goes around a broker that lags or is down, without pausing for it" {
+  cluster = layout.parse("x: a b\ny: a c\nz: c d")
+  (settings, obstacle) = each(
+    (Settings { limit: 1, network: Network { slow: [1] } }, Obstacle.lag),
+    (Settings { limit: 1, down: [1] }, Obstacle.silent_successor),
+  )
+
+  outcome = run(cluster, settings)
+  expect outcome.obstacles() == [obstacle]
+  expect outcome.leaders == [0, 2, 3] and outcome.pauses().size == 2
+}
+
+test "a run ends even if no packet arrives" {
+  outcome =
+    run(layout.parse("x: a b\ny: a b"), Settings { limit: 1, network: Network { loss: 100 } })
+  expect outcome.obstacles() == List.filled(6, Obstacle.silent_leader)
+  expect outcome.leaders == [0, 0] and outcome.pauses() == []
 }
 
 test "the same seed gives the same run" {
   cluster = layout.after_restarts(5, 20, 3, 1)
-  settings = Settings { limit: 4, network: Network { loss: 20 } }
+  settings = Settings { limit: 4, network: Network { loss: 20 }, crashes: 20 }
   expect run(cluster, settings).log == run(cluster, settings).log
   expect run(cluster, settings).log != run(cluster, Settings { ..settings, seed: 2 }).log
 }
