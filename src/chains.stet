@@ -17,7 +17,7 @@ pub fn Graph.new(layout: read Layout, leaders: [BrokerId], limit: Size) -> Graph
   Graph { layout, limit, led }
 }
 
-fn Graph.count(self, broker: BrokerId) -> Size { @led[broker].size }
+pub fn Graph.count(self, broker: BrokerId) -> Size { @led[broker].size }
 
 // A chain has to end at a broker with room, and do more than swap two brokers' counts.
 fn Graph.can_end_at(self, source: BrokerId, receiver: BrokerId) -> Bool {
@@ -90,6 +90,14 @@ fn Graph.handovers_from(
   }
 
   Map.of(best.values(), ((_, handover)) => (handover.to, handover))
+}
+
+// Every handover that this broker could make.
+pub fn Graph.handovers_of(self, from: BrokerId) -> List<Handover> {
+  @led[from].flat_map(partition => {
+    peers = @layout.partitions[partition].replicas.filter(to => to != from)
+    peers.map(to => Handover { partition, from, to })
+  })
 }
 
 fn trace_back(receiver: BrokerId, arrivals: Map<BrokerId, Handover>) -> List<Handover> {

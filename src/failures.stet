@@ -22,7 +22,7 @@ pub type Failures {
 
 pub fn Failures.new() -> Failures { Failures {} }
 
-fn link_of(handover: Handover) -> Link { Link { from: handover.from, to: handover.to } }
+pub fn link_of(handover: Handover) -> Link { Link { from: handover.from, to: handover.to } }
 
 pub fn Failures.add(edit self, handover: Handover, obstacle: Obstacle, now: Duration) {
   earlier = @streaks.get(link_of(handover))?.attempts else 0
@@ -44,6 +44,10 @@ pub fn Failures.cost(self, handover: Handover, now: Duration) -> Int? {
   }
 
   @by_partition.get(handover.partition) else 0
+}
+
+pub fn Failures.is_given_up(self, link: Link) -> Bool {
+  @streaks.get(link) is some(streak) and streak.is_final()
 }
 
 // When the next resting link can be tried again.

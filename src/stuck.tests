@@ -1,0 +1,46 @@
+import ./helpers { SmallBroker, SmallCluster, SmallLimit, small_layout }
+import ./simulation { Settings }
+
+fn stuck_after_run(text: Str, settings: Settings) -> List<Stuck> {
+  cluster = layout.parse(text)
+  outcome = simulation.run(cluster, settings)
+  find(cluster, outcome.leaders, settings.limit, outcome.failures)
+}
+
+test "room elsewhere is no help to brokers that only share partitions with each other" {
+  expect stuck_after_run("w: a b\nx: a b\ny: b a\nz: c d a", Settings { limit: 1 })
+    == [Stuck { broker: 0, reason: :no_room([0, 1]) }]
+}
+
+test "the link that was given up is named, even if it's further down the chain" {
+  expect stuck_after_run("x: a\ny: a b\nz: b c", Settings { limit: 1, down: [2] })
+    == [Stuck { broker: 0, reason: :given_up([Link { from: 1, to: 2 }]) }]
+}
+
+test "every broker that's over its limit is listed, with a true reason" (
+  cluster: SmallCluster,
+  limit: SmallLimit,
+  down: SmallBroker,
+) {
+  layout = small_layout(cluster)
+  outcome = simulation.run(layout, Settings { limit, writes_per_second: 10, down: [down] })
+  counts = layout.tally(outcome.leaders)
+  found = find(layout, outcome.leaders, limit, outcome.failures)
+  expect found.size == counts.count(count => count > limit)
+
+  for stuck in found {
+    expect counts[stuck.broker] > limit
+    match stuck.reason {
+      :no_room(group) => {
+        confined = layout.partitions.count(partition => partition.replicas.all(id => group.has(id)))
+        expect group.has(stuck.broker) and confined > group.size * limit
+        expect confined == group.sum(id => counts[id])
+      }
+      :given_up(links) => {
+        expect not links.is_empty()
+        expect links.all(link => outcome.failures.is_given_up(link))
+        expect links.all(link => link.from == down or link.to == down)
+      }
+    }
+  }
+}
