@@ -11,7 +11,7 @@ fn refused(message: Str) -> CommandResult {
 
 test "the layout comes from a file or from standard input" with scenarios {
   with_tool(() => {
-    expect run_command("pair") == CommandResult { stdout: "a leads 2\nb leads 0\n" }
+    expect run_command("pair").exit_code == 0
     expect run_command("-", input: "x: a b\ny: a b\n") == run_command("pair")
   })
 }
@@ -24,6 +24,79 @@ test "bad input exits with 2" with scenarios {
     expect run_command("--brokers 2 --replicas 3") == refused("--replicas is more than --brokers")
     expect run_command("pair --brokers 2")
       == refused("--brokers, --partitions and --replicas can't be used with a file")
-    expect run_command(each("--brokers 0", "--replicas 0", "--partitions -1")).exit_code == 2
+    expect run_command("pair --slow c") == refused("there's no broker named c")
+    for arguments in [
+      "--brokers 0", "--replicas 0", "--partitions -1", "--loss 101", "--delay 0s",
+    ] {
+      expect run_command(arguments).exit_code == 2
+    }
+  })
+}
+
+const three_in_a_row = "audit: a\norders: a b\nclicks: b c\n"
+
+test "a chain relieves a broker that no direct transfer can" with scenarios {
+  expected = """
+    3 brokers, 3 partitions, leader limit 1
+
+    broker  copies  led before  leads now
+    a            2           2          1
+    b            2           1          1
+    c            1           0          1
+
+    Chains     0 direct, 1 longer (up to 2 handovers), 0 interrupted
+    Handovers  2 completed, 0 failed
+    Pauses     2, median 0.0 ms, longest 0.0 ms
+    Writes     0 acknowledged, 0 refused, 0 unanswered
+
+    Every broker is within the limit.
+
+    """
+  with_tool(() => {
+    expect run_command("- --writes 0 --delay 1us", input: three_in_a_row)
+      == CommandResult { stdout: expected }
+  })
+}
+
+test "a broker that can't be relieved is reported, and the exit code is 1" with scenarios {
+  expected = """
+    3 brokers, 3 partitions, leader limit 1
+
+    broker  copies  led before  leads now
+    a            2           2          2
+    b            2           1          1
+    c            1           0          0
+
+    Chains     0 direct, 0 longer, 6 interrupted
+    Handovers  0 completed, 6 failed
+               6 because the successor didn't answer
+    Pauses     0
+    Writes     0 acknowledged, 0 refused, 0 unanswered
+
+    Can't be relieved:
+      a leads 2: every chain needs a handover that kept failing
+        b -> c: the successor didn't answer
+
+    """
+  with_tool(() => {
+    expect run_command("- --writes 0 --down c", input: three_in_a_row)
+      == CommandResult { exit_code: 1, stdout: expected }
+  })
+}
+
+test "a limit that's too low is explained" with scenarios {
+  with_tool(() => {
+    expect run_command("pair --limit 0").stdout
+      .ends_with("  a leads 2: 2 partitions have copies only on a, b, with room for 0\n")
+    expect run_command("--limit 5").stdout.ends_with(
+      "48 partitions have copies only on b0, b1, b2, b3, b4, b5, and 2 more, with room for 40\n"
+    )
+  })
+}
+
+test "an empty cluster needs no relief" with scenarios {
+  with_tool(() => {
+    expect run_command(each("-", "--partitions 0"), input: "").stdout
+      .ends_with("Every broker is within the limit.\n")
   })
 }

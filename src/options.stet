@@ -1,7 +1,9 @@
 // The command line, and the cluster that it describes.
 import cli
 import io
-import ./layout { InvalidLayout, Layout }
+import ./layout { BrokerId, Layout }
+import ./network { Delay, Network, Percent }
+import ./simulation { Settings }
 
 type Count = u32 where it >= 1, "must be at least 1"
 
@@ -11,10 +13,23 @@ pub data Options {
   brokers: Count?,        // with no file, how many brokers to make up (default: 8)
   partitions: u32?,       // with no file, how many partitions (default: 48)
   replicas: Count?,       // with no file, the copies of each partition (default: 3, if they fit)
+  limit: u32?,            // the most that a broker may lead (default: its share, rounded up)
+  writes: u32 = 1000,     // writes a second, across the cluster
+  loss: Percent = 0,      // the percentage of packets that are lost
+  delay: Delay = 5ms,     // the longest that a packet takes
+  crashes: Percent = 0,   // the percentage of handovers that meet a crash
+  slow: List<Text>,       // a broker whose copies lag behind
+  down: List<Text>,       // a broker that never starts
   seed: Int = 1,          // the same seed gives the same run
 }
 
-pub Options is cli.Cli { file as "FILE" }
+pub Options is cli.Cli {
+  file as "FILE",
+  loss as "--loss PERCENT",
+  crashes as "--crashes PERCENT",
+  slow as "--slow BROKER",
+  down as "--down BROKER"
+}
 
 pub data BadInput { message: Text }
 
@@ -39,4 +54,21 @@ fn Options.generated_layout(self) -> Layout {
   }
 
   layout.after_restarts(brokers, @partitions else 48, replicas, @seed)
+}
+
+pub fn Options.settings(self, cluster: Layout) -> Settings {
+  Settings {
+    limit: if @limit is some(limit) { limit } else { cluster.fair_share() },
+    seed: @seed,
+    writes_per_second: @writes,
+    network: Network { loss: @loss, max_delay: @delay, slow: find_brokers(cluster, @slow) },
+    crashes: @crashes,
+    down: find_brokers(cluster, @down),
+  }
+}
+
+fn find_brokers(cluster: Layout, names: [Text]) -> List<BrokerId> {
+  names.map(name => {
+    cluster.brokers.find(name) else fail BadInput { message: "there's no broker named {name}" }
+  })
 }

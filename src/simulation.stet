@@ -8,6 +8,7 @@ import ./failures { Failures }
 import ./layout { BrokerId, Layout, PartitionId }
 import ./network { Network, Percent }
 import ./packets { Node, Packet }
+import ./replica { Obstacle }
 
 // Clients write for this long before the controller starts, so that there's a log to lag behind.
 const warm_up = 500ms
@@ -39,7 +40,7 @@ pub type Event =
 pub data Entry { at: Duration, event: Event }
 
 // What a client has heard about one write. It doesn't try again.
-pub type Answer = unanswered | acknowledged | refused
+pub type Answer = acknowledged | refused | unanswered
 
 pub data Outcome {
   limit: Size,
@@ -234,4 +235,10 @@ fn World.record(edit self, take event: Event) { @log.push(Entry { at: @now, even
 
 pub fn Outcome.pauses(self) -> List<Duration> {
   @log.filter_map(entry => if entry.event is :resumed(_, _, pause) { some(pause) } else { none })
+}
+
+pub fn Outcome.obstacles(self) -> List<Obstacle> {
+  @log.filter_map(entry => {
+    if entry.event is :controller(:failed(_, obstacle)) { some(obstacle) } else { none }
+  })
 }

@@ -1,6 +1,5 @@
 // The audit watches every run here, so each test also checks all of its rules.
 import ./helpers { SmallBroker, SmallCluster, SmallLimit, is_best, small_layout }
-import ./replica { Obstacle }
 
 test "with no faults, a run reaches the best spread, briefly pauses, and answers every write" (
   cluster: SmallCluster,
@@ -41,12 +40,6 @@ test "no rule breaks, whatever fails" (
 
 fn listed(id: SmallBroker?) -> List<BrokerId> {
   if id is some(only) { [only] } else { [] }
-}
-
-fn Outcome.obstacles(self) -> List<Obstacle> {
-  @log.filter_map(entry => {
-    if entry.event is :controller(:failed(_, obstacle)) { some(obstacle) } else { none }
-  })
 }
 
 test "through crashes, lag and loss, every pause ends, and only failed links hold the spread back" (

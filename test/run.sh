@@ -23,3 +23,10 @@ expect_text 'no such file or folder'
 
 expect_exit 0 --help
 expect_text usage
+
+expect_exit 0 --loss 10 --crashes 20
+expect_text 'Every broker is within the limit.'
+
+printf 'audit: a\norders: a b\nclicks: b c\n' > layout
+expect_exit 1 layout --down c
+expect_text "b -> c: the successor didn't answer"

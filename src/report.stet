@@ -1,0 +1,138 @@
+// The summary of a run.
+import unicode
+import ./failures { Link }
+import ./layout { Layout }
+import ./replica { Obstacle }
+import ./simulation { Outcome }
+import ./stuck { Stuck }
+
+// A longer list ends with a count of the rest.
+const max_listed = 6
+
+pub table describe(obstacle: Obstacle) -> Str {
+  :lag              => "the successor lagged"
+  :silent_successor => "the successor didn't answer"
+  :silent_leader    => "the leader didn't answer"
+  :leader_restarted => "the leader crashed"
+}
+
+// To a tenth of a millisecond.
+pub fn in_ms(time: Duration) -> Text { "{(F64(time.micros()) / 1000.0).to_fixed(1)} ms" }
+
+pub fn summary(layout: Layout, outcome: Outcome, unrelieved: [Stuck]) -> Text {
+  brokers = layout.brokers.size.with_noun("broker", "brokers")
+  partitions = layout.partitions.size.with_noun("partition", "partitions")
+  sections = [
+    "{brokers}, {partitions}, leader limit {outcome.limit}\n",
+    leader_counts(layout, outcome),
+    statistics(layout, outcome),
+    verdict(layout, outcome, unrelieved),
+  ]
+
+  sections.join("\n")
+}
+
+fn leader_counts(layout: Layout, outcome: Outcome) -> Text {
+  copies = layout.copy_counts()
+  before = layout.tally(layout.first_leaders())
+  after = layout.tally(outcome.leaders)
+  var rows: List<List<Text>> = [["broker", "copies", "led before", "leads now"]]
+  for id, name in layout.brokers {
+    rows.push([name, "{copies[id]}", "{before[id]}", "{after[id]}"])
+  }
+
+  unicode.format_table(rows, [:left, :right, :right, :right])
+}
+
+fn statistics(layout: Layout, outcome: Outcome) -> Text {
+  var rows: List<List<Text>> = [["Chains", chains(outcome)], ["Handovers", handovers(outcome)]]
+  obstacles = outcome.obstacles()
+  for obstacle in Obstacle.all {
+    count = obstacles.count(other => other == obstacle)
+    if count > 0 { rows.push(["", "{count} because {describe(obstacle)}"]) }
+  }
+
+  crashes = outcome.log.count(entry => entry.event is :crashed(_))
+  if crashes > 0 { rows.push(["Crashes", "{crashes}"]) }
+
+  rows.push(["Pauses", pauses(outcome)])
+  if not outcome.still_paused.is_empty() {
+    names = outcome.still_paused.map(partition => layout.partitions[partition].name)
+    rows.push(["Still paused", shortened(names).join(", ")])
+  }
+
+  rows.push(["Writes", writes(outcome)])
+  unicode.format_table(rows, [])
+}
+
+fn chains(outcome: Outcome) -> Text {
+  var finished = List<Int>(), started = 0, length = 0, done = 0
+  for entry in outcome.log {
+    if entry.event is :controller(:planned(chain)) {
+      started += 1
+      length = chain.size
+      done = 0
+    } else if entry.event is :controller(:completed(_, _)) {
+      done += 1
+      if done == length { finished.push(length) }
+    }
+  }
+
+  longer = finished.filter(size => size > 1)
+  longest = longer.max().map(size => " (up to {size} handovers)") else ""
+  interrupted = started - finished.size
+  "{finished.size - longer.size} direct, {longer.size} longer{longest}, {interrupted} interrupted"
+}
+
+fn handovers(outcome: Outcome) -> Text {
+  completed = outcome.log.count(entry => entry.event is :controller(:completed(_, _)))
+  "{completed} completed, {outcome.obstacles().size} failed"
+}
+
+fn pauses(outcome: Outcome) -> Text {
+  times = outcome.pauses().sorted()
+  longest = times.last() else return "0"
+  median = (times[(times.size - 1) / 2] + times[times.size / 2]) / 2
+  "{times.size}, median {in_ms(median)}, longest {in_ms(longest)}"
+}
+
+fn writes(outcome: Outcome) -> Text {
+  counts = simulation.Answer.all.map(kind => {
+    "{outcome.answers.count(answer => answer == kind)} {kind.name}"
+  })
+
+  counts.join(", ")
+}
+
+fn verdict(layout: Layout, outcome: Outcome, unrelieved: [Stuck]) -> Text {
+  if unrelieved.is_empty() { return "Every broker is within the limit.\n" }
+  counts = layout.tally(outcome.leaders)
+  var text = "Can't be relieved:\n"
+  for entry in unrelieved {
+    why = match entry.reason {
+      :no_room(group) => {
+        names = shortened(group.map(id => layout.brokers[id])).join(", ")
+        confined = group.sum(id => counts[id]).with_noun("partition has", "partitions have")
+        "{confined} copies only on {names}, with room for {group.size * outcome.limit}"
+      }
+      :given_up(links) => {
+        lines = shortened(links.map(link => describe_link(layout, outcome, link)))
+        "every chain needs a handover that kept failing\n    {lines.join("\n    ")}"
+      }
+    }
+
+    text.add("  {layout.brokers[entry.broker]} leads {counts[entry.broker]}: {why}\n")
+  }
+
+  text
+}
+
+fn describe_link(layout: Layout, outcome: Outcome, link: Link) -> Text {
+  streak = outcome.failures.streaks.get(link) else panic("a link that's given up has failed")
+  "{layout.brokers[link.from]} -> {layout.brokers[link.to]}: {describe(streak.last_obstacle)}"
+}
+
+fn shortened(take items: List<Text>) -> List<Text> {
+  if items.size <= max_listed { return items }
+  items[..max_listed] + ["and {items.size - max_listed} more"]
+}
