@@ -9,6 +9,7 @@ import ./options { Options }
 import ./report
 import ./simulation
 import ./stuck
+import ./timeline
 
 fn complain(exit_code: u8, message: Str) -> u8 {
   io.report(exit_code, "leaders: {system.unquoted_line(message)}")
@@ -20,6 +21,11 @@ fn main() -> u8 {
   settings = given.settings(layout) catch e { return complain(2, e.message) }
   outcome = simulation.run(layout, settings) catch e {
     return complain(3, "{layout.partitions[e.partition].name} broke a rule: {e.rule.message}")
+  }
+
+  if given.timeline {
+    for entry in outcome.log { Console.print(timeline.line(layout, entry)) }
+    Console.print("")
   }
 
   unrelieved = stuck.find(layout, outcome.leaders, outcome.limit, outcome.failures)

@@ -100,3 +100,11 @@ test "an empty cluster needs no relief" with scenarios {
       .ends_with("Every broker is within the limit.\n")
   })
 }
+
+test "the timeline comes before the same report" with scenarios {
+  with_tool(() => {
+    output = run_command("pair --timeline").stdout
+    expect output.starts_with("  500.0 ms  plan: a -> b\n")
+    expect output.ends_with("\n\n" + run_command("pair").stdout)
+  })
+}

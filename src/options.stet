@@ -21,6 +21,7 @@ pub data Options {
   slow: List<Text>,       // a broker whose copies lag behind
   down: List<Text>,       // a broker that never starts
   seed: Int = 1,          // the same seed gives the same run
+  timeline: Bool,         // print each event before the report
 }
 
 pub Options is cli.Cli {
