@@ -62,5 +62,5 @@ test "it notices a broker that's pushed over its limit" {
 
 test "it notices a pause for a successor that's far behind" {
   var run = watched(limit: 2)
-  expect run.release_after(writes: 9) fails Violation { rule: :bulk_copy, .. }
+  expect run.release_after(writes: 33) fails Violation { rule: :bulk_copy, .. }
 }

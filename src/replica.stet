@@ -10,8 +10,10 @@ pub type WriteId = Size
 // The most writes that one message carries.
 pub const max_batch = 32
 
-// The most writes that a successor may have left to copy when the leader pauses.
-pub const max_tail = 8
+// The most writes that a successor may have left to copy when the leader pauses. Any fewer, and
+// a healthy follower of a busy partition would seem to lag, just from the writes on their way to
+// it.
+pub const max_tail = max_batch
 
 // Why a handover failed.
 pub type Obstacle = lag | silent_successor | silent_leader | leader_restarted

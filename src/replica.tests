@@ -65,43 +65,43 @@ test "a long backlog goes in batches, and after a restart the leader asks before
 
 // A leader that has been told to pass to broker 1, and has heard that it's this far behind.
 fn handing_over(behind: Size) -> Replica {
-  var leader = leader_with(20)
+  var leader = leader_with(40)
   leader.obey(Order { term: 1, successor: 1 })
   expect leader.role == :asking(1) and leader.takes_writes()
-  _ = leader.confirm(1, 20 - behind)
+  _ = leader.confirm(1, 40 - behind)
   leader.advance_handover(1)
   leader
 }
 
 test "a leader pauses, and releases only when its successor holds every write" {
   var leader = handing_over(behind: 2)
-  expect leader.role == :paused(1) and not leader.write(20)
-  for (peer, size) in [(2, 20), (1, 19)] {
+  expect leader.role == :paused(1) and not leader.write(40)
+  for (peer, size) in [(2, 40), (1, 39)] {
     expect leader.confirm(peer, size)
     leader.advance_handover(peer)
     expect leader.role == :paused(1)
   }
 
-  expect leader.confirm(1, 20)
+  expect leader.confirm(1, 40)
   leader.advance_handover(1)
-  expect leader.role == :released(1) and not leader.write(20)
+  expect leader.role == :released(1) and not leader.write(40)
 }
 
 test "a successor that's far behind is declined with no pause" {
-  expect handing_over(behind: 8).role == :paused(1)
-  expect handing_over(behind: 9).role == :declined(:lag)
+  expect handing_over(behind: 32).role == :paused(1)
+  expect handing_over(behind: 33).role == :declined(:lag)
 }
 
 test "writes start again after a timeout or a restart" {
   var late = handing_over(behind: 1), crashed = handing_over(behind: 1)
   late.time_out(1)
   crashed.restart()
-  expect late.role == :declined(:lag) and late.write(20)
-  expect crashed.role == :declined(:leader_restarted) and crashed.write(20)
+  expect late.role == :declined(:lag) and late.write(40)
+  expect crashed.role == :declined(:leader_restarted) and crashed.write(40)
 }
 
 test "a handover is tried once in a term, and an old term's timeout doesn't end the next" {
-  var leader = handing_over(behind: 9)
+  var leader = handing_over(behind: 33)
   leader.obey(Order { term: 1, successor: 1 })
   expect leader.role == :declined(:lag)
   leader.obey(Order { term: 2, successor: 1 })

@@ -80,6 +80,20 @@ test "a chain goes around a broker that lags or is down, without pausing for it"
   expect outcome.leaders == [0, 2, 3] and outcome.pauses().size == 2
 }
 
+test "healthy followers of a busy partition aren't taken to lag" {
+  cluster = layout.parse("x: a b c\ny: a b c")
+  outcome = run(cluster, Settings { limit: 1, seed: each(0..5), writes_per_second: 5000 })
+  expect outcome.obstacles() == [] and outcome.leaders == [1, 0]
+}
+
+test "a pause for a slow successor ends at the leader's deadline" {
+  network = Network { slow: [1] }
+  outcome =
+    run(layout.parse("x: a b c\ny: a"), Settings { limit: 1, writes_per_second: 100, network })
+  expect outcome.obstacles().has(:lag) and outcome.leaders == [2, 0]
+  expect outcome.pauses().size == 2 and outcome.pauses().all(pause => pause <= 60ms)
+}
+
 test "a run ends even if no packet arrives" {
   outcome =
     run(layout.parse("x: a b\ny: a b"), Settings { limit: 1, network: Network { loss: 100 } })
