@@ -27,20 +27,37 @@ pub type Roster {
   pub readonly handover: Handover? = none,  // There's at most one at a time.
 }
   claim if @handover is some(handover) {
-    handover.partition < @assignments.size and @led_by(handover.to) < @limit
+    handover.partition < @assignments.size and leaderships(@assignments, handover.to) < @limit
   }
 
   // No broker's count rises above the limit, and one that's already above it never rises.
   claim every method {
-    @limit == old @limit
-      and every broker: BrokerId { @led_by(broker) <= max(@limit, (old self).led_by(broker)) }
+    @limit == old @limit and every broker: BrokerId {
+      leaderships(@assignments, broker) <= max(@limit, leaderships(old @assignments, broker))
+    }
   }
+
+  // A leadership only moves by the handover that `begin` allowed.
+  claim every method {
+    @assignments.size == (old @assignments).size and every partition, now in @assignments {
+      now.leader == (old @assignments)[partition].leader
+        or (old @handover is some(handover)
+          and handover.partition == partition
+          and handover.to == now.leader)
+    }
+  }
+  claim every method except [begin] { @handover is none or @handover == old @handover }
+
+// The claims count for themselves, so that they'd notice a slip in `led_by`.
+spec fn leaderships(assignments: [Assignment], broker: BrokerId) -> Int {
+  assignments.count(assignment => assignment.leader == broker)
+}
 
 pub fn Roster.new(layout: Layout, limit: Size) -> Roster {
   Roster { limit, assignments: layout.first_leaders().map(leader => Assignment(leader)) }
 }
 
-pub fn Roster.led_by(self, broker: BrokerId) -> Int {
+fn Roster.led_by(self, broker: BrokerId) -> Int {
   @assignments.count(assignment => assignment.leader == broker)
 }
 
