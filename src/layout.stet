@@ -43,6 +43,9 @@ pub fn parse(text: Str) -> Layout {
 // Adds the brokers that it hasn't met before to `ids`.
 fn parse_partition(line: Str, edit ids: Map<Text, BrokerId>) -> Partition {
   if line.chars.any(c => c != '\t' and c.is_unsafe_to_print()) { fail Mistake.unprintable }
+
+  // Otherwise `a, b` would quietly name a broker "a,".
+  if line.has(',') { fail Mistake.bad_line }
   (before, some(after)) = line.cut(':') else fail Mistake.bad_line
   [name] = before.words().list() else fail Mistake.bad_line
 

@@ -9,7 +9,7 @@ test "a layout lists each partition's leader first" {
 }
 
 test "a mistake is reported with its line" {
-  expect parse(each("x a b", "x:", ": a", "x y: a")) fails InvalidLayout {
+  expect parse(each("x a b", "x:", ": a", "x y: a", "x: a, b")) fails InvalidLayout {
     line_number: 1,
     mistake: :bad_line,
   }
