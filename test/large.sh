@@ -1,0 +1,20 @@
+#!/bin/sh
+# Runs the built program, $PROGRAM, on large clusters and on many seeds, with the audit watching.
+set -eu
+
+"$PROGRAM" --brokers 100 --partitions 10000 --loss 10 --crashes 10 > out
+test "$(awk '/^b[0-9]/ && $4 == 100' out | wc -l)" -eq 100
+
+# Only one chain can relieve the first of these brokers, and it passes through all of them.
+awk 'BEGIN { print "extra: b0"; for (i = 0; i < 1000; i++) print "p" i ": b" i " b" i + 1 }' > row
+"$PROGRAM" row > out
+grep -qF '0 direct, 1 longer (up to 1000 handovers), 0 interrupted' out
+
+# The limit leaves room for only 40 of the 48 partitions, so the exit code is always 1.
+for seed in $(seq 100); do
+  code=0
+  "$PROGRAM" --seed "$seed" --replicas $((2 + seed % 4)) --limit 5 --down b0 --slow b3 \
+    --loss $((seed % 50)) --delay "$((1 + seed % 40))ms" --crashes 50 > out || code=$?
+  test "$code" -eq 1 || { echo "seed $seed: exit code $code"; exit 1; }
+  if grep 'Still paused' out; then echo "seed $seed"; exit 1; fi
+done
