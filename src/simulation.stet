@@ -75,8 +75,10 @@ type World {
 }
 
 // Fails with an audit.Violation if the nodes break a rule.
-pub fn run(layout: Layout, settings: Settings) -> Outcome {
-  var world = World {
+pub fn run(layout: Layout, settings: Settings) -> Outcome { World(layout, settings).run() }
+
+fn World.new(layout: read Layout, take settings: Settings) -> World {
+  World {
     layout,
     settings,
     rng: random.stream(settings.seed, 1),
@@ -85,24 +87,24 @@ pub fn run(layout: Layout, settings: Settings) -> Outcome {
     audit: Audit(layout, settings.limit),
     down: Set.of(settings.down.map(id => Node.broker(id))),
   }
+}
 
-  world.schedule(warm_up, :tick)
-  if settings.writes_per_second > 0 and not layout.partitions.is_empty() {
-    world.schedule(0s, :write)
-  }
+fn World.run(take self) -> Outcome {
+  @schedule(warm_up, :tick)
+  if @settings.writes_per_second > 0 and not @layout.partitions.is_empty() { @schedule(0s, :write) }
 
-  while not world.controller.is_done(world.now) { world.advance(controller.tick_interval) }
-  world.is_writing = false
-  world.advance(cool_down)
-  world.audit.check_final_logs(world.brokers)
+  while not @controller.is_done(@now) { @advance(controller.tick_interval) }
+  @is_writing = false
+  @advance(cool_down)
+  @audit.check_final_logs(@brokers)
 
   Outcome {
-    limit: settings.limit,
-    leaders: world.controller.roster.leaders(),
-    failures: world.controller.failures,
-    still_paused: world.audit.still_paused(),
-    answers: world.answers,
-    log: world.log,
+    limit: @settings.limit,
+    leaders: @controller.roster.leaders(),
+    failures: @controller.failures,
+    still_paused: @audit.still_paused(),
+    answers: @answers,
+    log: @log,
   }
 }
 

@@ -1,4 +1,5 @@
 // The audit watches every run here, so each test also checks all of its rules.
+import ./replica { Order }
 import ./helpers { SmallBroker, SmallCluster, SmallLimit, is_best, small_layout }
 
 test "with no faults, a run reaches the best spread, briefly pauses, and answers every write" (
@@ -106,4 +107,72 @@ test "the same seed gives the same run" {
   settings = Settings { limit: 4, network: Network { loss: 20 }, crashes: 20 }
   expect run(cluster, settings).log == run(cluster, settings).log
   expect run(cluster, settings).log != run(cluster, Settings { ..settings, seed: 2 }).log
+}
+
+// The tests from here on forge a packet that no real node would send, to see that the audit is
+// watching the run. Broker 0 leads both partitions, and with a limit of 1 it passes on the first.
+const pair = layout.parse("x: a b\ny: a b")
+
+fn quiet_world() -> World { World(pair, Settings { limit: 1, writes_per_second: 0 }) }
+
+// Has broker 0 acknowledge a write that nobody holds.
+fn World.acknowledge_falsely(edit self, partition: PartitionId) {
+  @answers.push(:unanswered)
+  @send(Packet { from: :broker(0), to: :client, partition, message: :acknowledged(0) })
+}
+
+test "the audit stops a run as soon as a new leader lacks an acknowledged write" {
+  var world = quiet_world()
+  world.acknowledge_falsely(0)
+  world.schedule(0s, :tick)
+  expect world.advance(1s) fails audit.Violation { rule: :write_lost, partition: 0 }
+}
+
+test "the audit ends a run by checking the logs of leaders that never changed" {
+  var world = quiet_world()
+  world.acknowledge_falsely(1)
+  expect world.run() fails audit.Violation { rule: :write_lost, partition: 1 }
+}
+
+test "the audit stops a run that has a second leader" {
+  var world = quiet_world()
+  message = packets.Message.order(Order { term: 2 })
+  world.send(Packet { from: :controller, to: :broker(1), partition: 1, message })
+  expect world.run() fails audit.Violation { rule: :two_leaders, partition: 1 }
+}
+
+// Broker 0 has just paused partition 0, for a write that broker 1 won't get in time.
+fn paused_world() -> World {
+  var world = quiet_world()
+  world.down.add_all(Set.of([Node.broker(1), :controller]))
+  order = packets.Message.order(Order { term: 1, successor: 1 })
+  world.deliver(Packet { from: :client, to: :broker(0), partition: 0, message: :write(0) })
+  world.deliver(Packet { from: :controller, to: :broker(0), partition: 0, message: order })
+  world.deliver(Packet { from: :broker(1), to: :broker(0), partition: 0, message: :holds(0) })
+  world
+}
+
+test "the audit sees a pause end at the leader's deadline, with no word from the controller" {
+  var world = paused_world()
+  world.advance(1s)
+  expect world.log == [Entry { at: 60ms, event: :resumed(0, 0, 60ms) }]
+}
+
+test "a crash cancels that deadline, and the audit sees the pause end when the leader is back" {
+  var world = paused_world()
+  world.crash(:broker(0))
+  world.advance(1s)
+  back_at = world.log[1].at
+  expect world.log == [
+    Entry { at: 0s, event: :crashed(:broker(0)) },
+    Entry { at: back_at, event: :restarted(:broker(0)) },
+    Entry { at: back_at, event: :resumed(0, 0, back_at) },
+  ]
+}
+
+test "a pause that never ends is in the outcome" {
+  var world = paused_world()
+  world.agenda.clear()
+  world.down = Set.of([Node.broker(0)])
+  expect world.run().still_paused == [0]
 }
