@@ -14,7 +14,7 @@
 6. A broker is left over its limit only if no chain can relieve it, and the report says why.
 
 ## Other rules that a user would notice
-- One handover runs at a time, and the busiest broker that can be relieved goes first.
+- One handover runs at a time, and the busiest broker that can be relieved goes first. Its chain is a shortest one, and ends at the emptiest broker that's so near.
 - Brokers within the limit are evened out too, wherever a chain leads to one that leads at least two fewer.
 - Brokers that are over the limit never take from each other, so a limit that's too low leaves them uneven.
 - A leader gives its successor 60 ms, and the controller gives the leader 200 ms. A `--delay` near those makes handovers fail.

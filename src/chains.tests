@@ -28,6 +28,16 @@ test "the cheapest partition is the one that's passed" {
   expect first_chain("x: a b\ny: a b", 1, step => if step == "x a>b" { 1 } else { 0 }) == "y a>b"
 }
 
+test "the emptiest of the nearest brokers receives, wherever it's listed" {
+  others = "y: a\nz: a\nw: a\nv: b"
+  expect first_chain("x: a {each("b c", "c b")}\n{others}", 3, _ => 0) == "x a>c"
+}
+
+test "the busiest broker that can be relieved goes first" {
+  expect first_chain("v: a c\nw: a\nx: b c\ny: b\nz: b", 1, _ => 0) == "x b>c"
+  expect first_chain("v: a c\nw: a\nx: b\ny: b\nz: b", 1, _ => 0) == "v a>c"
+}
+
 test "a broker that's over its limit is relieved, and not passed through" {
   expect first_chain("u: a b\nv: a\nw: a\nx: b c\ny: b", 1, _ => 0) == "x b>c"
 }

@@ -67,3 +67,44 @@ test "after a restart, it finishes the handover that it had begun, and finds the
   expect show(controller.tick(0s)) == ["b y 1>c"]
   expect controller.hear(1, 1, 1, :released(2)) == ["c y 2", "a x 1>b"]
 }
+
+// The only handovers here are from a to b, and it takes two to even them out.
+const one_link = layout.parse("w: a b\nx: a b\ny: a b\nz: a b")
+
+// Waits out any rest, and has the leader answer the handover that's then under way.
+fn Controller.answer(edit self, edit now: Duration, role: Role) {
+  while @roster.handover is none and not @is_done(now) {
+    now += tick_interval
+    _ = @tick(now)
+  }
+
+  handover = @roster.handover else panic("the controller has given up")
+  partition = handover.partition
+  message = packets.Message.status(Status { term: @roster.assignments[partition].term, role })
+  _ = @receive(Packet { from: :broker(0), to: :controller, partition, message }, now)
+}
+
+test "only six failures in a row end the attempts, and not six in all" {
+  var controller = Controller(one_link, 2), now = 0s
+  for _ in 0..2 {
+    for _ in 0..5 { controller.answer(edit now, :declined(:lag)) }
+    controller.answer(edit now, :released(1))
+  }
+
+  expect one_link.tally(controller.roster.leaders()) == [2, 2]
+}
+
+test "after the sixth failure in a row, no handover begins" {
+  var controller = Controller(one_link, 2), now = 0s
+  for _ in 0..6 { controller.answer(edit now, :declined(:lag)) }
+  _ = controller.tick(1h)
+  expect controller.roster.handover is none and controller.is_done(1h)
+}
+
+test "after a restart, the leader has its whole time to answer again" {
+  var controller = Controller(cluster, 1)
+  _ = controller.tick(0s)
+  controller.restart(500ms)
+  expect show(controller.tick(699ms)) == ["b y 1>c"]
+  expect show(controller.tick(700ms)) == ["failed: silent_leader", "b y 2"]
+}
