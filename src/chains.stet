@@ -1,20 +1,54 @@
 // The search for chains of handovers. Each broker in the middle of a chain gives away one
 // leadership and gains another, so only the counts at its two ends change.
+part proofs/chains
+
 import ./layout { BrokerId, Layout, PartitionId }
 
 pub data Handover { partition: PartitionId, from: BrokerId, to: BrokerId }
 
-// Who leads what, at one moment.
-pub type Graph {
-  layout: read Layout,
-  limit: Size,
-  led: List<List<PartitionId>>,  // For each broker.
+// The handover is from the partition's leader to another broker that has a copy.
+pub spec fn is_possible(layout: Layout, leaders: [BrokerId], handover: Handover) -> Bool {
+  leaders.get(handover.partition) == handover.from
+    and handover.to != handover.from
+    and layout.partitions.get(handover.partition) is some(partition)
+    and partition.replicas.has(handover.to)
 }
 
+// Each handover after the first goes to the broker that has just given a partition away.
+pub spec fn starts_at_receiver(chain: [Handover]) -> Bool {
+  chain.size > 0 and every i in 1..chain.size { chain[i].to == chain[i - 1].from }
+}
+
+// If the handovers are made in this order, each is possible and finds room when its turn comes.
+pub spec fn fits(layout: Layout, leaders: [BrokerId], limit: Int, chain: [Handover]) -> Bool {
+  decreases chain.size
+
+  first = chain.first() else return true
+  is_possible(layout, leaders, first)
+    and leaders.count_of(first.to) < limit
+    and fits(layout, leaders.with_item_at(first.partition, first.to), limit, chain[1..])
+}
+
+// Who leads what, at one moment.
+pub type Graph {
+  pub readonly layout: read Layout,
+  pub readonly limit: Size,
+  pub readonly leaders: ProofOnly<List<BrokerId>>,  // For each partition.
+  led: List<List<PartitionId>>,                     // For each broker.
+}
+  claim @led.size == @layout.brokers.size and is_grouped(@leaders, @led)
+
 pub fn Graph.new(layout: read Layout, leaders: [BrokerId], limit: Size) -> Graph {
+  claim identical(result.layout, layout) and result.leaders == leaders and result.limit == limit
+
   var led = List.filled(layout.brokers.size, List<PartitionId>())
-  for partition, leader in leaders { led[leader].push(partition) }
-  Graph { layout, limit, led }
+  for partition, leader in leaders {
+    invariant led.size == layout.brokers.size and is_grouped(leaders[..partition], led)
+
+    led[leader].push(partition)
+  }
+
+  Graph { layout, limit, leaders: proof_only(leaders), led }
 }
 
 pub fn Graph.count(self, broker: BrokerId) -> Size { @led[broker].size }
@@ -32,6 +66,10 @@ fn Graph.can_pass_through(self, broker: BrokerId) -> Bool { @count(broker) <= @l
 // run it: the receiving end first. `cost` is none for a handover that can't be used, and otherwise
 // chooses among those between the same two brokers.
 pub fn Graph.find_chain(self, cost: fn(Handover) -> Int?) -> List<Handover>? {
+  claim if result is some(chain) {
+    starts_at_receiver(chain) and fits(@layout, @leaders, @limit, chain)
+  }
+
   // The searches share their marks. A broker that was no use to a busier source can't help now.
   var is_seen = List.filled(@led.size, false)
   sources = List.filled_by(@led.size, broker => BrokerId(broker))
@@ -49,21 +87,55 @@ fn Graph.chain_from(
   edit is_seen: [Bool],
   cost: fn(Handover) -> Int?,
 ) -> List<Handover>? {
+  claim if result is some(chain) {
+    starts_at_receiver(chain) and fits(@layout, @leaders, @limit, chain)
+  }
+
   if is_seen[source] { return none }
   is_seen[source] = true
 
   var arrivals = Map<BrokerId, Handover>(), frontier: List<BrokerId> = [source]
   while not frontier.is_empty() {
+    invariant source < is_seen.size and is_seen[source] and not arrivals.has(source)
+    invariant every broker in frontier {
+      broker < is_seen.size and is_seen[broker] and @is_on_the_way(source, arrivals, broker)
+    }
+
+    invariant @leads_back_to(source, arrivals)
+
     reached = @handovers_from(frontier, is_seen, cost)
-    for broker, handover in reached { arrivals[broker] = handover }
+    spec earlier = arrivals
+    for broker, handover in reached {
+      invariant every other: BrokerId {
+        arrivals.get(other)
+          == if reached.has(other) and not _rest.has(other) {
+            reached.get(other)
+          } else {
+            earlier.get(other)
+          }
+      }
+
+      arrivals[broker] = handover
+    }
+
+    prove @leads_back_to(source, arrivals)
 
     receivers = reached.keys().filter(broker => @can_end_at(source, broker))
     if receivers.min_by(broker => @count(broker)) is some(receiver) {
-      return trace_back(receiver, arrivals)
+      chain = trace_back(receiver, arrivals)
+      proof traced_chain_fits(self, source, arrivals, receiver, chain)
+      return chain
     }
 
     frontier = reached.keys().filter(broker => @can_pass_through(broker))
-    for broker in frontier { is_seen[broker] = true }
+    spec was_seen = is_seen
+    for done, broker in frontier {
+      invariant every other, is_marked in is_seen {
+        is_marked == (was_seen[other] or any marked in frontier[..done] { marked == other })
+      }
+
+      is_seen[broker] = true
+    }
   }
 
   none
@@ -76,10 +148,18 @@ fn Graph.handovers_from(
   is_seen: [Bool],
   cost: fn(Handover) -> Int?,
 ) -> Map<BrokerId, Handover> {
+  claim every to, handover in result { handover.to == to and @is_offer(givers, is_seen, handover) }
+
   var best = Map<BrokerId, (Int, Handover)>()
   for from in givers {
+    invariant @are_offers(givers, is_seen, best)
+
     for partition in @led[from] {
+      invariant @are_offers(givers, is_seen, best)
+
       for to in @layout.partitions[partition].replicas {
+        invariant @are_offers(givers, is_seen, best)
+
         if is_seen[to] { continue }
         handover = Handover { partition, from, to }
         price = cost(handover) else continue
@@ -101,8 +181,12 @@ pub fn Graph.handovers_of(self, from: BrokerId) -> List<Handover> {
 }
 
 fn trace_back(receiver: BrokerId, arrivals: Map<BrokerId, Handover>) -> List<Handover> {
+  claim is_traced(receiver, arrivals, result) and not arrivals.has(end_of(receiver, result))
+
   var chain = List<Handover>(), at = receiver
   while arrivals.get(at) is some(handover) {
+    invariant is_traced(receiver, arrivals, chain) and at == end_of(receiver, chain)
+
     chain.push(handover)
     at = handover.from
   }
