@@ -1,6 +1,6 @@
 // The controller: it finds a chain, and runs its handovers one at a time from the receiving end.
 // If one fails, it drops the rest of that chain and searches again from where things stand.
-import ./chains { Graph, Handover }
+import ./chains { Graph, Handover, fits }
 import ./failures { Failures }
 import ./layout { Layout, PartitionId }
 import ./packets { Packet }
@@ -35,6 +35,9 @@ pub type Controller {
   search_at: Duration? = 0s,                       // None once there's nothing left to try.
   actions: List<Action> = [],
 }
+  // Each handover of a chain fits when its turn comes, so the roster never refuses one.
+  claim fits(@layout, @roster.expected(), @roster.limit, @chain.items())
+  claim every method { Roster.begin never returned false }
 
 pub fn Controller.new(layout: read Layout, limit: Size) -> Controller {
   Controller { layout, roster: Roster(layout, limit) }
@@ -109,6 +112,8 @@ fn Controller.proceed(edit self, now: Duration) {
 }
 
 fn Controller.search(edit self, now: Duration) {
+  proved require @roster.handover is none
+
   graph = Graph(@layout, @roster.leaders(), @roster.limit)
   if graph.find_chain(handover => @failures.cost(handover, now)) is some(chain) {
     @actions.push(:log(:planned(chain)))

@@ -1,6 +1,6 @@
 // The controller's saved record of who leads each partition. Only this module begins a term, and
 // it keeps to the leader limit whatever handovers are asked of it.
-import ./chains { Handover }
+import ./chains { Handover, is_possible }
 import ./layout { BrokerId, Layout, PartitionId }
 import ./replica { Order, Status, Term }
 
@@ -61,17 +61,31 @@ fn Roster.led_by(self, broker: BrokerId) -> Int {
   @assignments.count(assignment => assignment.leader == broker)
 }
 
-pub fn Roster.leaders(self) -> List<BrokerId> { @assignments.map(assignment => assignment.leader) }
+pub fn Roster.leaders(self) -> List<BrokerId> {
+  claim result == @named()
+
+  @assignments.map(assignment => assignment.leader)
+}
+
+// The leader of each partition.
+pub spec fn Roster.named(self) -> [BrokerId] { @assignments.map(assignment => assignment.leader) }
+
+// The same, once any handover that's under way is complete.
+pub spec fn Roster.expected(self) -> [BrokerId] {
+  handover = @handover else return @named()
+  @named().with_item_at(handover.partition, handover.to)
+}
 
 // Returns false, and changes nothing, if the handover isn't allowed now.
 pub fn Roster.begin(edit self, layout: Layout, handover: Handover) -> Bool {
   claim @assignments == old @assignments
   claim @handover == if result { some(handover) } else { old @handover }
 
-  // The successor already has a copy.
-  claim if result {
-    layout.partitions[handover.partition].replicas.has(handover.to)
-  }
+  // It's allowed just if the successor already has a copy, and has room.
+  claim result
+    == (old @handover is none
+      and is_possible(layout, @named(), handover)
+      and @named().count_of(handover.to) < @limit)
 
   is_allowed = @handover is none
     and @assignments[handover.partition].leader == handover.from
@@ -95,6 +109,8 @@ pub fn Roster.order(self, partition: PartitionId) -> Order {
 
 // Completes the handover, if `status` says that its partition was released in the current term.
 pub fn Roster.complete(edit self, partition: PartitionId, status: Status) -> Bool {
+  claim @expected() == (old self).expected()
+
   handover = @handover else return false
   if handover.partition != partition { return false }
   if not @assignments[partition].pass_on(handover.to, status) { return false }
