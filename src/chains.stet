@@ -29,6 +29,35 @@ pub spec fn fits(layout: Layout, leaders: [BrokerId], limit: Int, chain: [Handov
     and fits(layout, leaders.with_item_at(first.partition, first.to), limit, chain[1..])
 }
 
+// Brokers can pass partitions along it, from `giver_of(chain)` to `chain[0].to`.
+pub spec fn is_chain(layout: Layout, leaders: [BrokerId], chain: [Handover]) -> Bool {
+  starts_at_receiver(chain) and every handover in chain { is_possible(layout, leaders, handover) }
+}
+
+// The broker that ends up with one partition fewer.
+pub spec fn giver_of(chain: [Handover]) -> BrokerId {
+  require chain.size > 0
+
+  chain[chain.size - 1].from
+}
+
+// The chain leads from a broker that's over the limit to one that has room.
+pub spec fn relieves(layout: Layout, leaders: [BrokerId], limit: Int, chain: [Handover]) -> Bool {
+  is_chain(layout, leaders, chain)
+    and leaders.count_of(chain[0].to) < limit < leaders.count_of(giver_of(chain))
+}
+
+// The chain makes the counts more even, and hands nothing to a broker that has no room for it.
+pub spec fn helps(layout: Layout, leaders: [BrokerId], limit: Int, chain: [Handover]) -> Bool {
+  is_chain(layout, leaders, chain)
+    and leaders.count_of(chain[0].to) < min(limit, leaders.count_of(giver_of(chain)) - 1)
+    and every handover in chain { leaders.count_of(handover.to) <= limit }
+}
+
+spec fn is_usable(chain: [Handover], cost: fn(Handover) -> Int?) -> Bool {
+  every handover in chain { cost(handover) is not none }
+}
+
 // Who leads what, at one moment.
 pub type Graph {
   pub readonly layout: read Layout,
@@ -67,14 +96,50 @@ fn Graph.can_pass_through(self, broker: BrokerId) -> Bool { @count(broker) <= @l
 // chooses among those between the same two brokers.
 pub fn Graph.find_chain(self, cost: fn(Handover) -> Int?) -> List<Handover>? {
   claim if result is some(chain) {
-    starts_at_receiver(chain) and fits(@layout, @leaders, @limit, chain)
+    helps(@layout, @leaders, @limit, chain)
+      and fits(@layout, @leaders, @limit, chain)
+      and is_usable(chain, cost)
+  }
+
+  // If any chain would help, it finds one, for a broker that's at least as busy.
+  claim every other: List<Handover> {
+    if helps(@layout, @leaders, @limit, other) and is_usable(other, cost) {
+      result is some(chain)
+        and @leaders.count_of(giver_of(chain)) >= @leaders.count_of(giver_of(other))
+    }
   }
 
   // The searches share their marks. A broker that was no use to a busier source can't help now.
   var is_seen = List.filled(@led.size, false)
-  sources = List.filled_by(@led.size, broker => BrokerId(broker))
-  for source in sources.sorted_by(broker => -@count(broker)) {
+  brokers = List.filled_by(@led.size, broker => BrokerId(broker))
+  spec unsorted = brokers
+  sources = brokers.sorted_by(broker => -@count(broker))
+  prove every broker in 0..@led.size { sources.has(unsorted[broker]) }
+  prove every source in sources { source < @led.size }
+  prove every other: List<Handover> {
+    if helps(@layout, @leaders, @limit, other) { sources.has(giver_of(other)) }
+  } by {
+    prove is_possible(@layout, @leaders, other[other.size - 1])
+    prove giver_of(other) < @led.size and unsorted[giver_of(other)] == giver_of(other)
+  }
+
+  prove every j in 0..sources.size {
+    every i in 0..j {
+      @leaders.count_of(sources[i]) >= @leaders.count_of(sources[j])
+    }
+  }
+
+  for done, source in sources {
+    invariant is_seen.size == @led.size and @is_explored(is_seen, [], cost)
+    invariant every later in sources[done..] { @has_no_receiver(is_seen, later) }
+    invariant every other: List<Handover> {
+      if helps(@layout, @leaders, @limit, other) and is_usable(other, cost) {
+        sources[done..].has(giver_of(other))
+      }
+    }
+
     if @chain_from(source, edit is_seen, cost) is some(chain) { return chain }
+    proof search_misses_nothing(self, is_seen, source, cost)
   }
 
   none
@@ -87,8 +152,16 @@ fn Graph.chain_from(
   edit is_seen: [Bool],
   cost: fn(Handover) -> Int?,
 ) -> List<Handover>? {
+  proved require @is_explored(is_seen, [], cost) and @has_no_receiver(is_seen, source)
   claim if result is some(chain) {
-    starts_at_receiver(chain) and fits(@layout, @leaders, @limit, chain)
+    helps(@layout, @leaders, @limit, chain)
+      and fits(@layout, @leaders, @limit, chain)
+      and is_usable(chain, cost)
+      and giver_of(chain) == source
+  } else {
+    is_seen.get(source) == true
+      and @is_explored(is_seen, [], cost)
+      and @has_no_receiver(is_seen, source)
   }
 
   if is_seen[source] { return none }
@@ -101,7 +174,8 @@ fn Graph.chain_from(
       broker < is_seen.size and is_seen[broker] and @is_on_the_way(source, arrivals, broker)
     }
 
-    invariant @leads_back_to(source, arrivals)
+    invariant @leads_back_to(source, arrivals, cost)
+    invariant @is_explored(is_seen, frontier, cost) and @has_no_receiver(is_seen, source)
 
     reached = @handovers_from(frontier, is_seen, cost)
     spec earlier = arrivals
@@ -118,12 +192,12 @@ fn Graph.chain_from(
       arrivals[broker] = handover
     }
 
-    prove @leads_back_to(source, arrivals)
+    prove @leads_back_to(source, arrivals, cost)
 
     receivers = reached.keys().filter(broker => @can_end_at(source, broker))
     if receivers.min_by(broker => @count(broker)) is some(receiver) {
       chain = trace_back(receiver, arrivals)
-      proof traced_chain_fits(self, source, arrivals, receiver, chain)
+      proof traced_chain_fits(self, source, arrivals, receiver, chain, cost)
       return chain
     }
 
@@ -148,17 +222,27 @@ fn Graph.handovers_from(
   is_seen: [Bool],
   cost: fn(Handover) -> Int?,
 ) -> Map<BrokerId, Handover> {
-  claim every to, handover in result { handover.to == to and @is_offer(givers, is_seen, handover) }
+  claim every to, handover in result {
+    handover.to == to and @is_offer(givers, is_seen, handover, cost)
+  }
+
+  claim every handover: Handover {
+    if givers.has(handover.from)
+        and is_possible(@layout, @leaders, handover)
+        and cost(handover) is not none {
+      is_seen.get(handover.to) == true or result.has(handover.to)
+    }
+  }
 
   var best = Map<BrokerId, (Int, Handover)>()
-  for from in givers {
-    invariant @are_offers(givers, is_seen, best)
+  for i, from in givers {
+    invariant @has_offers(best, givers, is_seen, cost, i, 0, 0)
 
-    for partition in @led[from] {
-      invariant @are_offers(givers, is_seen, best)
+    for j, partition in @led[from] {
+      invariant @has_offers(best, givers, is_seen, cost, i, j, 0)
 
-      for to in @layout.partitions[partition].replicas {
-        invariant @are_offers(givers, is_seen, best)
+      for k, to in @layout.partitions[partition].replicas {
+        invariant @has_offers(best, givers, is_seen, cost, i, j, k)
 
         if is_seen[to] { continue }
         handover = Handover { partition, from, to }

@@ -13,21 +13,113 @@ spec fn is_grouped(leaders: [BrokerId], led: [List<PartitionId>]) -> Bool {
 }
 
 // One of the givers could pass this partition to a broker that hasn't been seen.
-spec fn Graph.is_offer(self, givers: [BrokerId], is_seen: [Bool], handover: Handover) -> Bool {
+spec fn Graph.is_offer(
+  self,
+  givers: [BrokerId],
+  is_seen: [Bool],
+  handover: Handover,
+  cost: fn(Handover) -> Int?,
+) -> Bool {
   givers.has(handover.from)
     and is_seen.get(handover.to) == false
     and @leaders.get(handover.partition) == handover.from
     and @layout.partitions.get(handover.partition) is some(partition)
     and partition.replicas.has(handover.to)
+    and cost(handover) is not none
 }
 
-spec fn Graph.are_offers(
+// `best` has only offers, and has one for each broker that was met before the loops in
+// `handovers_from` got to this giver, partition and replica.
+spec fn Graph.has_offers(
   self,
+  best: Map<BrokerId, (Int, Handover)>,
   givers: [BrokerId],
   is_seen: [Bool],
-  best: Map<BrokerId, (Int, Handover)>,
+  cost: fn(Handover) -> Int?,
+  giver_at: Int,
+  partition_at: Int,
+  replica_at: Int,
 ) -> Bool {
-  every to, offer in best { offer.1.to == to and @is_offer(givers, is_seen, offer.1) }
+  (every to, offer in best {
+    offer.1.to == to and @is_offer(givers, is_seen, offer.1, cost)
+  })
+    and every i, from in givers {
+      if from < @led.size {
+        every j, partition in @led[from] {
+          if partition < @layout.partitions.size {
+            every k, to in @layout.partitions[partition].replicas {
+              if i < giver_at
+                  or (i == giver_at
+                    and (j < partition_at or (j == partition_at and k < replica_at))) {
+                is_seen.get(to) == true
+                  or best.has(to)
+                  or cost(Handover { partition, from, to }) is none
+              }
+            }
+          }
+        }
+      }
+    }
+}
+
+// Every usable handover from a broker that has been seen, apart from those that are waiting, goes
+// to another one, or to a broker that's over the limit.
+spec fn Graph.is_explored(
+  self,
+  is_seen: [Bool],
+  waiting: [BrokerId],
+  cost: fn(Handover) -> Int?,
+) -> Bool {
+  every handover: Handover {
+    if is_possible(@layout, @leaders, handover)
+        and cost(handover) is not none
+        and is_seen.get(handover.from) == true
+        and not waiting.has(handover.from) {
+      is_seen.get(handover.to) == true or @leaders.count_of(handover.to) > @limit
+    }
+  }
+}
+
+// No chain from this source could end at a broker that has been seen.
+spec fn Graph.has_no_receiver(self, is_seen: [Bool], source: BrokerId) -> Bool {
+  every broker, is_marked in is_seen {
+    if is_marked {
+      @leaders.count_of(broker) >= min(@limit, @leaders.count_of(source) - 1)
+    }
+  }
+}
+
+proof fn search_misses_nothing(
+  graph: Graph,
+  is_seen: [Bool],
+  source: BrokerId,
+  cost: fn(Handover) -> Int?,
+) {
+  require is_seen.get(source) == true, graph.is_explored(is_seen, [], cost)
+  require graph.has_no_receiver(is_seen, source)
+  claim every chain: List<Handover> {
+    if helps(graph.layout, graph.leaders, graph.limit, chain) and is_usable(chain, cost) {
+      giver_of(chain) != source
+    }
+  } by {
+    if giver_of(chain) == source { chain_stays_seen(graph, is_seen, chain, cost, 0) }
+  }
+}
+
+proof fn chain_stays_seen(
+  graph: Graph,
+  is_seen: [Bool],
+  chain: [Handover],
+  cost: fn(Handover) -> Int?,
+  at: Int,
+) {
+  require helps(graph.layout, graph.leaders, graph.limit, chain), is_usable(chain, cost)
+  require graph.is_explored(is_seen, [], cost), is_seen.get(giver_of(chain)) == true
+  require 0 <= at < chain.size
+  decreases chain.size - at
+  claim is_seen.get(chain[at].to) == true
+
+  if at + 1 < chain.size { chain_stays_seen(graph, is_seen, chain, cost, at + 1) }
 }
 
 // A chain from the source can go on from this broker.
@@ -40,9 +132,15 @@ spec fn Graph.is_on_the_way(
   broker == source or (arrivals.has(broker) and @leaders.count_of(broker) <= @limit)
 }
 
-spec fn Graph.leads_back_to(self, source: BrokerId, arrivals: Map<BrokerId, Handover>) -> Bool {
+spec fn Graph.leads_back_to(
+  self,
+  source: BrokerId,
+  arrivals: Map<BrokerId, Handover>,
+  cost: fn(Handover) -> Int?,
+) -> Bool {
   every to, handover in arrivals {
     handover.to == to
+      and cost(handover) is not none
       and is_possible(@layout, @leaders, handover)
       and @is_on_the_way(source, arrivals, handover.from)
   }
@@ -110,11 +208,14 @@ proof fn traced_chain_fits(
   arrivals: Map<BrokerId, Handover>,
   receiver: BrokerId,
   chain: [Handover],
+  cost: fn(Handover) -> Int?,
 ) {
-  require graph.leads_back_to(source, arrivals), not arrivals.has(source)
-  require arrivals.has(receiver), graph.leaders.count_of(receiver) < graph.limit
+  require graph.leads_back_to(source, arrivals, cost), not arrivals.has(source)
+  require arrivals.has(receiver)
+  require graph.leaders.count_of(receiver) < min(graph.limit, graph.leaders.count_of(source) - 1)
   require is_traced(receiver, arrivals, chain), not arrivals.has(end_of(receiver, chain))
-  claim starts_at_receiver(chain) and fits(graph.layout, graph.leaders, graph.limit, chain)
+  claim helps(graph.layout, graph.leaders, graph.limit, chain) and giver_of(chain) == source
+  claim fits(graph.layout, graph.leaders, graph.limit, chain) and is_usable(chain, cost)
 
   prove every i in 0..chain.size { arrivals.get(chain[i].to) == chain[i] }
   prove every j in 0..chain.size {
