@@ -1,6 +1,6 @@
 // The controller: it finds a chain, and runs its handovers one at a time from the receiving end.
 // If one fails, it drops the rest of that chain and searches again from where things stand.
-import ./chains { Graph, Handover, fits }
+import ./chains { Graph, Handover, fits, helps, relieves }
 import ./failures { Failures }
 import ./layout { Layout, PartitionId }
 import ./packets { Packet }
@@ -26,7 +26,7 @@ pub type Action = send(Packet) | log(Event)
 
 // A crash loses `chain` and the two times. The rest is on disk.
 pub type Controller {
-  layout: read Layout,
+  pub readonly layout: read Layout,
   pub readonly roster: Roster,
   pub readonly failures: Failures = Failures(),
   unanswered: Map<PartitionId, Duration> = Map(),  // New terms, and when each one began.
@@ -37,13 +37,43 @@ pub type Controller {
 }
   // Each handover of a chain fits when its turn comes, so the roster never refuses one.
   claim fits(@layout, @roster.expected(), @roster.limit, @chain.items())
+  claim every method {
+    identical(@layout, old @layout) and @roster.limit == old @roster.limit
+  }
   claim every method { Roster.begin never returned false }
+
+  // It only stops searching once it's settled, and even a restart doesn't unsettle it.
+  claim if @search_at is none { @is_settled() }
+  claim every method {
+    if (old self).is_settled() { @is_settled() }
+  }
+
+// No handover is under way or planned, and each chain that would help has a link that's given up.
+pub spec fn Controller.is_settled(self) -> Bool {
+  @roster.handover is none and @chain.size == 0 and every chain: List<Handover> {
+    if helps(@layout, @roster.named(), @roster.limit, chain) { @failures.blocks(chain) }
+  }
+}
+
+// That goes for chains through brokers that are over the limit too, though it never tries those.
+pub proof fn Controller.leaves_no_relief(self) {
+  require @is_settled()
+  claim every chain: List<Handover> {
+    if relieves(@layout, @roster.named(), @roster.limit, chain) { @failures.blocks(chain) }
+  } by {
+    size = chains.helpful_size(@roster.named(), @roster.limit, chain)
+    chains.start_of_relief_helps(@layout, @roster.named(), @roster.limit, chain)
+    prove @failures.blocks(chain[..size])
+  }
+}
 
 pub fn Controller.new(layout: read Layout, limit: Size) -> Controller {
   Controller { layout, roster: Roster(layout, limit) }
 }
 
 pub fn Controller.is_done(self, now: Duration) -> Bool {
+  claim if result { @is_settled() }
+
   @search_at is none and @unanswered.all((_, since) => now - since >= patience)
 }
 
@@ -112,7 +142,7 @@ fn Controller.proceed(edit self, now: Duration) {
 }
 
 fn Controller.search(edit self, now: Duration) {
-  proved require @roster.handover is none
+  proved require @roster.handover is none and @chain.size == 0
 
   graph = Graph(@layout, @roster.leaders(), @roster.limit)
   if graph.find_chain(handover => @failures.cost(handover, now)) is some(chain) {

@@ -50,8 +50,20 @@ pub fn Failures.is_given_up(self, link: Link) -> Bool {
   @streaks.get(link) is some(streak) and streak.is_final()
 }
 
+// One of the chain's links has been given up.
+pub spec fn Failures.blocks(self, chain: [Handover]) -> Bool {
+  any handover in chain { @is_given_up(link_of(handover)) }
+}
+
 // When the next resting link can be tried again.
 pub fn Failures.next_retry(self, now: Duration) -> Duration? {
+  // If there's none to wait for, every link that hasn't been given up can be used now.
+  claim if result is none {
+    every handover: Handover {
+      (@cost(handover, now) is none) == @is_given_up(link_of(handover))
+    }
+  }
+
   resting = @streaks.values().filter(streak => not streak.is_final() and now < streak.retry_at)
   resting.map(streak => streak.retry_at).min()
 }

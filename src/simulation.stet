@@ -2,7 +2,7 @@
 import random
 import ./audit { Audit }
 import ./broker { Broker, Timer }
-import ./chains { Handover }
+import ./chains { Handover, relieves }
 import ./controller { Controller }
 import ./failures { Failures }
 import ./layout { BrokerId, Layout, PartitionId }
@@ -73,9 +73,27 @@ type World {
   answers: List<Answer> = [],
   log: List<Entry> = [],
 }
+  claim identical(@controller.layout, @layout) and @controller.roster.limit == @settings.limit
+  claim every method {
+    identical(@layout, old @layout)
+      and @settings == old @settings
+      and if (old @controller).is_settled() { @controller.is_settled() }
+  }
 
 // Fails with an audit.Violation if the nodes break a rule.
-pub fn run(layout: Layout, settings: Settings) -> Outcome { World(layout, settings).run() }
+pub fn run(layout: Layout, settings: Settings) -> Outcome {
+  claim if succeeds { result.limit == settings.limit and result.is_final(layout) }
+
+  World(layout, settings).run()
+}
+
+// A broker is only left over the limit if each chain that would relieve it has a link that was
+// given up.
+spec fn Outcome.is_final(self, layout: Layout) -> Bool {
+  every chain: List<Handover> {
+    if relieves(layout, @leaders, @limit, chain) { @failures.blocks(chain) }
+  }
+}
 
 fn World.new(layout: read Layout, take settings: Settings) -> World {
   World {
@@ -90,6 +108,8 @@ fn World.new(layout: read Layout, take settings: Settings) -> World {
 }
 
 fn World.run(take self) -> Outcome {
+  claim if succeeds { result.limit == @settings.limit and result.is_final(@layout) }
+
   @schedule(warm_up, :tick)
   if @settings.writes_per_second > 0 and not @layout.partitions.is_empty() { @schedule(0s, :write) }
 
@@ -97,6 +117,7 @@ fn World.run(take self) -> Outcome {
   @is_writing = false
   @advance(cool_down)
   @audit.check_final_logs(@brokers)
+  proof @controller.leaves_no_relief()
 
   Outcome {
     limit: @settings.limit,

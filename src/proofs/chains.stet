@@ -226,3 +226,20 @@ proof fn traced_chain_fits(
 
   simple_chain_fits(graph.layout, graph.leaders, graph.limit, chain)
 }
+
+// How many of the chain's handovers it takes to get to the first giver that's over the limit.
+pub spec fn helpful_size(leaders: [BrokerId], limit: Int, chain: [Handover]) -> Int {
+  1 + (chain.find_where(handover => leaders.count_of(handover.from) > limit) else 0)
+}
+
+pub proof fn start_of_relief_helps(
+  layout: Layout,
+  leaders: [BrokerId],
+  limit: Int,
+  chain: [Handover],
+) {
+  require relieves(layout, leaders, limit, chain)
+
+  spec size = helpful_size(leaders, limit, chain)
+  claim 0 < size <= chain.size and helps(layout, leaders, limit, chain[..size])
+}
