@@ -258,6 +258,10 @@ fn Graph.handovers_from(
 
 // Every handover that this broker could make.
 pub fn Graph.handovers_of(self, from: BrokerId) -> List<Handover> {
+  claim every handover: Handover {
+    result.has(handover) == (handover.from == from and is_possible(@layout, @leaders, handover))
+  }
+
   @led[from].flat_map(partition => {
     peers = @layout.partitions[partition].replicas.filter(to => to != from)
     peers.map(to => Handover { partition, from, to })

@@ -1,5 +1,5 @@
 // Explains why a broker is still over its limit when the controller is done.
-import ./chains { Graph }
+import ./chains { Graph, Handover, is_possible }
 import ./failures { Failures, Link, link_of }
 import ./layout { BrokerId, Layout }
 
@@ -11,23 +11,71 @@ pub type Reason =
 
 pub data Stuck { broker: BrokerId, reason: Reason }
 
+// Nobody in the group has room, and nobody can pass a partition out of it.
+spec fn is_full(layout: Layout, leaders: [BrokerId], limit: Int, group: [BrokerId]) -> Bool {
+  (every member in group { leaders.count_of(member) >= limit }) and every handover: Handover {
+    if is_possible(layout, leaders, handover) and group.has(handover.from) {
+      group.has(handover.to)
+    }
+  }
+}
+
+spec fn Stuck.is_true(
+  self,
+  layout: Layout,
+  leaders: [BrokerId],
+  limit: Int,
+  failures: Failures,
+) -> Bool {
+  leaders.count_of(@broker) > limit and match @reason {
+    :no_room(group) => group.has(@broker) and is_full(layout, leaders, limit, group)
+    :given_up(links) => every link in links { failures.is_given_up(link) }
+  }
+}
+
 pub fn find(layout: Layout, leaders: [BrokerId], limit: Size, failures: Failures) -> List<Stuck> {
+  claim every stuck in result { stuck.is_true(layout, leaders, limit, failures) }
+  claim every broker in 0..layout.brokers.size {
+    if leaders.count_of(broker) > limit {
+      any stuck in result { stuck.broker == broker }
+    }
+  }
+
   graph = Graph(layout, leaders, limit)
   links = List.filled_by(layout.brokers.size, from => {
     Set.of(graph.handovers_of(from).map(link_of)).keys()
   })
 
+  prove every handover: Handover {
+    if is_possible(layout, leaders, handover) {
+      handover.from < links.size and links[handover.from].has(link_of(handover))
+    }
+  }
+
   var found = List<Stuck>()
   for broker in 0..layout.brokers.size {
+    invariant every stuck in found { stuck.is_true(layout, leaders, limit, failures) }
+    invariant every earlier in 0..broker {
+      if leaders.count_of(earlier) > limit {
+        any stuck in found { stuck.broker == earlier }
+      }
+    }
+
     if graph.count(broker) <= limit { continue }
     group = reach(links, broker, _ => true)
     reason: Reason = if group.all(member => graph.count(member) >= limit) {
-      :no_room(group.keys().sorted())
+      members = group.keys().sorted()
+      prove every member: BrokerId { members.has(member) == group.has(member) }
+      prove is_full(layout, leaders, limit, members)
+      :no_room(members)
     } else {
       near = reach(links, broker, link => not failures.is_given_up(link))
-      :given_up(near.keys().flat_map(from => links[from].filter(link => not near.has(link.to))))
+      exits = near.keys().flat_map(from => links[from].filter(link => not near.has(link.to)))
+      prove every link in exits { failures.is_given_up(link) }
+      :given_up(exits)
     }
 
+    prove Stuck { broker, reason }.is_true(layout, leaders, limit, failures)
     found.push(Stuck { broker, reason })
   }
 
@@ -36,9 +84,24 @@ pub fn find(layout: Layout, leaders: [BrokerId], limit: Size, failures: Failures
 
 // The source, and each broker that a chain of open links leads to from there.
 fn reach(links: [List<Link>], source: BrokerId, is_open: fn(Link) -> Bool) -> Set<BrokerId> {
+  claim result.has(source)
+  claim every broker in result { is_followed(links, broker, result, is_open) }
+
   var reached = Set.of([source]), waiting: List<BrokerId> = [source]
   while waiting.pop() is some(from) {
-    for link in links[from] {
+    invariant reached.has(source)
+    invariant every broker in reached {
+      waiting.has(broker) or is_followed(links, broker, reached, is_open)
+    }
+
+    for done, link in links[from] {
+      invariant reached.has(source)
+      invariant every broker in reached {
+        broker == from or waiting.has(broker) or is_followed(links, broker, reached, is_open)
+      }
+
+      invariant every tried in links[from][..done] { reached.has(tried.to) or not is_open(tried) }
+
       if reached.has(link.to) or not is_open(link) { continue }
       reached.add(link.to)
       waiting.push(link.to)
@@ -46,4 +109,13 @@ fn reach(links: [List<Link>], source: BrokerId, is_open: fn(Link) -> Bool) -> Se
   }
 
   reached
+}
+
+spec fn is_followed(
+  links: [List<Link>],
+  from: BrokerId,
+  reached: Set<BrokerId>,
+  is_open: fn(Link) -> Bool,
+) -> Bool {
+  from < links.size and every link in links[from] { reached.has(link.to) or not is_open(link) }
 }
