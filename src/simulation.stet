@@ -1,9 +1,10 @@
 // Runs the controller, the brokers and their clients in simulated time.
 import random
 import ./audit { Audit }
-import ./broker { Broker, Timer }
+import ./broker { Timer }
 import ./chains { Handover, relieves }
-import ./controller { Controller }
+import ./cluster { Cluster }
+import ./controller
 import ./failures { Failures }
 import ./layout { BrokerId, Layout, PartitionId }
 import ./network { Network, Percent }
@@ -62,8 +63,7 @@ type World {
   layout: read Layout,
   settings: Settings,
   rng: random.Rng,
-  controller: Controller,
-  brokers: List<Broker>,
+  cluster: Cluster,
   audit: Audit,
   down: Set<Node>,
   now: Duration = 0s,
@@ -73,11 +73,12 @@ type World {
   answers: List<Answer> = [],
   log: List<Entry> = [],
 }
-  claim identical(@controller.layout, @layout) and @controller.roster.limit == @settings.limit
+  claim identical(@cluster.controller.layout, @layout)
+    and @cluster.controller.roster.limit == @settings.limit
   claim every method {
     identical(@layout, old @layout)
       and @settings == old @settings
-      and if (old @controller).is_settled() { @controller.is_settled() }
+      and if (old @cluster.controller).is_settled() { @cluster.controller.is_settled() }
   }
 
 // Fails with an audit.Violation if the nodes break a rule.
@@ -100,8 +101,7 @@ fn World.new(layout: read Layout, take settings: Settings) -> World {
     layout,
     settings,
     rng: random.stream(settings.seed, 1),
-    controller: Controller(layout, settings.limit),
-    brokers: broker.start_all(layout),
+    cluster: Cluster(layout, settings.limit),
     audit: Audit(layout, settings.limit),
     down: Set.of(settings.down.map(id => Node.broker(id))),
   }
@@ -113,16 +113,16 @@ fn World.run(take self) -> Outcome {
   @schedule(warm_up, :tick)
   if @settings.writes_per_second > 0 and not @layout.partitions.is_empty() { @schedule(0s, :write) }
 
-  while not @controller.is_done(@now) { @advance(controller.tick_interval) }
+  while not @cluster.controller.is_done(@now) { @advance(controller.tick_interval) }
   @is_writing = false
   @advance(cool_down)
-  @audit.check_final_logs(@brokers)
-  proof @controller.leaves_no_relief()
+  @audit.check_final_logs(@cluster.brokers)
+  proof @cluster.controller.leaves_no_relief()
 
   Outcome {
     limit: @settings.limit,
-    leaders: @controller.roster.leaders(),
-    failures: @controller.failures,
+    leaders: @cluster.controller.roster.leaders(),
+    failures: @cluster.controller.failures,
     still_paused: @audit.still_paused(),
     answers: @answers,
     log: @log,
@@ -149,11 +149,11 @@ fn World.perform(edit self, task: Task) {
   match task {
     :deliver(packet) => if not @down.has(packet.to) { @deliver(packet) }
     :wake(id, timer) => {
-      @act_for_broker(id, @brokers[id].wake(timer))
+      @act_for_broker(id, @cluster.wake_broker(id, timer))
       @observe(id, timer.partition)
     }
     :tick => {
-      if not @down.has(:controller) { @act_for_controller(@controller.tick(@now)) }
+      if not @down.has(:controller) { @act_for_controller(@cluster.tick_controller(@now)) }
       @schedule(controller.tick_interval, :tick)
     }
     :write => if @is_writing { @start_write() }
@@ -165,10 +165,10 @@ fn World.perform(edit self, task: Task) {
 fn World.deliver(edit self, packet: Packet) {
   match packet.to {
     :broker(id) => {
-      @act_for_broker(id, @brokers[id].receive(packet))
+      @act_for_broker(id, @cluster.deliver_to_broker(id, packet))
       @observe(id, packet.partition)
     }
-    :controller => @act_for_controller(@controller.receive(packet, @now))
+    :controller => @act_for_controller(@cluster.deliver_to_controller(packet, @now))
     :client => match packet.message {
       :acknowledged(write) => @answers[write] = :acknowledged
       :refused(write) => @answers[write] = :refused
@@ -180,7 +180,7 @@ fn World.deliver(edit self, packet: Packet) {
 // Clients write evenly to all partitions, and always know whom the controller has named as leader.
 fn World.start_write(edit self) {
   partition = PartitionId(@rng.below(@layout.partitions.size))
-  leader = @controller.roster.assignments[partition].leader
+  leader = @cluster.controller.roster.assignments[partition].leader
   @send(Packet { from: :client, to: :broker(leader), partition, message: :write(@answers.size) })
   @answers.push(:unanswered)
 
@@ -235,10 +235,10 @@ fn World.restart(edit self, node: Node) {
   _ = @down.swap_remove(node)
   @record(:restarted(node))
   match node {
-    :controller => @controller.restart(@now)
+    :controller => @cluster.restart_controller(@now)
     :broker(id) => {
-      @act_for_broker(id, @brokers[id].restart())
-      for partition in @brokers[id].replicas.keys() { @observe(id, partition) }
+      @act_for_broker(id, @cluster.restart_broker(id))
+      for partition in @cluster.brokers[id].replicas.keys() { @observe(id, partition) }
     }
     :client => panic("clients don't crash")
   }
@@ -249,7 +249,7 @@ fn World.random_time(edit self, low: Duration, high: Duration) -> Duration {
 }
 
 fn World.observe(edit self, id: BrokerId, partition: PartitionId) {
-  if @audit.observe(@brokers, id, partition, @now) is some(pause) {
+  if @audit.observe(@cluster.brokers, id, partition, @now) is some(pause) {
     @record(:resumed(partition, id, pause))
   }
 }
