@@ -1,6 +1,7 @@
 // A broker: it passes each packet to the right replica, and decides what to send and when.
 import ./layout { BrokerId, Layout, PartitionId }
 import ./packets { Message, Node, Packet }
+import ./protocol { broker_may_send, heard_about, is_replica_step }
 import ./replica { Replica, Term }
 
 // How long a leader waits for its successor. Only the end of that time is a pause.
@@ -16,10 +17,43 @@ pub data Timer { partition: PartitionId, alarm: Alarm }
 pub type Action = send(Packet) | set_timer(Duration, Timer)
 
 pub type Broker {
-  id: BrokerId,
+  pub readonly id: BrokerId,
   pub readonly replicas: Map<PartitionId, Replica> = Map(),
   repairing: Set<PartitionId> = Set(),  // Those that have a repair timer set.
   actions: List<Action> = [],
+}
+  claim @may_take(@actions)
+
+  // It never gains or loses a copy.
+  claim every method except [replica] {
+    @id == old @id and every partition: PartitionId {
+      @replicas.has(partition) == (old @replicas).has(partition)
+    }
+  }
+
+// Each packet that it sends tells the truth about one of its replicas.
+pub spec fn Broker.may_take(self, actions: [Action]) -> Bool {
+  every action in actions {
+    if action is :send(packet) {
+      @replicas.get(packet.partition) is some(replica) and broker_may_send(@id, replica, packet)
+    }
+  }
+}
+
+// Each replica has taken a step that the protocol allows.
+pub spec fn Broker.follows(self, before: Broker, heard: Packet?) -> Bool {
+  every partition, was in before.replicas {
+    @replicas.get(partition) is some(replica)
+      and is_replica_step(was, replica, heard_about(partition, heard))
+  }
+}
+
+// Nothing has changed, except that a leader may have acknowledged more of this partition's writes.
+spec fn Broker.only_acknowledges(self, before: Broker, partition: PartitionId) -> Bool {
+  every other, was in before.replicas {
+    @replicas.get(other) is some(replica)
+      and if other == partition { replica.only_acknowledges(was) } else { identical(replica, was) }
+  }
 }
 
 pub fn start_all(layout: Layout) -> List<Broker> {
@@ -39,6 +73,8 @@ pub fn Broker.replica(self, partition: PartitionId) -> edit Replica {
 }
 
 pub fn Broker.receive(edit self, packet: Packet) -> List<Action> {
+  claim @follows(old self, packet) and @may_take(result)
+
   partition = packet.partition
   match packet.message {
     :write(write) => if @replica(partition).write(write) {
@@ -62,6 +98,8 @@ pub fn Broker.receive(edit self, packet: Packet) -> List<Action> {
 }
 
 pub fn Broker.wake(edit self, timer: Timer) -> List<Action> {
+  claim @follows(old self, none) and @may_take(result)
+
   partition = timer.partition
   match timer.alarm {
     :repair => {
@@ -78,8 +116,16 @@ pub fn Broker.wake(edit self, timer: Timer) -> List<Action> {
 }
 
 pub fn Broker.restart(edit self) -> List<Action> {
+  claim @follows(old self, none) and @may_take(result)
+
   @repairing.clear()
-  for partition in @replicas.keys() {
+  partitions = @replicas.keys()
+  for done, partition in partitions {
+    invariant @follows(old self, none)
+    invariant every later in partitions[done..] {
+      identical(@replicas.get(later), (old @replicas).get(later))
+    }
+
     @replica(partition).restart()
     @replicate(partition)
   }
@@ -88,6 +134,13 @@ pub fn Broker.restart(edit self) -> List<Action> {
 }
 
 fn Broker.follow_order(edit self, partition: PartitionId, order: replica.Order) {
+  claim @follows(old self, Packet {
+    from: :controller,
+    to: :broker(@id),
+    partition,
+    message: :order(order),
+  })
+
   before = @replica(partition).status()
   @replica(partition).obey(order)
   after = @replica(partition).status()
@@ -107,6 +160,13 @@ fn Broker.follow_order(edit self, partition: PartitionId, order: replica.Order) 
 }
 
 fn Broker.hear_from(edit self, partition: PartitionId, peer: BrokerId, size: Size) {
+  claim @follows(old self, Packet {
+    from: :broker(peer),
+    to: :broker(@id),
+    partition,
+    message: :holds(size),
+  })
+
   is_news = @replica(partition).confirm(peer, size)
   @acknowledge(partition)
 
@@ -120,6 +180,8 @@ fn Broker.hear_from(edit self, partition: PartitionId, peer: BrokerId, size: Siz
 
 // Sends the followers what they lack, and sets a timer to do that again in case it's lost.
 fn Broker.replicate(edit self, partition: PartitionId) {
+  claim @only_acknowledges(old self, partition)
+
   @acknowledge(partition)
   behind = @replica(partition).peers_behind()
   for peer in behind { @send_append(partition, peer) }
@@ -131,6 +193,8 @@ fn Broker.replicate(edit self, partition: PartitionId) {
 }
 
 fn Broker.acknowledge(edit self, partition: PartitionId) {
+  claim @only_acknowledges(old self, partition)
+
   writes = @replica(partition).acknowledge()
   for write in writes { @send(:client, partition, :acknowledged(write)) }
 }
@@ -144,5 +208,7 @@ fn Broker.report(edit self, partition: PartitionId) {
 }
 
 fn Broker.send(edit self, to: Node, partition: PartitionId, take message: Message) {
+  proved require @may_take([:send(Packet { from: :broker(@id), to, partition, message })])
+
   @actions.push(:send(Packet { from: :broker(@id), to, partition, message }))
 }

@@ -3,6 +3,7 @@
 // A leader only ever adds to its log, so each follower's log is the start of the leader's, and its
 // size says exactly which writes it holds. Nothing has to be compared or cut off.
 import ./layout { BrokerId }
+import ./protocol { has_heard_from_majority }
 
 pub type Term = Size
 pub type WriteId = Size
@@ -51,6 +52,7 @@ pub type Replica {
   pub readonly acknowledged: Size = 0,  // How much of the log is known to be acknowledged.
   pub readonly held: Map<BrokerId, Size> = Map(),  // How much each peer has said that it holds.
 }
+  claim @acknowledged <= @log.size
 
 pub fn Replica.new(take peers: List<BrokerId>, is_leader: Bool) -> Replica {
   Replica { peers, role: if is_leader { :serving } else { :follower } }
@@ -112,12 +114,27 @@ pub fn Replica.peers_behind(self) -> List<BrokerId> {
 
 // Returns the writes that a leader can now acknowledge, because a majority holds them.
 pub fn Replica.acknowledge(edit self) -> List<WriteId> {
+  claim @only_acknowledges(old self)
+  claim result == @log[old @acknowledged..@acknowledged]
+
   first = @acknowledged
   while @role.leads() and @acknowledged < @log.size and @majority_holds(@acknowledged + 1) {
     @acknowledged += 1
   }
 
   copy @log[first..@acknowledged]
+}
+
+// Nothing has changed, except that a leader may have acknowledged more, on a majority's word.
+pub spec fn Replica.only_acknowledges(self, before: Replica) -> Bool {
+  @peers == before.peers
+    and @status() == before.status()
+    and @log == before.log
+    and identical(@held, before.held)
+    and (@acknowledged == before.acknowledged
+      or (@acknowledged > before.acknowledged
+        and @role.leads()
+        and has_heard_from_majority(self, @acknowledged)))
 }
 
 fn Replica.majority_holds(self, size: Size) -> Bool {
