@@ -4,6 +4,7 @@ import ./chains { Graph, Handover, fits, helps, relieves }
 import ./failures { Failures }
 import ./layout { Layout, PartitionId }
 import ./packets { Packet }
+import ./protocol { Record, controller_may_send, heard_about, is_record_step }
 import ./replica { Obstacle, Status, Term }
 import ./roster { Roster }
 
@@ -35,6 +36,8 @@ pub type Controller {
   search_at: Duration? = 0s,                       // None once there's nothing left to try.
   actions: List<Action> = [],
 }
+  claim @may_take(@actions)
+
   // Each handover of a chain fits when its turn comes, so the roster never refuses one.
   claim fits(@layout, @roster.expected(), @roster.limit, @chain.items())
   claim every method {
@@ -47,6 +50,32 @@ pub type Controller {
   claim every method {
     if (old self).is_settled() { @is_settled() }
   }
+
+pub spec fn Controller.record(self, partition: PartitionId) -> Record {
+  Record {
+    assignment: @roster.assignments.get(partition) else roster.Assignment(0),
+    is_handing_over: @roster.handover?.partition == partition,
+    is_unanswered: @unanswered.has(partition),
+  }
+}
+
+// Each packet that it sends is an order that its records allow.
+pub spec fn Controller.may_take(self, actions: [Action]) -> Bool {
+  every action in actions {
+    if action is :send(packet) {
+      packet.partition < @roster.assignments.size
+        and controller_may_send(@record(packet.partition), packet)
+    }
+  }
+}
+
+// Each partition's record has taken a step that the protocol allows.
+pub spec fn Controller.follows(self, before: Controller, heard: Packet?) -> Bool {
+  @roster.assignments.size == before.roster.assignments.size
+    and every partition in 0..@roster.assignments.size {
+      is_record_step(before.record(partition), @record(partition), heard_about(partition, heard))
+    }
+}
 
 // No handover is under way or planned, and each chain that would help has a link that's given up.
 pub spec fn Controller.is_settled(self) -> Bool {
@@ -78,6 +107,8 @@ pub fn Controller.is_done(self, now: Duration) -> Bool {
 }
 
 pub fn Controller.tick(edit self, now: Duration) -> List<Action> {
+  claim @follows(old self, none) and @may_take(result)
+
   for partition in @unanswered.keys() { @send_order(partition) }
   if @roster.handover is some(handover) {
     if now >= @deadline {
@@ -92,6 +123,8 @@ pub fn Controller.tick(edit self, now: Duration) -> List<Action> {
 }
 
 pub fn Controller.receive(edit self, packet: Packet, now: Duration) -> List<Action> {
+  claim @follows(old self, packet) and @may_take(result)
+
   :status(status) = packet.message else panic("only a status is sent to the controller")
   if status.term != @roster.assignments[packet.partition].term { return [] }
   _ = @unanswered.swap_remove(packet.partition)
@@ -105,6 +138,8 @@ pub fn Controller.receive(edit self, packet: Packet, now: Duration) -> List<Acti
 
 // A handover that had begun carries on, since its leader may have released the partition already.
 pub fn Controller.restart(edit self, now: Duration) {
+  claim @follows(old self, none)
+
   @chain.clear()
   @deadline = now + answer_time
   @search_at = now

@@ -1,8 +1,9 @@
-// What one step of a node may do to a partition, and what the node may then say. broker.stet is
-// proved to keep to this.
+// What one step of a node may do to a partition, and what the node may then say. broker.stet and
+// controller.stet are proved to keep to this.
 import ./layout { BrokerId, PartitionId }
 import ./packets { Packet }
 import ./replica { Append, Replica, WriteId, max_tail }
+import ./roster { Assignment }
 
 pub spec fn heard_about(partition: PartitionId, heard: Packet?) -> Packet? {
   if heard?.partition == partition { heard } else { none }
@@ -91,6 +92,40 @@ pub spec fn broker_may_send(id: BrokerId, replica: Replica, packet: Packet) -> B
     :refused(_) => true
     :write(_) | :order(_) => false
   }
+}
+
+// What the controller has on record about one partition.
+pub spec data Record { assignment: Assignment, is_handing_over: Bool, is_unanswered: Bool }
+
+// The controller's step. A handover only ends with a new term, which goes to the same leader unless
+// that has released the partition. The term is unanswered until a broker says that it's in it.
+pub spec fn is_record_step(before: Record, after: Record, heard: Packet?) -> Bool {
+  term = before.assignment.term
+  leader = after.assignment.leader
+  if after.assignment.term == term {
+    identical(after.assignment, before.assignment)
+      and (after.is_handing_over or not before.is_handing_over)
+      and (after.is_unanswered == before.is_unanswered
+        or (not after.is_unanswered
+          and heard?.message is some(:status(status))
+          and status.term == term))
+  } else {
+    after.assignment.history == before.assignment.history + [leader]
+      and after.is_unanswered
+      and (leader == before.assignment.leader
+        or (heard?.message is some(:status(status))
+          and status.term == term
+          and status.role == :released(leader)))
+  }
+}
+
+// An order goes to the leader of its term, and only names a successor for a handover that's on
+// record.
+pub spec fn controller_may_send(record: Record, packet: Packet) -> Bool {
+  packet.message is :order(order)
+    and packet.to is :broker(id)
+    and record.assignment.history.get(order.term) == id
+    and (order.successor is none or order.term < record.assignment.term or record.is_handing_over)
 }
 
 pub spec fn is_prefix(part: [Size], whole: [Size]) -> Bool {

@@ -4,20 +4,31 @@ import ./chains { Handover, is_possible }
 import ./layout { BrokerId, Layout, PartitionId }
 import ./replica { Order, Status, Term }
 
-pub type Assignment { pub readonly term: Term, pub readonly leader: BrokerId }
+pub type Assignment {
+  pub readonly term: Term,
+  pub readonly leader: BrokerId,
+  pub readonly history: ProofOnly<List<BrokerId>>,  // The leader of each term. Term 0 isn't used.
+}
+  claim @history.size == @term + 1 and @history[@term] == @leader
 
-pub fn Assignment.new(leader: BrokerId) -> Assignment { Assignment { term: 1, leader } }
+pub fn Assignment.new(leader: BrokerId) -> Assignment {
+  Assignment { term: 1, leader, history: proof_only([leader, leader]) }
+}
 
 // Begins the next term with the successor, if this term's leader has released the partition to it.
 pub fn Assignment.pass_on(edit self, successor: BrokerId, status: Status) -> Bool {
   if status != Status { term: @term, role: :released(successor) } { return false }
   @term += 1
   @leader = successor
+  @history = proof_only(@history + [successor])
   true
 }
 
 // Begins the next term with the same leader. That voids a release that's still on its way here.
-pub fn Assignment.renew(edit self) { @term += 1 }
+pub fn Assignment.renew(edit self) {
+  @term += 1
+  @history = proof_only(@history + [@leader])
+}
 
 // A partition counts against its old leader until the handover is complete, so there's always room
 // to call one off.
