@@ -2,7 +2,7 @@
 import ./layout { BrokerId, Layout, PartitionId }
 import ./packets { Message, Node, Packet }
 import ./protocol { broker_may_send, heard_about, is_replica_step }
-import ./replica { Replica, Term }
+import ./replica { Replica, Role, Term }
 
 // How long a leader waits for its successor. Only the end of that time is a pause.
 pub const handover_time = 60ms
@@ -15,6 +15,18 @@ pub data Timer { partition: PartitionId, alarm: Alarm }
 
 // What a broker asks of the machine that it runs on. A crash cancels its timers.
 pub type Action = send(Packet) | set_timer(Duration, Timer)
+
+pub spec fn packets_in(actions: [Action]) -> [Packet] {
+  claim every packet in result {
+    any action in actions { action is :send(sent) and sent == packet }
+  }
+
+  claim every action in actions {
+    if action is :send(packet) { result.has(packet) }
+  }
+
+  actions.filter_map(action => if action is :send(packet) { some(packet) } else { none })
+}
 
 pub type Broker {
   pub readonly id: BrokerId,
@@ -56,10 +68,61 @@ spec fn Broker.only_acknowledges(self, before: Broker, partition: PartitionId) -
   }
 }
 
+// Each broker has just the copies that the layout gives it, and knows who has the others.
+pub spec fn is_laid_out(layout: Layout, brokers: [Broker]) -> Bool {
+  has_only_copies(layout, brokers) and every index, partition in layout.partitions {
+    has_copies(brokers, index, partition.replicas)
+  }
+}
+
+spec fn has_only_copies(layout: Layout, brokers: [Broker]) -> Bool {
+  every id, broker in brokers {
+    broker.id == id and every index, replica in broker.replicas {
+      layout.partitions.get(index) is some(partition)
+        and partition.replicas.has(broker.id)
+        and replica.peers == partition.replicas.filter(other => other != id)
+    }
+  }
+}
+
+spec fn has_copies(brokers: [Broker], partition: PartitionId, ids: [BrokerId]) -> Bool {
+  every id in ids { id < brokers.size and brokers[id].replicas.has(partition) }
+}
+
+pub spec fn are_new(layout: Layout, brokers: [Broker]) -> Bool {
+  every id, broker in brokers {
+    every index, replica in broker.replicas {
+      replica.term == 1
+        and replica.log.size == 0
+        and replica.held.size == 0
+        and replica.role
+          == if layout.partitions.get(index)?.first_leader == id {
+            Role.serving
+          } else {
+            Role.follower
+          }
+    }
+  }
+}
+
 pub fn start_all(layout: Layout) -> List<Broker> {
+  claim is_laid_out(layout, result) and are_new(layout, result)
+
   var brokers = List.filled_by(layout.brokers.size, id => Broker { id })
   for index, partition in layout.partitions {
-    for id in partition.replicas {
+    invariant has_only_copies(layout, brokers) and are_new(layout, brokers)
+    invariant every earlier in 0..index {
+      has_copies(brokers, earlier, layout.partitions[earlier].replicas)
+    }
+
+    for done, id in partition.replicas {
+      invariant has_only_copies(layout, brokers) and are_new(layout, brokers)
+      invariant every earlier in 0..index {
+        has_copies(brokers, earlier, layout.partitions[earlier].replicas)
+      }
+
+      invariant has_copies(brokers, index, partition.replicas[..done])
+
       peers = partition.replicas.filter(other => other != id)
       brokers[id].replicas[index] = Replica(peers, is_leader: id == partition.first_leader)
     }

@@ -1,26 +1,113 @@
 // The controller and the brokers together. Each method is one step of one node, and a run changes
-// them in no other way.
+// them in no other way. The claims hold for steps in any order: a packet that has been sent can
+// arrive at any time, any number of times or never, and any timer or restart can come at any time.
+part proofs/cluster
+
 import ./broker { Broker, Timer }
 import ./controller { Controller }
-import ./layout { BrokerId, Layout }
+import ./layout { BrokerId, Layout, PartitionId }
 import ./packets { Packet }
+import ./protocol { heard_about, is_prefix }
+import ./replica { Replica, max_tail }
+import ./safety { Group }
 
-pub type Cluster { pub readonly controller: Controller, pub readonly brokers: List<Broker> }
+pub type Cluster {
+  pub readonly controller: Controller,
+  pub readonly brokers: List<Broker>,
+  pub readonly sent: ProofOnly<List<Packet>> = proof_only([]),  // All that any node has ever sent.
+}
+  // The lemmas below say what this means for users.
+  claim is_sound(@controller, @brokers, @sent)
+
+  // The past is never rewritten.
+  claim every method { (old @sent).is_prefix_of(@sent) }
+  claim every method {
+    identical(@controller.layout, old @controller.layout)
+      and @controller.roster.limit == old @controller.roster.limit
+      and every partition, was in old @controller.roster.assignments {
+        @controller.roster.assignments.get(partition) is some(now)
+          and is_prefix(was.history, now.history)
+      }
+  }
+
+// Broker `id`'s copy of the partition. One that has none counts as an idle follower.
+pub spec fn Cluster.replica(self, id: BrokerId, partition: PartitionId) -> Replica {
+  @brokers.get(id)?.replicas.get(partition) else replica.idle()
+}
+
+// Clients may write anything anywhere. Every other packet comes from a node.
+pub spec fn Cluster.may_arrive(self, packet: Packet) -> Bool {
+  packet.message is :write(_) or @sent.has(packet)
+}
+
+// A broker that leads holds every write that has ever been acknowledged.
+pub proof fn Cluster.loses_no_write(self, id: BrokerId, packet: Packet) {
+  require @sent.has(packet), @replica(id, packet.partition).role.leads()
+  claim if packet.message is :acknowledged(write) { @replica(id, packet.partition).log.has(write) }
+
+  replica_is_sound(self, id, packet.partition)
+}
+
+// Only the broker that was named for a term ever leads in it, and no two brokers lead at once.
+pub proof fn Cluster.has_one_leader(self, id: BrokerId, partition: PartitionId) {
+  require @replica(id, partition).role.leads()
+  claim @controller.roster.assignments.get(partition) is some(assignment)
+    and assignment.history.get(@replica(id, partition).term) == id
+    and assignment.leader == id
+
+  replica_is_sound(self, id, partition)
+}
+
+// Only a broker that the layout gave a copy leads, and it only pauses for a successor that has at
+// most one message's worth left to copy.
+pub proof fn Cluster.moves_no_bulk(self, id: BrokerId, partition: PartitionId) {
+  require @replica(id, partition).role.leads()
+  claim @controller.layout.partitions.get(partition) is some(listed) and listed.replicas.has(id)
+  claim if @replica(id, partition).role is :paused(successor) {
+    @replica(id, partition).log.size - @replica(successor, partition).log.size <= max_tail
+  }
+
+  replica_is_sound(self, id, partition)
+}
 
 pub fn Cluster.new(layout: read Layout, limit: Size) -> Cluster {
-  Cluster { controller: Controller(layout, limit), brokers: broker.start_all(layout) }
+  claim identical(result.controller.layout, layout) and result.controller.roster.limit == limit
+
+  first_controller = Controller(layout, limit)
+  brokers = broker.start_all(layout)
+  proof start_is_sound(first_controller, brokers)
+  Cluster { controller: first_controller, brokers }
 }
 
 pub fn Cluster.deliver_to_broker(edit self, id: BrokerId, packet: Packet) -> List<broker.Action> {
-  @brokers[id].receive(packet)
+  proved require @may_arrive(packet) and packet.to == :broker(id)
+  claim @sent == old @sent + broker.packets_in(result)
+
+  spec before = self
+  actions = @brokers[id].receive(packet)
+  @sent = proof_only(@sent + broker.packets_in(actions))
+  proof broker_keeps_sound(before, @brokers, id, packet, actions)
+  actions
 }
 
 pub fn Cluster.wake_broker(edit self, id: BrokerId, timer: Timer) -> List<broker.Action> {
-  @brokers[id].wake(timer)
+  claim @sent == old @sent + broker.packets_in(result)
+
+  spec before = self
+  actions = @brokers[id].wake(timer)
+  @sent = proof_only(@sent + broker.packets_in(actions))
+  proof broker_keeps_sound(before, @brokers, id, none, actions)
+  actions
 }
 
 pub fn Cluster.restart_broker(edit self, id: BrokerId) -> List<broker.Action> {
-  @brokers[id].restart()
+  claim @sent == old @sent + broker.packets_in(result)
+
+  spec before = self
+  actions = @brokers[id].restart()
+  @sent = proof_only(@sent + broker.packets_in(actions))
+  proof broker_keeps_sound(before, @brokers, id, none, actions)
+  actions
 }
 
 pub fn Cluster.deliver_to_controller(
@@ -28,11 +115,30 @@ pub fn Cluster.deliver_to_controller(
   packet: Packet,
   now: Duration,
 ) -> List<controller.Action> {
-  @controller.receive(packet, now)
+  proved require @may_arrive(packet)
+  claim @sent == old @sent + controller.packets_in(result)
+
+  spec before = self
+  actions = @controller.receive(packet, now)
+  @sent = proof_only(@sent + controller.packets_in(actions))
+  proof controller_keeps_sound(before, @controller, packet, actions)
+  actions
 }
 
 pub fn Cluster.tick_controller(edit self, now: Duration) -> List<controller.Action> {
-  @controller.tick(now)
+  claim @sent == old @sent + controller.packets_in(result)
+
+  spec before = self
+  actions = @controller.tick(now)
+  @sent = proof_only(@sent + controller.packets_in(actions))
+  proof controller_keeps_sound(before, @controller, none, actions)
+  actions
 }
 
-pub fn Cluster.restart_controller(edit self, now: Duration) { @controller.restart(now) }
+pub fn Cluster.restart_controller(edit self, now: Duration) {
+  claim @sent == old @sent
+
+  spec before = self
+  @controller.restart(now)
+  proof controller_keeps_sound(before, @controller, none, [])
+}

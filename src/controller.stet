@@ -25,6 +25,18 @@ pub type Event =
 
 pub type Action = send(Packet) | log(Event)
 
+pub spec fn packets_in(actions: [Action]) -> [Packet] {
+  claim every packet in result {
+    any action in actions { action is :send(sent) and sent == packet }
+  }
+
+  claim every action in actions {
+    if action is :send(packet) { result.has(packet) }
+  }
+
+  actions.filter_map(action => if action is :send(packet) { some(packet) } else { none })
+}
+
 // A crash loses `chain` and the two times. The rest is on disk.
 pub type Controller {
   pub readonly layout: read Layout,
@@ -96,7 +108,19 @@ pub proof fn Controller.leaves_no_relief(self) {
   }
 }
 
+pub spec fn Controller.is_new(self) -> Bool {
+  @roster.handover is none
+    and @unanswered.size == 0
+    and @roster.assignments.size == @layout.partitions.size
+    and every partition, assignment in @roster.assignments {
+      leader = @layout.partitions[partition].first_leader
+      assignment.history == [leader, leader]
+    }
+}
+
 pub fn Controller.new(layout: read Layout, limit: Size) -> Controller {
+  claim identical(result.layout, layout) and result.roster.limit == limit and result.is_new()
+
   Controller { layout, roster: Roster(layout, limit) }
 }
 

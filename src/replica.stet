@@ -58,6 +58,9 @@ pub fn Replica.new(take peers: List<BrokerId>, is_leader: Bool) -> Replica {
   Replica { peers, role: if is_leader { :serving } else { :follower } }
 }
 
+// What a proof puts in place of a copy that a broker doesn't have.
+pub spec fn idle() -> Replica { Replica { peers: [], role: :follower } }
+
 pub fn Replica.takes_writes(self) -> Bool { @role.leads() and @role is not :paused(_) }
 
 pub fn Replica.status(self) -> Status { Status { term: @term, role: @role } }

@@ -73,6 +73,10 @@ type World {
   answers: List<Answer> = [],
   log: List<Entry> = [],
 }
+  // The network makes up no packets.
+  claim every due in @agenda.items() { is_genuine(@cluster, due.task) }
+  claim every method { (old @cluster.sent).is_prefix_of(@cluster.sent) }
+
   claim identical(@cluster.controller.layout, @layout)
     and @cluster.controller.roster.limit == @settings.limit
   claim every method {
@@ -80,6 +84,10 @@ type World {
       and @settings == old @settings
       and if (old @cluster.controller).is_settled() { @cluster.controller.is_settled() }
   }
+
+spec fn is_genuine(cluster: Cluster, task: Task) -> Bool {
+  if task is :deliver(packet) { cluster.may_arrive(packet) } else { true }
+}
 
 // Fails with an audit.Violation if the nodes break a rule.
 pub fn run(layout: Layout, settings: Settings) -> Outcome {
@@ -130,6 +138,8 @@ fn World.run(take self) -> Outcome {
 }
 
 fn World.schedule(edit self, delay: Duration, take task: Task) {
+  proved require is_genuine(@cluster, task)
+
   @agenda.push(Scheduled { at: @now + delay, sequence: @scheduled, task }, is_earlier)
   @scheduled += 1
 }
@@ -146,6 +156,8 @@ fn World.advance(edit self, time: Duration) {
 }
 
 fn World.perform(edit self, task: Task) {
+  proved require is_genuine(@cluster, task)
+
   match task {
     :deliver(packet) => if not @down.has(packet.to) { @deliver(packet) }
     :wake(id, timer) => {
@@ -163,6 +175,8 @@ fn World.perform(edit self, task: Task) {
 }
 
 fn World.deliver(edit self, packet: Packet) {
+  proved require @cluster.may_arrive(packet)
+
   match packet.to {
     :broker(id) => {
       @act_for_broker(id, @cluster.deliver_to_broker(id, packet))
@@ -189,6 +203,8 @@ fn World.start_write(edit self) {
 }
 
 fn World.send(edit self, take packet: Packet) {
+  proved require @cluster.may_arrive(packet)
+
   if packet.message is :acknowledged(write) { @audit.note_acknowledged(packet.partition, write) }
   if @settings.network.transit(packet, edit @rng) is some(delay) {
     @schedule(delay, :deliver(packet))
@@ -196,6 +212,8 @@ fn World.send(edit self, take packet: Packet) {
 }
 
 fn World.act_for_broker(edit self, id: BrokerId, take actions: List<broker.Action>) {
+  proved require every packet in broker.packets_in(actions) { @cluster.sent.has(packet) }
+
   for action in take actions {
     match take action {
       :send(packet) => @send(packet)
@@ -205,6 +223,8 @@ fn World.act_for_broker(edit self, id: BrokerId, take actions: List<broker.Actio
 }
 
 fn World.act_for_controller(edit self, take actions: List<controller.Action>) {
+  proved require every packet in controller.packets_in(actions) { @cluster.sent.has(packet) }
+
   for action in take actions {
     match take action {
       :send(packet) => @send(packet)
