@@ -48,6 +48,22 @@ pub proof fn Cluster.loses_no_write(self, id: BrokerId, packet: Packet) {
   replica_is_sound(self, id, packet.partition)
 }
 
+// A write is only acknowledged if a majority of its partition's replicas hold it.
+pub proof fn Cluster.acknowledges_by_majority(self, packet: Packet, write: replica.WriteId) {
+  require @sent.has(packet), packet.message == :acknowledged(write)
+  claim @controller.layout.partitions.get(packet.partition) is some(listed)
+    and 2 * listed.replicas.count(id => @replica(id, packet.partition).log.has(write))
+      > listed.replicas.size
+
+  group = group_of(@controller, @brokers, packet.partition)
+  prove group.is_sound() and group.bears_out(packet)
+  if range_list(0, group.named().log.size)
+        .first_where(at => group.named().log[at] == write and group.majority_holds(at + 1))
+      is some(at) {
+    majority_has_write(self, packet.partition, write, at)
+  }
+}
+
 // Only the broker that was named for a term ever leads in it, and no two brokers lead at once.
 pub proof fn Cluster.has_one_leader(self, id: BrokerId, partition: PartitionId) {
   require @replica(id, partition).role.leads()

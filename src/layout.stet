@@ -7,6 +7,7 @@ pub type PartitionId = Size
 
 pub data Partition { name: Text, replicas: List<BrokerId>, first_leader: BrokerId }
   where replicas.has(first_leader)
+    and every i, id in replicas { not replicas[..i].has(id) }  // Nobody counts twice in a majority.
 
 pub data Layout { brokers: List<Text>, partitions: List<Partition> }
 

@@ -4,13 +4,14 @@
 import ./layout { BrokerId }
 import ./packets { Packet }
 import ./protocol {
-  Record, broker_may_send, controller_may_send, is_part_of, is_prefix, is_record_step,
-  is_replica_step,
+  Record, broker_may_send, controller_may_send, has_heard, has_heard_from_majority, is_part_of,
+  is_prefix, is_record_step, is_replica_step,
 }
 import ./replica { Replica, WriteId, max_tail }
 
 // One partition, as all the nodes have it.
 pub spec data Group {
+  members: List<BrokerId>,  // The brokers that have a copy.
   record: Record,
   replicas: List<Replica>,  // For each broker. One that has no copy counts as an idle follower.
 }
@@ -24,6 +25,10 @@ pub spec fn Group.named(self) -> Replica {
 
 pub spec fn Group.holds(self, id: BrokerId, size: Int) -> Bool {
   id < @replicas.size and size <= @replicas[id].log.size
+}
+
+pub spec fn Group.majority_holds(self, size: Int) -> Bool {
+  2 * @members.count(id => @holds(id, size)) > @members.size
 }
 
 pub spec fn Group.is_sound(self) -> Bool {
@@ -41,6 +46,7 @@ pub spec fn Group.is_sound_at(self, id: Int) -> Bool {
     and replica.term <= @term()
     and (replica.role is :follower or @record.assignment.history.get(replica.term) == id)
     and (not replica.role.leads() or id == @record.assignment.leader)
+    and @majority_holds(replica.acknowledged)
     // Nobody is believed to hold more than it does.
     and (every peer, size in replica.held { @holds(peer, size) })
     and match replica.role {
@@ -54,8 +60,12 @@ pub spec fn Group.is_sound_at(self, id: Int) -> Bool {
 pub spec fn Group.bears_out(self, packet: Packet) -> Bool {
   match packet.message {
     :write(_) | :refused(_) => true
-    :acknowledged(write) => any i in 0..@named().log.size { @named().log[i] == write }
-    :append(append) => append.term <= @term() and is_part_of(append, @named().log)
+    :acknowledged(write) => any i in 0..@named().log.size {
+      @named().log[i] == write and @majority_holds(i + 1)
+    }
+    :append(append) => append.term <= @term()
+      and is_part_of(append, @named().log)
+      and @majority_holds(append.acknowledged)
     :holds(size) => packet.from is :broker(id) and @holds(id, size)
     :order(_) => controller_may_send(@record, packet)
     :status(status) => status.term < @term()
@@ -80,11 +90,37 @@ pub proof fn broker_step_is_safe(before: Group, after: Group, id: BrokerId, hear
   }
 
   require is_replica_step(before.replicas[id], after.replicas[id], heard)
+  require after.members == before.members
+  require after.replicas[id].role is :follower
+    or (after.members.has(id)
+      and after.replicas[id].peers == after.members.filter(other => other != id))
   claim after.keeps(before)
 
   prove before.is_sound_at(id) and before.is_sound_at(before.record.assignment.leader)
   prove is_prefix(before.named().log, after.named().log)
   prove is_prefix(after.replicas[id].log, after.named().log)
+  prove every size: Size {
+    if before.majority_holds(size) { after.majority_holds(size) }
+  } by {
+    count_grows(
+      after.members,
+      member => before.holds(member, size),
+      member => after.holds(member, size),
+    )
+  }
+
+  replica = after.replicas[id]
+  prove every peer, size in replica.held { after.holds(peer, size) }
+  if replica.role is not :follower and has_heard_from_majority(replica, replica.acknowledged) {
+    hearsay_is_right(after, id, replica)
+  }
+
+  if replica.acknowledged != before.replicas[id].acknowledged
+      and heard?.message is some(:append(append))
+      and replica.acknowledged <= append.acknowledged {
+    majority_holds_less(after, append.acknowledged, replica.acknowledged)
+  }
+
   prove after.is_sound_at(id)
   prove every other, _ in after.replicas { after.is_sound_at(other) } by {
     prove before.is_sound_at(other)
@@ -99,10 +135,16 @@ pub proof fn broker_tells_truth(group: Group, id: BrokerId, packet: Packet) {
   claim group.bears_out(packet)
 
   prove group.is_sound_at(id)
+
+  acknowledged = group.replicas[id].acknowledged
+  prove every size in 0..acknowledged + 1 { group.majority_holds(size) } by {
+    majority_holds_less(group, acknowledged, size)
+  }
 }
 
 pub proof fn controller_step_is_safe(before: Group, after: Group, heard: Packet?) {
   require before.is_sound(), if heard is some(packet) { before.bears_out(packet) }
+  require after.members == before.members
   require identical(after.replicas, before.replicas),
     is_record_step(before.record, after.record, heard)
   claim after.keeps(before)
@@ -111,6 +153,49 @@ pub proof fn controller_step_is_safe(before: Group, after: Group, heard: Packet?
   prove after.record.assignment.leader < after.replicas.size
   prove before.is_sound_at(after.record.assignment.leader)
   prove after.named().log == before.named().log
+  prove every size: Size { after.majority_holds(size) == before.majority_holds(size) }
   prove every id, _ in after.replicas { after.is_sound_at(id) } by { prove before.is_sound_at(id) }
   prove after.is_sound()
+}
+
+// A leader counts itself and the peers that it has heard from, and those do hold that much.
+proof fn hearsay_is_right(group: Group, id: BrokerId, replica: Replica) {
+  require group.holds(id, replica.acknowledged)
+
+  require group.members.has(id), replica.peers == group.members.filter(other => other != id)
+  require every peer, size in replica.held { group.holds(peer, size) }
+  require has_heard_from_majority(replica, replica.acknowledged)
+
+  claim group.majority_holds(replica.acknowledged)
+
+  size = replica.acknowledged
+  count_grows(
+    replica.peers,
+    peer => has_heard(replica, peer, size),
+    peer => group.holds(peer, size),
+  )
+  count_without(group.members, id, member => group.holds(member, size))
+}
+
+proof fn majority_holds_less(group: Group, more: Int, less: Int) {
+  require group.majority_holds(more), less <= more
+  claim group.majority_holds(less)
+
+  count_grows(group.members, id => group.holds(id, more), id => group.holds(id, less))
+}
+
+proof fn count_without(ids: [BrokerId], id: BrokerId, test: fn(BrokerId) -> Bool) {
+  require test(id)
+
+  spec others = ids.filter(other => other != id)
+  claim ids.count(test) - others.count(test) == ids.size - others.size
+  claim if ids.has(id) { others.size < ids.size }
+}
+
+pub proof fn count_grows<T: Exact>(items: [T], narrow: fn(T) -> Bool, wide: fn(T) -> Bool) {
+  require every item in items {
+    if narrow(item) { wide(item) }
+  }
+
+  claim items.count(narrow) <= items.count(wide)
 }

@@ -3,6 +3,7 @@ part of cluster
 
 spec fn group_of(controller: Controller, brokers: [Broker], partition: PartitionId) -> Group {
   Group {
+    members: controller.layout.partitions.get(partition)?.replicas else [],
     record: controller.record(partition),
     replicas: brokers.map(broker => broker.replicas.get(partition) else replica.idle()),
   }
@@ -42,6 +43,8 @@ proof fn start_is_sound(controller: Controller, brokers: [Broker]) {
     prove group.record.assignment.leader == leader
       and leader < brokers.size
       and brokers[leader].replicas.has(partition)
+    prove every id in group.members { group.holds(id, 0) }
+    prove group.majority_holds(0)
     prove every id, _ in group.replicas { group.is_sound_at(id) }
   }
 }
@@ -107,4 +110,31 @@ proof fn controller_keeps_sound(
       heard_about(partition, heard),
     )
   }
+}
+
+proof fn majority_has_write(
+  cluster: Cluster,
+  partition: PartitionId,
+  write: replica.WriteId,
+  at: Int,
+) {
+  spec group = group_of(cluster.controller, cluster.brokers, partition)
+
+  require group.is_sound(), 0 <= at < group.named().log.size, group.named().log[at] == write
+  require group.majority_holds(at + 1)
+
+  claim 2 * group.members.count(id => cluster.replica(id, partition).log.has(write))
+    > group.members.size
+
+  prove every id in group.members {
+    if group.holds(id, at + 1) { cluster.replica(id, partition).log.has(write) }
+  } by {
+    prove group.is_sound_at(id) and cluster.replica(id, partition).log[at] == write
+  }
+
+  safety.count_grows(
+    group.members,
+    id => group.holds(id, at + 1),
+    id => cluster.replica(id, partition).log.has(write),
+  )
 }
