@@ -86,6 +86,21 @@ pub proof fn Cluster.moves_no_bulk(self, id: BrokerId, partition: PartitionId) {
   replica_is_sound(self, id, partition)
 }
 
+// If a partition takes no writes, it's being handed over, or else its leader has yet to hear of a
+// new term and the controller is still telling it. The claims on `tick_controller` and
+// `deliver_to_broker` say how each of those ends.
+pub proof fn Cluster.forgets_no_pause(self, partition: PartitionId) {
+  require partition < @controller.roster.assignments.size
+
+  spec record = @controller.record(partition)
+  spec leader = @replica(record.assignment.leader, partition)
+  claim leader.takes_writes()
+    or record.is_handing_over
+    or (record.is_unanswered and leader.term < record.assignment.term)
+
+  prove group_of(@controller, @brokers, partition).is_sound()
+}
+
 pub fn Cluster.new(layout: read Layout, limit: Size) -> Cluster {
   claim identical(result.controller.layout, layout) and result.controller.roster.limit == limit
 
@@ -98,6 +113,12 @@ pub fn Cluster.new(layout: read Layout, limit: Size) -> Cluster {
 pub fn Cluster.deliver_to_broker(edit self, id: BrokerId, packet: Packet) -> List<broker.Action> {
   proved require @may_arrive(packet) and packet.to == :broker(id)
   claim @sent == old @sent + broker.packets_in(result)
+
+  // A leader takes writes as soon as it hears of its new term.
+  claim if packet.message is :order(order)
+      and order.term > (old self).replica(id, packet.partition).term {
+    @replica(id, packet.partition).takes_writes()
+  }
 
   spec before = self
   actions = @brokers[id].receive(packet)
@@ -144,10 +165,22 @@ pub fn Cluster.deliver_to_controller(
 pub fn Cluster.tick_controller(edit self, now: Duration) -> List<controller.Action> {
   claim @sent == old @sent + controller.packets_in(result)
 
+  // Each partition that takes no writes gets an order for its current term.
+  claim every partition, assignment in @controller.roster.assignments {
+    @replica(assignment.leader, partition).takes_writes()
+      or @controller.has_order_for(partition, result)
+  }
+
   spec before = self
   actions = @controller.tick(now)
   @sent = proof_only(@sent + controller.packets_in(actions))
   proof controller_keeps_sound(before, @controller, none, actions)
+  prove every partition, assignment in @controller.roster.assignments {
+    @replica(assignment.leader, partition).takes_writes() or @controller.is_waiting_on(partition)
+  } by {
+    @forgets_no_pause(partition)
+  }
+
   actions
 }
 

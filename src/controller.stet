@@ -71,6 +71,22 @@ pub spec fn Controller.record(self, partition: PartitionId) -> Record {
   }
 }
 
+pub spec fn Controller.is_waiting_on(self, partition: PartitionId) -> Bool {
+  @record(partition).is_unanswered or @record(partition).is_handing_over
+}
+
+// One of the actions tells the partition's leader about the current term.
+pub spec fn Controller.has_order_for(self, partition: PartitionId, actions: [Action]) -> Bool {
+  assignment = @record(partition).assignment
+  any action in actions {
+    action is :send(packet)
+      and packet.partition == partition
+      and packet.to == :broker(assignment.leader)
+      and packet.message is :order(order)
+      and order.term == assignment.term
+  }
+}
+
 // Each packet that it sends is an order that its records allow.
 pub spec fn Controller.may_take(self, actions: [Action]) -> Bool {
   every action in actions {
@@ -133,13 +149,33 @@ pub fn Controller.is_done(self, now: Duration) -> Bool {
 pub fn Controller.tick(edit self, now: Duration) -> List<Action> {
   claim @follows(old self, none) and @may_take(result)
 
-  for partition in @unanswered.keys() { @send_order(partition) }
+  // It repeats each order that's unanswered or has a handover, and ends a handover that's overdue.
+  claim every partition in 0..@roster.assignments.size {
+    if @is_waiting_on(partition) { @has_order_for(partition, result) }
+  }
+
+  claim if old @roster.handover is some(handover) and now >= old @deadline {
+    @roster.assignments[handover.partition].term
+      > (old @roster.assignments)[handover.partition].term
+  }
+
+  waiting = @unanswered.keys()
+  for done, partition in waiting {
+    invariant every earlier in waiting[..done] { @has_order_for(earlier, @actions) }
+
+    @send_order(partition)
+  }
+
   if @roster.handover is some(handover) {
     if now >= @deadline {
       @call_off(handover, :silent_leader, now)
     } else if not @unanswered.has(handover.partition) {
       @send_order(handover.partition)
     }
+  }
+
+  prove every partition in 0..@roster.assignments.size {
+    if @is_waiting_on(partition) { @has_order_for(partition, @actions) }
   }
 
   @proceed(now)

@@ -31,9 +31,20 @@ pub spec fn Group.majority_holds(self, size: Int) -> Bool {
   2 * @members.count(id => @holds(id, size)) > @members.size
 }
 
+// Nobody is ahead of the controller's term, or in it before its leader is.
+pub spec fn Group.has_begun(self, term: Int) -> Bool {
+  term < @term() or (term == @term() and @named().term == term)
+}
+
 pub spec fn Group.is_sound(self) -> Bool {
   @record.assignment.leader < @replicas.size
     and (every id, _ in @replicas { @is_sound_at(id) })
+    // The controller keeps asking until its leader is in the current term, and that leader then
+    // serves unless it's asked to hand over.
+    and (@record.is_unanswered or @named().term == @term())
+    and (@named().term < @term()
+      or @named().role is :serving
+      or (@record.is_handing_over and @named().role is not :follower))
     // An order to a former leader is too old for it to obey.
     and every term, id in @record.assignment.history {
       id < @replicas.size and (id == @record.assignment.leader or term <= @replicas[id].term)
@@ -43,7 +54,7 @@ pub spec fn Group.is_sound(self) -> Bool {
 pub spec fn Group.is_sound_at(self, id: Int) -> Bool {
   replica = @replicas.get(id) else return false
   is_prefix(replica.log, @named().log)
-    and replica.term <= @term()
+    and @has_begun(replica.term)
     and (replica.role is :follower or @record.assignment.history.get(replica.term) == id)
     and (not replica.role.leads() or id == @record.assignment.leader)
     and @majority_holds(replica.acknowledged)
@@ -63,14 +74,13 @@ pub spec fn Group.bears_out(self, packet: Packet) -> Bool {
     :acknowledged(write) => any i in 0..@named().log.size {
       @named().log[i] == write and @majority_holds(i + 1)
     }
-    :append(append) => append.term <= @term()
+    :append(append) => @has_begun(append.term)
       and is_part_of(append, @named().log)
       and @majority_holds(append.acknowledged)
     :holds(size) => packet.from is :broker(id) and @holds(id, size)
     :order(_) => controller_may_send(@record, packet)
-    :status(status) => status.term < @term()
-      or (status.term == @term()
-        and (status.role is not :released(_) or @named().status() == status))
+    :status(status) => @has_begun(status.term)
+      and (status.term < @term() or status.role is not :released(_) or @named().status() == status)
   }
 }
 
