@@ -9,6 +9,7 @@ import ./layout { BrokerId, Layout, PartitionId }
 import ./packets { Packet }
 import ./protocol { heard_about, is_prefix }
 import ./replica { Replica, max_tail }
+import ./roster { leaderships }
 import ./safety { Group }
 
 pub type Cluster {
@@ -33,6 +34,15 @@ pub type Cluster {
 // Broker `id`'s copy of the partition. One that has none counts as an idle follower.
 pub spec fn Cluster.replica(self, id: BrokerId, partition: PartitionId) -> Replica {
   @brokers.get(id)?.replicas.get(partition) else replica.idle()
+}
+
+// How many partitions a broker leads by its own account, whatever the controller has on record.
+pub spec fn Cluster.led_by(self, id: BrokerId) -> Int {
+  range_list(0, @controller.layout.partitions.size).count(partition => @leads(id, partition))
+}
+
+spec fn Cluster.leads(self, id: BrokerId, partition: Int) -> Bool {
+  @brokers.get(id)?.replicas.get(partition) is some(replica) and replica.role.leads()
 }
 
 // Clients may write anything anywhere. Every other packet comes from a node.
@@ -72,6 +82,18 @@ pub proof fn Cluster.has_one_leader(self, id: BrokerId, partition: PartitionId) 
     and assignment.leader == id
 
   replica_is_sound(self, id, partition)
+}
+
+// No handover pushes a broker over the limit: one that's over it leads only partitions that it led
+// at the start, and that have never been passed on.
+pub proof fn Cluster.keeps_the_limit(self, id: BrokerId, partition: PartitionId) {
+  require @led_by(id) > @controller.roster.limit, @leads(id, partition)
+  claim @controller.layout.partitions.get(partition)?.first_leader == id
+  claim @controller.roster.assignments.get(partition) is some(assignment)
+    and assignment.is_unmoved()
+
+  replica_is_sound(self, id, partition)
+  leads_no_more_than_assigned(self, id, @controller.roster.assignments.size)
 }
 
 // Only a broker that the layout gave a copy leads, and it only pauses for a successor that has at

@@ -49,6 +49,9 @@ pub type Controller {
   actions: List<Action> = [],
 }
   claim @may_take(@actions)
+  claim every partition, assignment in @roster.assignments {
+    @layout.partitions.get(partition)?.first_leader == assignment.history[0]
+  }
 
   // Each handover of a chain fits when its turn comes, so the roster never refuses one.
   claim fits(@layout, @roster.expected(), @roster.limit, @chain.items())
@@ -206,6 +209,14 @@ pub fn Controller.restart(edit self, now: Duration) {
 }
 
 fn Controller.hear_about(edit self, handover: Handover, status: Status, now: Duration) {
+  proved require @roster.handover == handover
+  claim @follows(old self, Packet {
+    from: :broker(handover.from),
+    to: :controller,
+    partition: handover.partition,
+    message: :status(status),
+  })
+
   if status.role is :declined(obstacle) {
     @call_off(handover, obstacle, now)
   } else if @roster.complete(handover.partition, status) {

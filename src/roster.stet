@@ -11,6 +11,10 @@ pub type Assignment {
 }
   claim @history.size == @term + 1 and @history[@term] == @leader
 
+pub spec fn Assignment.is_unmoved(self) -> Bool {
+  every id in @history { id == @leader }
+}
+
 pub fn Assignment.new(leader: BrokerId) -> Assignment {
   Assignment { term: 1, leader, history: proof_only([leader, leader]) }
 }
@@ -41,6 +45,11 @@ pub type Roster {
     handover.partition < @assignments.size and leaderships(@assignments, handover.to) < @limit
   }
 
+  // A broker that's above the limit has only partitions that nobody else has ever been given.
+  claim every assignment in @assignments {
+    leaderships(@assignments, assignment.leader) <= @limit or assignment.is_unmoved()
+  }
+
   // No broker's count rises above the limit, and one that's already above it never rises.
   claim every method {
     @limit == old @limit and every broker: BrokerId {
@@ -60,7 +69,7 @@ pub type Roster {
   claim every method except [begin] { @handover is none or @handover == old @handover }
 
 // The claims count for themselves, so that they'd notice a slip in `led_by`.
-spec fn leaderships(assignments: [Assignment], broker: BrokerId) -> Int {
+pub spec fn leaderships(assignments: [Assignment], broker: BrokerId) -> Int {
   assignments.count(assignment => assignment.leader == broker)
 }
 

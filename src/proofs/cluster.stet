@@ -138,3 +138,15 @@ proof fn majority_has_write(
     id => cluster.replica(id, partition).log.has(write),
   )
 }
+
+proof fn leads_no_more_than_assigned(cluster: Cluster, id: BrokerId, partitions: Int) {
+  require 0 <= partitions <= cluster.controller.roster.assignments.size
+  decreases partitions
+  claim range_list(0, partitions).count(partition => cluster.leads(id, partition))
+    <= leaderships(cluster.controller.roster.assignments[..partitions], id)
+
+  if partitions > 0 {
+    leads_no_more_than_assigned(cluster, id, partitions - 1)
+    if cluster.leads(id, partitions - 1) { replica_is_sound(cluster, id, partitions - 1) }
+  }
+}
