@@ -137,6 +137,11 @@ pub fn Broker.replica(self, partition: PartitionId) -> edit Replica {
 
 pub fn Broker.receive(edit self, packet: Packet) -> List<Action> {
   claim @follows(old self, packet) and @may_take(result)
+  claim if packet.message is :write(write)
+      and (old @replicas).get(packet.partition) is some(was)
+      and was.takes_writes() {
+    @replicas.get(packet.partition) is some(replica) and replica.log == was.log + [write]
+  }
 
   partition = packet.partition
   match packet.message {

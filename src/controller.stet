@@ -217,6 +217,12 @@ fn Controller.hear_about(edit self, handover: Handover, status: Status, now: Dur
     message: :status(status),
   })
 
+  // A handover that works starts its link's count of failures again.
+  claim if @record(handover.partition).assignment.leader
+      != (old self).record(handover.partition).assignment.leader {
+    @failures.in_a_row(failures.link_of(handover)) == 0
+  }
+
   if status.role is :declined(obstacle) {
     @call_off(handover, obstacle, now)
   } else if @roster.complete(handover.partition, status) {

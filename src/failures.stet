@@ -20,11 +20,19 @@ pub type Failures {
   by_partition: Map<PartitionId, Int> = Map(),
 }
 
+// How many handovers on this link have failed since the last one that worked.
+pub spec fn Failures.in_a_row(self, link: Link) -> Int { @streaks.get(link)?.attempts else 0 }
+
 pub fn Failures.new() -> Failures { Failures {} }
 
 pub fn link_of(handover: Handover) -> Link { Link { from: handover.from, to: handover.to } }
 
 pub fn Failures.add(edit self, handover: Handover, obstacle: Obstacle, now: Duration) {
+  claim every link: Link {
+    @in_a_row(link)
+      == (old self).in_a_row(link) + Int(link.from == handover.from and link.to == handover.to)
+  }
+
   earlier = @streaks.get(link_of(handover))?.attempts else 0
   retry_at = now + first_rest * (1 << earlier)
   @streaks[link_of(handover)] = Streak { attempts: earlier + 1, last_obstacle: obstacle, retry_at }
@@ -32,6 +40,15 @@ pub fn Failures.add(edit self, handover: Handover, obstacle: Obstacle, now: Dura
 }
 
 pub fn Failures.note_success(edit self, handover: Handover) {
+  claim every link: Link {
+    @in_a_row(link)
+      == if link.from == handover.from and link.to == handover.to {
+        0
+      } else {
+        (old self).in_a_row(link)
+      }
+  }
+
   _ = @streaks.swap_remove(link_of(handover))
 }
 
@@ -47,6 +64,8 @@ pub fn Failures.cost(self, handover: Handover, now: Duration) -> Int? {
 }
 
 pub fn Failures.is_given_up(self, link: Link) -> Bool {
+  claim result == (@in_a_row(link) >= 6)
+
   @streaks.get(link) is some(streak) and streak.is_final()
 }
 

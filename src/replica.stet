@@ -28,7 +28,12 @@ pub type Role =
   | declined(Obstacle)  // The handover failed, and it takes writes as before.
   | released(BrokerId)  // This successor holds the whole log, and it no longer leads.
 
-pub fn Role.leads(self) -> Bool { self is not :follower | :released(_) }
+pub fn Role.leads(self) -> Bool {
+  // The rules' proofs are about the roles that lead, so a slip here mustn't leave one out.
+  claim result == (self is :serving | :asking(_) | :paused(_) | :declined(_))
+
+  self is not :follower | :released(_)
+}
 
 // The broker that a handover in progress is waiting for.
 pub fn Role.awaited(self) -> BrokerId? {
@@ -67,6 +72,10 @@ pub fn Replica.status(self) -> Status { Status { term: @term, role: @role } }
 
 // Returns false if the write is refused.
 pub fn Replica.write(edit self, write: WriteId) -> Bool {
+  claim result == (old self).takes_writes()
+    and result == (@role is :serving | :asking(_) | :declined(_))
+  claim @log == if result { old @log + [write] } else { old @log }
+
   if not @takes_writes() { return false }
   @log.push(write)
   true
@@ -75,6 +84,10 @@ pub fn Replica.write(edit self, write: WriteId) -> Bool {
 // What a leader sends next to this peer. If it doesn't know what the peer holds, it asks first, so
 // that a new leader doesn't send the whole log again.
 pub fn Replica.append_for(self, peer: BrokerId) -> Append {
+  // A message is small, and yet the tail that a leader may pause for fits in one.
+  claim result.writes.size <= 32
+  claim if @log.size - result.start <= max_tail { result.writes == @log[result.start..] }
+
   start = @held.get(peer) else @log.size
   Append {
     term: @term,
