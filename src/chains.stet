@@ -71,12 +71,7 @@ pub fn Graph.new(layout: read Layout, leaders: [BrokerId], limit: Size) -> Graph
   claim identical(result.layout, layout) and result.leaders == leaders and result.limit == limit
 
   var led = List.filled(layout.brokers.size, List<PartitionId>())
-  for partition, leader in leaders {
-    invariant led.size == layout.brokers.size and is_grouped(leaders[..partition], led)
-
-    led[leader].push(partition)
-  }
-
+  for partition, leader in leaders { led[leader].push(partition) }
   Graph { layout, limit, leaders: proof_only(leaders), led }
 }
 
@@ -114,12 +109,9 @@ pub fn Graph.find_chain(self, cost: fn(Handover) -> Int?) -> List<Handover>? {
   brokers = List.filled_by(@led.size, broker => BrokerId(broker))
   spec unsorted = brokers
   sources = brokers.sorted_by(broker => -@count(broker))
-  prove every broker in 0..@led.size { sources.has(unsorted[broker]) }
-  prove every source in sources { source < @led.size }
   prove every other: List<Handover> {
     if helps(@layout, @leaders, @limit, other) { sources.has(giver_of(other)) }
   } by {
-    prove is_possible(@layout, @leaders, other[other.size - 1])
     prove giver_of(other) < @led.size and unsorted[giver_of(other)] == giver_of(other)
   }
 
@@ -130,6 +122,7 @@ pub fn Graph.find_chain(self, cost: fn(Handover) -> Int?) -> List<Handover>? {
   }
 
   for done, source in sources {
+    // No chain from the sources that are left can end among the marks, or get out of them.
     invariant is_seen.size == @led.size and @is_explored(is_seen, [], cost)
     invariant every later in sources[done..] { @has_no_receiver(is_seen, later) }
     invariant every other: List<Handover> {
@@ -239,8 +232,6 @@ fn Graph.handovers_from(
     invariant @has_offers(best, givers, is_seen, cost, i, 0, 0)
 
     for j, partition in @led[from] {
-      invariant @has_offers(best, givers, is_seen, cost, i, j, 0)
-
       for k, to in @layout.partitions[partition].replicas {
         invariant @has_offers(best, givers, is_seen, cost, i, j, k)
 

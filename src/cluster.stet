@@ -54,8 +54,6 @@ pub spec fn Cluster.may_arrive(self, packet: Packet) -> Bool {
 pub proof fn Cluster.loses_no_write(self, id: BrokerId, packet: Packet) {
   require @sent.has(packet), @replica(id, packet.partition).role.leads()
   claim if packet.message is :acknowledged(write) { @replica(id, packet.partition).log.has(write) }
-
-  replica_is_sound(self, id, packet.partition)
 }
 
 // A write is only acknowledged if a majority of its partition's replicas hold it.
@@ -80,8 +78,6 @@ pub proof fn Cluster.has_one_leader(self, id: BrokerId, partition: PartitionId) 
   claim @controller.roster.assignments.get(partition) is some(assignment)
     and assignment.history.get(@replica(id, partition).term) == id
     and assignment.leader == id
-
-  replica_is_sound(self, id, partition)
 }
 
 // No handover pushes a broker over the limit: one that's over it leads only partitions that it led
@@ -119,8 +115,6 @@ pub proof fn Cluster.forgets_no_pause(self, partition: PartitionId) {
   claim leader.takes_writes()
     or record.is_handing_over
     or (record.is_unanswered and leader.term < record.assignment.term)
-
-  prove group_of(@controller, @brokers, partition).is_sound()
 }
 
 pub fn Cluster.new(layout: read Layout, limit: Size) -> Cluster {
@@ -197,11 +191,6 @@ pub fn Cluster.tick_controller(edit self, now: Duration) -> List<controller.Acti
   actions = @controller.tick(now)
   @sent = proof_only(@sent + controller.packets_in(actions))
   proof controller_keeps_sound(before, @controller, none, actions)
-  prove every partition, assignment in @controller.roster.assignments {
-    @replica(assignment.leader, partition).takes_writes() or @controller.is_waiting_on(partition)
-  } by {
-    @forgets_no_pause(partition)
-  }
 
   actions
 }
@@ -209,7 +198,5 @@ pub fn Cluster.tick_controller(edit self, now: Duration) -> List<controller.Acti
 pub fn Cluster.restart_controller(edit self, now: Duration) {
   claim @sent == old @sent
 
-  spec before = self
   @controller.restart(now)
-  proof controller_keeps_sound(before, @controller, none, [])
 }

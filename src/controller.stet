@@ -121,9 +121,7 @@ pub proof fn Controller.leaves_no_relief(self) {
   claim every chain: List<Handover> {
     if relieves(@layout, @roster.named(), @roster.limit, chain) { @failures.blocks(chain) }
   } by {
-    size = chains.helpful_size(@roster.named(), @roster.limit, chain)
     chains.start_of_relief_helps(@layout, @roster.named(), @roster.limit, chain)
-    prove @failures.blocks(chain[..size])
   }
 }
 

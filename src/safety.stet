@@ -143,13 +143,6 @@ pub proof fn broker_tells_truth(group: Group, id: BrokerId, packet: Packet) {
   require group.is_sound(), id < group.replicas.size
   require broker_may_send(id, group.replicas[id], packet)
   claim group.bears_out(packet)
-
-  prove group.is_sound_at(id)
-
-  acknowledged = group.replicas[id].acknowledged
-  prove every size in 0..acknowledged + 1 { group.majority_holds(size) } by {
-    majority_holds_less(group, acknowledged, size)
-  }
 }
 
 pub proof fn controller_step_is_safe(before: Group, after: Group, heard: Packet?) {
@@ -159,19 +152,16 @@ pub proof fn controller_step_is_safe(before: Group, after: Group, heard: Packet?
     is_record_step(before.record, after.record, heard)
   claim after.keeps(before)
 
+  // A release that still stands means that the successor has the old leader's whole log.
   prove before.is_sound_at(before.record.assignment.leader)
   prove after.record.assignment.leader < after.replicas.size
-  prove before.is_sound_at(after.record.assignment.leader)
-  prove after.named().log == before.named().log
-  prove every size: Size { after.majority_holds(size) == before.majority_holds(size) }
-  prove every id, _ in after.replicas { after.is_sound_at(id) } by { prove before.is_sound_at(id) }
-  prove after.is_sound()
+    and before.is_sound_at(after.record.assignment.leader)
+    and after.named().log == before.named().log
 }
 
 // A leader counts itself and the peers that it has heard from, and those do hold that much.
 proof fn hearsay_is_right(group: Group, id: BrokerId, replica: Replica) {
   require group.holds(id, replica.acknowledged)
-
   require group.members.has(id), replica.peers == group.members.filter(other => other != id)
   require every peer, size in replica.held { group.holds(peer, size) }
   require has_heard_from_majority(replica, replica.acknowledged)
@@ -190,8 +180,6 @@ proof fn hearsay_is_right(group: Group, id: BrokerId, replica: Replica) {
 proof fn majority_holds_less(group: Group, more: Int, less: Int) {
   require group.majority_holds(more), less <= more
   claim group.majority_holds(less)
-
-  count_grows(group.members, id => group.holds(id, more), id => group.holds(id, less))
 }
 
 proof fn count_without(ids: [BrokerId], id: BrokerId, test: fn(BrokerId) -> Bool) {
@@ -202,7 +190,7 @@ proof fn count_without(ids: [BrokerId], id: BrokerId, test: fn(BrokerId) -> Bool
   claim if ids.has(id) { others.size < ids.size }
 }
 
-pub proof fn count_grows<T: Exact>(items: [T], narrow: fn(T) -> Bool, wide: fn(T) -> Bool) {
+proof fn count_grows<T: Exact>(items: [T], narrow: fn(T) -> Bool, wide: fn(T) -> Bool) {
   require every item in items {
     if narrow(item) { wide(item) }
   }

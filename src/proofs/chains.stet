@@ -173,12 +173,7 @@ proof fn trace_has_no_loop(
   decreases chain.size - j
   claim chain[i].from != chain[j].from
 
-  prove arrivals.get(chain[i].from) == chain[i + 1]
-
-  if j + 1 < chain.size {
-    prove arrivals.get(chain[j].from) == chain[j + 1]
-    trace_has_no_loop(receiver, arrivals, chain, i + 1, j + 1)
-  }
+  if j + 1 < chain.size { trace_has_no_loop(receiver, arrivals, chain, i + 1, j + 1) }
 }
 
 // Each broker in the middle has room once it has made its own handover, and nobody else fills that.
@@ -194,9 +189,6 @@ proof fn simple_chain_fits(layout: Layout, leaders: [BrokerId], limit: Int, chai
 
   if chain.size > 1 {
     after = leaders.with_item_at(chain[0].partition, chain[0].to)
-    prove every i in 1..chain.size {
-      is_possible(layout, after, chain[i]) and after.count_of(chain[i].to) <= limit
-    }
 
     simple_chain_fits(layout, after, limit, chain[1..])
   }

@@ -37,15 +37,6 @@ proof fn start_is_sound(controller: Controller, brokers: [Broker]) {
 
   prove every partition in 0..controller.roster.assignments.size {
     group_of(controller, brokers, partition).is_sound()
-  } by {
-    group = group_of(controller, brokers, partition)
-    leader = controller.layout.partitions[partition].first_leader
-    prove group.record.assignment.leader == leader
-      and leader < brokers.size
-      and brokers[leader].replicas.has(partition)
-    prove every id in group.members { group.holds(id, 0) }
-    prove group.majority_holds(0)
-    prove every id, _ in group.replicas { group.is_sound_at(id) }
   }
 }
 
@@ -128,15 +119,7 @@ proof fn majority_has_write(
 
   prove every id in group.members {
     if group.holds(id, at + 1) { cluster.replica(id, partition).log.has(write) }
-  } by {
-    prove group.is_sound_at(id) and cluster.replica(id, partition).log[at] == write
   }
-
-  safety.count_grows(
-    group.members,
-    id => group.holds(id, at + 1),
-    id => cluster.replica(id, partition).log.has(write),
-  )
 }
 
 proof fn leads_no_more_than_assigned(cluster: Cluster, id: BrokerId, partitions: Int) {
