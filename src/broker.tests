@@ -76,3 +76,30 @@ test "writes aren't paused for a successor that doesn't answer" {
   expect trio.tell(0, :write(7)) == [:acknowledged(7)]
   expect trio.fire_timers() == [status(1, :declined(:silent_successor))]
 }
+
+test "a partition has one repair timer at a time, and a restart replaces the one that was lost" {
+  var trio = Trio { unreachable: [1, 2] }
+  expect trio.tell(0, :write(7)) == [] and trio.tell(0, :write(8)) == []
+  expect trio.timers == [Timer { partition: 0, alarm: :repair }]
+
+  trio.timers.clear()
+  trio.perform(trio.brokers[0].restart())
+  trio.unreachable = []
+  expect trio.fire_timers() == [:acknowledged(7), :acknowledged(8)]
+}
+
+test "a new leader brings the others up to date, without waiting for a write" {
+  var trio = Trio { unreachable: [2] }
+  expect trio.tell(0, :write(7)) == [:acknowledged(7)]
+  expect trio.tell(0, :order(Order { term: 1, successor: 1 })).has(status(1, :released(1)))
+  trio.unreachable = []
+  expect trio.tell(1, :order(Order { term: 2 })).has(status(2, :serving))
+  expect trio.brokers[2].replica(0).log == [7]
+}
+
+test "an order that's only repeated sends the followers nothing" {
+  var trio = Trio { unreachable: [1, 2] }
+  expect trio.tell(0, :write(7)) == []
+  trio.unreachable = []
+  expect trio.tell(0, :order(Order { term: 1 })) == [status(1, :serving)]
+}

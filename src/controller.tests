@@ -108,3 +108,11 @@ test "after a restart, the leader has its whole time to answer again" {
   expect show(controller.tick(699ms)) == ["b y 1>c"]
   expect show(controller.tick(700ms)) == ["failed: silent_leader", "b y 2"]
 }
+
+test "a restart forgets the rest of the chain" {
+  var controller = Controller(cluster, 1)
+  _ = controller.tick(0s)
+  expect controller.chain.size == 1
+  controller.restart(0s)
+  expect controller.chain.is_empty()
+}

@@ -128,3 +128,9 @@ test "a new leader acknowledges the writes that the old one hadn't" {
   expect heir.confirm(0, 3)
   expect heir.acknowledge() == [6, 7]
 }
+
+test "in a new term, a leader asks again before it sends" {
+  var leader = leader_with(100)
+  leader.obey(Order { term: 2 })
+  expect leader.append_for(1) == Append { term: 2, start: 100, writes: [], acknowledged: 0 }
+}

@@ -109,6 +109,15 @@ test "the same seed gives the same run" {
   expect run(cluster, settings).log != run(cluster, Settings { ..settings, seed: 2 }).log
 }
 
+test "tasks that are due together run in the order that they were scheduled" {
+  row = layout.after_restarts(8, 0, 1, 1)
+  var world = World(row, Settings { limit: 1 })
+  nodes = List.filled_by(8, id => Node.broker(id))
+  for node in nodes { world.schedule(1ms, :crash(node)) }
+  world.advance(1ms)
+  expect world.log == nodes.map(node => Entry { at: 1ms, event: :crashed(node) })
+}
+
 // The tests from here on forge a packet that no real node would send, to see that the audit is
 // watching the run. Broker 0 leads both partitions, and with a limit of 1 it passes on the first.
 const pair = layout.parse("x: a b\ny: a b")
