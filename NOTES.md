@@ -16,6 +16,7 @@
 ## Other rules that a user would notice
 - One handover runs at a time, and the busiest broker that can be relieved goes first. Its chain is a shortest one, and ends at the emptiest broker that's so near.
 - Brokers within the limit are evened out too, wherever a chain leads to one that leads at least two fewer.
+- A broker that's over the limit gets back a partition that it has released, if that handover is called off.
 - Brokers that are over the limit never take from each other, so a limit that's too low leaves them uneven.
 - A leader gives its successor 60 ms, and the controller gives the leader 200 ms. A `--delay` near those makes handovers fail.
 - After a failure, handovers between those two brokers in that direction rest for 100 ms, doubling each time, and a longer chain may be used meanwhile. Six failures in a row end the attempts.

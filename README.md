@@ -59,36 +59,59 @@ voids any release that's still on its way. It drops the rest of the chain, and s
 |-|-|
 | replica, broker | the rules that a broker follows |
 | roster, chains, failures, controller | the rules that the controller follows |
-| packets, network, simulation, audit | the simulated world, and what watches it |
+| packets, network, cluster, simulation, audit | the simulated world, and what watches it |
 | layout, options, stuck, report, timeline, main | the command |
-| safety | the proof about handovers |
+| protocol, safety, proofs/ | what a node's step may do, and why that's safe |
 
 ## What's proved
 
-For a partition with any number of replicas, whatever messages are lost, repeated or reordered, and
-whenever a node times out or restarts (src/safety.stet):
+**The nodes** (src/cluster.stet). These hold of the brokers and the controller that the program runs,
+for any layout, whatever packets are lost, repeated or reordered, and whenever a node times out or
+restarts. The simulation is proved to deliver only clients' writes and packets that a node has sent.
 - A broker that leads holds every write that has ever been acknowledged.
-- No two brokers lead in the same term, or at the same time.
-- A leader waits in a pause only for a successor that's at most one message of writes behind.
+- A write is acknowledged only once a majority of its partition's replicas hold it.
+- No two brokers lead a partition in the same term, or at the same time.
+- No handover pushes a broker over the limit, counting what the brokers themselves lead. One that's
+  over it leads only partitions that it has had from the start.
+- Only a broker that has had a copy from the start ever leads. A leader waits in a pause only for a
+  successor that's at most 32 writes behind, which is one message.
+- No pause is forgotten. If a partition takes no writes, it's being handed over, or its leader hasn't
+  heard of a new term. Each tick of the controller repeats the order for such a partition, and ends
+  an overdue handover with a new term. A leader takes writes as soon as an order tells it of one.
 
-For any handovers that the controller asks for, and wherever it stops (src/roster.stet):
-- No broker is assigned more partitions than the limit. One that's already above it never gains any.
-- A leadership only moves to a broker that already has a copy.
+**The chains** (src/chains.stet, src/controller.stet and `run` in src/simulation.stet):
+- A chain runs from its receiving end, and each of its handovers finds room when its turn comes.
+- If a chain would help and none of its links is resting or given up, the search finds one, for the
+  busiest broker that has such a chain.
+- A run leaves a broker over the limit, by the controller's records, only if each chain that would
+  relieve it has a link that was given up. A link is given up only at six failures, and a handover
+  that works starts its count again.
 
-These proofs cover the real code of the replicas and of the controller's records. That broker.stet
-and controller.stet pass them the right messages is only tested.
+**The reasons** (src/stuck.stet). Given the final leaders, just the brokers that are over the limit
+are listed. A group that's said to have no room has none, and can't pass a partition out. A link
+that's named was given up.
+
+**Where the proofs stop.**
+- They don't say that a call ends or can't panic, nor that an order gets through. So they give the
+  steps by which a pause ends, and not how long it takes.
+- They take a crash to lose only what the nodes' `restart` methods forget.
+- They start from a layout and a limit, and end before anything is printed.
 
 ## What's checked on every run
 
-An audit watches the brokers themselves. It stops the run if a leader lacks an acknowledged write,
-two brokers lead in one term or at once, a broker is pushed over its limit, or writes are paused for
-a successor that's far behind.
+An audit watches the brokers themselves. It stops the run if a new or final leader lacks an
+acknowledged write, two brokers lead in one term or at once, a broker is pushed over its limit, or
+writes are paused for a successor that's far behind. Tests plant forged packets in a run, to see that
+the audit is watching.
+
+A partition is checked to list no broker twice, which the count of a majority relies on.
 
 ## What's only tested
 
 - The search leaves as little over the limit as any choice of leaders could, and if that's nothing,
   the spread is the most even one. Small clusters are compared with every possible choice.
-- Chains run from the receiving end, and get through despite interruptions.
-- Runs end, and paused writes start again.
-- A write is acknowledged only once a majority holds it.
-- The report, and its reasons why a broker can't be relieved.
+- A chain is a shortest one, and ends at the emptiest broker that's so near.
+- Writes get copied and acknowledged, handovers work, and chains get through despite interruptions.
+- Runs and pauses end, and the deadlines and rests are as long as NOTES.md says.
+- The links that are named for a broker that can't be relieved are the ones in its way.
+- Reading the options and the layout, the report, the timeline and the exit code.
