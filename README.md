@@ -65,9 +65,10 @@ voids any release that's still on its way. It drops the rest of the chain, and s
 
 ## What's proved
 
-**The nodes** (src/cluster.stet). These hold of the brokers and the controller that the program runs,
-for any layout, whatever packets are lost, repeated or reordered, and whenever a node times out or
-restarts. The simulation is proved to deliver only clients' writes and packets that a node has sent.
+**The nodes** (src/cluster.stet). These hold of the brokers and the controller that the program
+runs, for any layout, whatever packets are lost, repeated or reordered, and whenever a node times
+out or restarts. The simulation is proved to deliver only clients' writes and packets that a node
+has sent.
 - A broker that leads holds every write that has ever been acknowledged.
 - A write is acknowledged only once a majority of its partition's replicas hold it.
 - No two brokers lead a partition in the same term, or at the same time.
@@ -75,17 +76,19 @@ restarts. The simulation is proved to deliver only clients' writes and packets t
   over it leads only partitions that it has had from the start.
 - Only a broker that has had a copy from the start ever leads. A leader waits in a pause only for a
   successor that's at most 32 writes behind, which is one message.
-- No pause is forgotten. If a partition takes no writes, it's being handed over, or its leader hasn't
-  heard of a new term. Each tick of the controller repeats the order for such a partition, and ends
-  an overdue handover with a new term. A leader takes writes as soon as an order tells it of one.
+- No pause is forgotten. If a partition takes no writes, it's being handed over, or its leader
+  hasn't heard of a new term. Each tick of the controller repeats the order for such a partition,
+  and ends an overdue handover with a new term. A leader takes writes as soon as an order tells it
+  of one.
 
 **The chains** (src/chains.stet, src/controller.stet and `run` in src/simulation.stet):
-- A chain runs from its receiving end, and each of its handovers finds room when its turn comes.
-- If a chain would help and none of its links is resting or given up, the search finds one, for the
-  busiest broker that has such a chain.
-- A run leaves a broker over the limit, by the controller's records, only if each chain that would
-  relieve it has a link that was given up. A link is given up only at six failures, and a handover
-  that works starts its count again.
+- A chain that's found begins at its receiving end, and each handover that the controller takes from
+  it finds room when its turn comes.
+- If a chain over the links that it may use would help, the search finds one, for the busiest broker
+  that has such a chain.
+- In a run's outcome, a broker is over the limit only if each chain that would relieve it has a link
+  that was given up. That takes a count of six failures, and a handover that works starts its link's
+  count again.
 
 **The reasons** (src/stuck.stet). Given the final leaders, just the brokers that are over the limit
 are listed. A group that's said to have no room has none, and can't pass a partition out. A link
@@ -101,8 +104,8 @@ that's named was given up.
 
 An audit watches the brokers themselves. It stops the run if a new or final leader lacks an
 acknowledged write, two brokers lead in one term or at once, a broker is pushed over its limit, or
-writes are paused for a successor that's far behind. Tests plant forged packets in a run, to see that
-the audit is watching.
+writes are paused for a successor that's far behind. Tests plant forged packets in a run, to see
+that the audit is watching.
 
 A partition is checked to list no broker twice, which the count of a majority relies on.
 
@@ -113,5 +116,6 @@ A partition is checked to list no broker twice, which the count of a majority re
 - A chain is a shortest one, and ends at the emptiest broker that's so near.
 - Writes get copied and acknowledged, handovers work, and chains get through despite interruptions.
 - Runs and pauses end, and the deadlines and rests are as long as NOTES.md says.
+- Each failure is counted once, and the outcome has the leaders that are on the controller's record.
 - The links that are named for a broker that can't be relieved are the ones in its way.
 - Reading the options and the layout, the report, the timeline and the exit code.
