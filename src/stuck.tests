@@ -17,6 +17,15 @@ test "the link that was given up is named, even if it's further down the chain" 
     == [Stuck { broker: 0, reason: :given_up([Link { from: 1, to: 2 }]) }]
 }
 
+// a is down, so each of its links is given up. Only then does z fill b, which can pass nothing on,
+// or can only pass a partition back to a.
+test "a link isn't named if no chain could go on from it to a broker with room" {
+  text = "v: a b c d e f\nw: a\nx: z b {each("", "a")}\ny: z"
+  links = [2, 3, 4, 5].map(to => Link { from: 0, to })
+  expect stuck_after_run(text, Settings { limit: 1, down: [0] })
+    == [Stuck { broker: 0, reason: :given_up(links) }]
+}
+
 test "every broker that's over its limit is listed, with a true reason" (
   cluster: SmallCluster,
   limit: SmallLimit,
