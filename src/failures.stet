@@ -1,7 +1,7 @@
 // What the controller remembers of failed handovers, so that it tries other ways in the meantime
 // and doesn't pause writes forever for one that can't work.
-import ./chains { Handover }
-import ./layout { BrokerId, PartitionId }
+import ./chains { Handover, relieves }
+import ./layout { BrokerId, Layout, PartitionId }
 import ./replica { Obstacle }
 
 // After this many failures in a row from one broker to another, that link is given up.
@@ -72,6 +72,18 @@ pub fn Failures.is_given_up(self, link: Link) -> Bool {
 // One of the chain's links has been given up.
 pub spec fn Failures.blocks(self, chain: [Handover]) -> Bool {
   any handover in chain { @is_given_up(link_of(handover)) }
+}
+
+// A broker is only over the limit if each chain that would relieve it has a link that was given up.
+pub spec fn Failures.blocks_all_relief(
+  self,
+  layout: Layout,
+  leaders: [BrokerId],
+  limit: Int,
+) -> Bool {
+  every chain: List<Handover> {
+    if relieves(layout, leaders, limit, chain) { @blocks(chain) }
+  }
 }
 
 // When the next resting link can be tried again.

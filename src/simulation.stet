@@ -2,7 +2,7 @@
 import random
 import ./audit { Audit }
 import ./broker { Timer }
-import ./chains { Handover, relieves }
+import ./chains { Handover }
 import ./cluster { Cluster }
 import ./controller
 import ./failures { Failures }
@@ -96,12 +96,8 @@ pub fn run(layout: Layout, settings: Settings) -> Outcome {
   World(layout, settings).run()
 }
 
-// A broker is only left over the limit if each chain that would relieve it has a link that was
-// given up.
-spec fn Outcome.is_final(self, layout: Layout) -> Bool {
-  every chain: List<Handover> {
-    if relieves(layout, @leaders, @limit, chain) { @failures.blocks(chain) }
-  }
+pub spec fn Outcome.is_final(self, layout: Layout) -> Bool {
+  @failures.blocks_all_relief(layout, @leaders, @limit)
 }
 
 fn World.new(layout: read Layout, take settings: Settings) -> World {

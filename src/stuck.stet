@@ -1,5 +1,5 @@
 // Explains why a broker is still over its limit when the controller is done.
-import ./chains { Graph, Handover, is_possible }
+import ./chains { Graph, Handover, giver_of, is_chain, is_possible, relieves }
 import ./failures { Failures, Link, link_of }
 import ./layout { BrokerId, Layout }
 
@@ -20,6 +20,51 @@ spec fn is_full(layout: Layout, leaders: [BrokerId], limit: Int, group: [BrokerI
   }
 }
 
+// A partition could be passed along from one broker to the other, by a chain that avoids `links`.
+spec fn is_joined(
+  layout: Layout,
+  leaders: [BrokerId],
+  from: BrokerId,
+  to: BrokerId,
+  links: [Link],
+) -> Bool {
+  from == to or any chain: List<Handover> {
+    is_chain(layout, leaders, chain)
+      and giver_of(chain) == from
+      and chain[0].to == to
+      and avoids(chain, links)
+  }
+}
+
+spec fn avoids(chain: [Handover], links: [Link]) -> Bool {
+  every handover in chain { not links.has(link_of(handover)) }
+}
+
+// No chain can relieve the broker without these links, and each is on one that needs no other.
+spec fn are_in_the_way(
+  layout: Layout,
+  leaders: [BrokerId],
+  limit: Int,
+  broker: BrokerId,
+  links: [Link],
+) -> Bool {
+  (every chain: List<Handover> {
+    if relieves(layout, leaders, limit, chain) and giver_of(chain) == broker {
+      not avoids(chain, links)
+    }
+  })
+    and every link in links {
+      is_joined(layout, leaders, broker, link.from, links)
+        and (any handover: Handover {
+          is_possible(layout, leaders, handover) and link_of(handover) == link
+        })
+        and any receiver: BrokerId {
+          leaders.count_of(receiver) < limit
+            and is_joined(layout, leaders, link.to, receiver, links)
+        }
+    }
+}
+
 spec fn Stuck.is_true(
   self,
   layout: Layout,
@@ -29,11 +74,14 @@ spec fn Stuck.is_true(
 ) -> Bool {
   leaders.count_of(@broker) > limit and match @reason {
     :no_room(group) => group.has(@broker) and is_full(layout, leaders, limit, group)
-    :given_up(links) => every link in links { failures.is_given_up(link) }
+    :given_up(links) => links.size > 0
+      and (every link in links { failures.is_given_up(link) })
+      and are_in_the_way(layout, leaders, limit, @broker, links)
   }
 }
 
 pub fn find(layout: Layout, leaders: [BrokerId], limit: Size, failures: Failures) -> List<Stuck> {
+  proved require failures.blocks_all_relief(layout, leaders, limit)
   claim every stuck in result { stuck.is_true(layout, leaders, limit, failures) }
   claim every broker in 0..layout.brokers.size {
     if leaders.count_of(broker) > limit {
