@@ -91,8 +91,9 @@ has sent.
   count again.
 
 **The reasons** (src/stuck.stet). Given the final leaders, just the brokers that are over the limit
-are listed. A group that's said to have no room has none, and can't pass a partition out. A link
-that's named was given up.
+are listed. A group that's said to have no room has none, and can't pass a partition out. If links
+are named instead, there's at least one, and all were given up. Every chain that would relieve the
+broker uses one of them, and each is on such a chain that needs none of the others.
 
 **Where the proofs stop.**
 - They don't say that a call ends or can't panic, nor that an order gets through. So they give the
@@ -117,5 +118,4 @@ A partition is checked to list no broker twice, which the count of a majority re
 - Writes get copied and acknowledged, handovers work, and chains get through despite interruptions.
 - Runs and pauses end, and the deadlines and rests are as long as NOTES.md says.
 - Each failure is counted once, and the outcome has the leaders that are on the controller's record.
-- The links that are named for a broker that can't be relieved are the ones in its way.
 - Reading the options and the layout, the report, the timeline and the exit code.

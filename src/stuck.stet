@@ -1,4 +1,6 @@
 // Explains why a broker is still over its limit when the controller is done.
+part proofs/stuck
+
 import ./chains { Graph, Handover, giver_of, is_chain, is_possible, relieves }
 import ./failures { Failures, Link, link_of }
 import ./layout { BrokerId, Layout }
@@ -36,6 +38,12 @@ spec fn is_joined(
   }
 }
 
+spec fn is_link(layout: Layout, leaders: [BrokerId], link: Link) -> Bool {
+  any handover: Handover {
+    is_possible(layout, leaders, handover) and link_of(handover) == link
+  }
+}
+
 spec fn avoids(chain: [Handover], links: [Link]) -> Bool {
   every handover in chain { not links.has(link_of(handover)) }
 }
@@ -55,9 +63,7 @@ spec fn are_in_the_way(
   })
     and every link in links {
       is_joined(layout, leaders, broker, link.from, links)
-        and (any handover: Handover {
-          is_possible(layout, leaders, handover) and link_of(handover) == link
-        })
+        and is_link(layout, leaders, link)
         and any receiver: BrokerId {
           leaders.count_of(receiver) < limit
             and is_joined(layout, leaders, link.to, receiver, links)
@@ -90,15 +96,7 @@ pub fn find(layout: Layout, leaders: [BrokerId], limit: Size, failures: Failures
   }
 
   graph = Graph(layout, leaders, limit)
-  links = List.filled_by(layout.brokers.size, from => {
-    Set.of(graph.handovers_of(from).map(link_of)).keys()
-  })
-
-  prove every handover: Handover {
-    if is_possible(layout, leaders, handover) {
-      handover.from < links.size and links[handover.from].has(link_of(handover))
-    }
-  }
+  links = links_by_giver(graph)
 
   var found = List<Stuck>()
   for broker in 0..layout.brokers.size {
@@ -117,9 +115,8 @@ pub fn find(layout: Layout, leaders: [BrokerId], limit: Size, failures: Failures
       prove is_full(layout, leaders, limit, members)
       :no_room(members)
     } else {
-      near = reach(links, broker, link => not failures.is_given_up(link))
-      exits = near.keys().flat_map(from => links[from].filter(link => not near.has(link.to)))
-      prove every link in exits { failures.is_given_up(link) }
+      exits = links_in_the_way(graph, links, broker, failures)
+      proof room_needs_a_link(graph, links, broker, group.keys(), exits)
       :given_up(exits)
     }
 
@@ -130,20 +127,83 @@ pub fn find(layout: Layout, leaders: [BrokerId], limit: Size, failures: Failures
   found
 }
 
+fn links_by_giver(graph: Graph) -> List<List<Link>> {
+  claim are_links_of(graph, result)
+
+  List.filled_by(graph.layout.brokers.size, from => {
+    Set.of(graph.handovers_of(from).map(link_of)).keys()
+  })
+}
+
+// The nearest links that were given up, apart from those that no longer lead to any room.
+fn links_in_the_way(
+  graph: Graph,
+  links: [List<Link>],
+  broker: BrokerId,
+  failures: Failures,
+) -> List<Link> {
+  proved require are_links_of(graph, links), graph.leaders.count_of(broker) > graph.limit
+  proved require failures.blocks_all_relief(graph.layout, graph.leaders, graph.limit)
+  claim every link in result { failures.is_given_up(link) }
+  claim are_in_the_way(graph.layout, graph.leaders, graph.limit, broker, result)
+
+  near = reach(links, broker, link => not failures.is_given_up(link))
+  exits = links_out_of(graph, links, near)
+  prove every link in exits { failures.is_given_up(link) }
+  named = exits.filter(link => leads_to_room(graph, links, link.to, near))
+  prove every link in named { exits.has(link) and finds_room(graph, link.to, near) }
+  prove every link in exits { named.has(link) or not finds_room(graph, link.to, near) }
+  proof near_has_no_room(graph, links, broker, near.keys(), failures)
+  proof exits_are_in_the_way(graph, links, broker, near, failures, named)
+  named
+}
+
+fn links_out_of(graph: Graph, links: [List<Link>], group: Set<BrokerId>) -> List<Link> {
+  proved require are_links_of(graph, links)
+  claim every link in result {
+    group.has(link.from)
+      and not group.has(link.to)
+      and link.from < links.size
+      and links[link.from].has(link)
+  }
+
+  claim every from in group {
+    if from < links.size {
+      every link in links[from] { group.has(link.to) or result.has(link) }
+    }
+  }
+
+  group.keys().flat_map(from => links[from].filter(link => not group.has(link.to)))
+}
+
+// Whether this broker has room, or a chain from it could find some without passing through `near`.
+fn leads_to_room(graph: Graph, links: [List<Link>], start: BrokerId, near: Set<BrokerId>) -> Bool {
+  proved require are_links_of(graph, links)
+  claim result == finds_room(graph, start, near)
+
+  if graph.count(start) < graph.limit { return true }  // It usually has, which saves a search.
+  beyond = reach(links, start, link => not near.has(link.from))
+  proof beyond_is_joined(graph, links, start, near, beyond.keys())
+  proof beyond_is_closed(graph, links, start, near, beyond)
+  beyond.any(broker => graph.count(broker) < graph.limit)
+}
+
 // The source, and each broker that a chain of open links leads to from there.
 fn reach(links: [List<Link>], source: BrokerId, is_open: fn(Link) -> Bool) -> Set<BrokerId> {
-  claim result.has(source)
+  claim result.has(source) and is_traced(links, source, result.keys(), is_open)
   claim every broker in result { is_followed(links, broker, result, is_open) }
 
   var reached = Set.of([source]), waiting: List<BrokerId> = [source]
   while waiting.pop() is some(from) {
-    invariant reached.has(source)
+    invariant reached.has(source) and is_traced(links, source, reached.keys(), is_open)
+    invariant every broker in waiting { reached.has(broker) }
     invariant every broker in reached {
       waiting.has(broker) or is_followed(links, broker, reached, is_open)
     }
 
     for done, link in links[from] {
-      invariant reached.has(source)
+      invariant reached.has(source) and is_traced(links, source, reached.keys(), is_open)
+      invariant reached.has(from) and every broker in waiting { reached.has(broker) }
       invariant every broker in reached {
         broker == from or waiting.has(broker) or is_followed(links, broker, reached, is_open)
       }
