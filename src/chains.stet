@@ -122,8 +122,10 @@ pub fn Graph.find_chain(self, cost: fn(Handover) -> Int?) -> List<Handover>? {
   }
 
   for done, source in sources {
-    // No chain from the sources that are left can end among the marks, or get out of them.
+    // No chain can get out of the marks.
     invariant is_seen.size == @led.size and @is_explored(is_seen, [], cost)
+
+    // And none from the sources that are left can end among them.
     invariant every later in sources[done..] { @has_no_receiver(is_seen, later) }
     invariant every other: List<Handover> {
       if helps(@layout, @leaders, @limit, other) and is_usable(other, cost) {

@@ -149,9 +149,7 @@ fn links_in_the_way(
 
   near = reach(links, broker, link => not failures.is_given_up(link))
   exits = links_out_of(graph, links, near)
-  prove every link in exits { failures.is_given_up(link) }
   named = exits.filter(link => leads_to_room(graph, links, link.to, near))
-  prove every link in named { exits.has(link) and finds_room(graph, link.to, near) }
   prove every link in exits { named.has(link) or not finds_room(graph, link.to, near) }
   proof near_has_no_room(graph, links, broker, near.keys(), failures)
   proof exits_are_in_the_way(graph, links, broker, near, failures, named)

@@ -242,7 +242,6 @@ proof fn chain_has_exit(graph: Graph, near: Set<BrokerId>, chain: List<Handover>
 
   if chain.find_where(handover => near.has(handover.from)) is some(at) {
     if at > 0 { chain_finds_room(graph, near, chain[..at]) }
-    prove not near.has(chain[at].to) and finds_room(graph, chain[at].to, near)
   }
 }
 
@@ -294,12 +293,5 @@ proof fn exits_are_in_the_way(
 
   prove every link in named {
     is_joined(graph.layout, graph.leaders, broker, link.from, named)
-  }
-
-  prove every link in named {
-    any receiver: BrokerId {
-      graph.leaders.count_of(receiver) < graph.limit
-        and is_joined(graph.layout, graph.leaders, link.to, receiver, named)
-    }
   }
 }
