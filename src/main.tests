@@ -16,6 +16,12 @@ test "the layout comes from a file or from standard input" with scenarios {
   })
 }
 
+test "a byte-order mark is no part of the first line" with scenarios {
+  with_tool(() => {
+    expect run_command("-", input: "\u{feff}# pair\r\nx: a b\r\ny: a b\r\n") == run_command("pair")
+  })
+}
+
 test "bad input exits with 2" with scenarios {
   with_tool(() => {
     expect run_command("missing") == refused("\"missing\": no such file or folder")
