@@ -1,4 +1,5 @@
 // The audit watches every run here, so each test also checks all of its rules.
+import ./failures { Link, link_of }
 import ./replica { Order }
 import ./helpers { SmallBroker, SmallCluster, SmallLimit, is_best, small_layout }
 
@@ -55,6 +56,84 @@ test "through crashes, lag and loss, every pause ends, and only failed links hol
   expect outcome.still_paused == []
   expect outcome.failures.streaks.any((_, streak) => streak.is_final())
     or is_best(layout, layout.tally(outcome.leaders), limit)
+}
+
+test "the outcome's leaders and failures are what the timeline adds up to" (
+  cluster: SmallCluster,
+  limit: SmallLimit,
+  seed: Int,
+  down: SmallBroker?,
+) {
+  layout = small_layout(cluster)
+  network = Network { loss: 60 }
+  settings = Settings {
+    limit,
+    seed,
+    writes_per_second: 10,
+    network,
+    crashes: 100,
+    down: listed(down),
+  }
+
+  outcome = run(layout, settings)
+
+  var leaders = layout.first_leaders(), in_a_row = Map<Link, Int>()
+  for entry in outcome.log {
+    match entry.event {
+      :controller(:completed(handover, _)) => {
+        leaders[handover.partition] = handover.to
+        _ = in_a_row.swap_remove(link_of(handover))
+      }
+      :controller(:failed(handover, _)) => in_a_row.increment(link_of(handover))
+      else => {}
+    }
+  }
+
+  expect outcome.leaders == leaders
+  expect outcome.failures.streaks.size == in_a_row.size
+  expect in_a_row.all((link, count) => outcome.failures.streaks.get(link)?.attempts == count)
+}
+
+test "a client is only told that a write is acknowledged if it's kept, or refused if it isn't" {
+  cluster = layout.after_restarts(3, 6, 3, 1)
+  settings = Settings { limit: 2, seed: each(0..10), network: Network { loss: 30 }, crashes: 50 }
+  var world = World(cluster, settings)
+  world.schedule(0s, :write)
+  world.schedule(0s, :tick)
+  world.advance(1s)
+
+  leaders = world.cluster.controller.roster.leaders()
+  var kept = Set<replica.WriteId>()
+  for partition, id in leaders {
+    kept.extend(world.cluster.brokers[id].replica(partition).log)
+  }
+
+  expect world.answers.has(:acknowledged) and world.answers.has(:refused)
+  for write, answer in world.answers {
+    if answer is not :unanswered { expect kept.has(write) == (answer is :acknowledged) }
+  }
+}
+
+test "crashes hit leaders, successors and the controller, which begins nothing while it's down" {
+  cluster = layout.parse("w: a b\nx: a c\ny: a")  // Only a ever passes a partition on.
+  var victims = Set<Node>()
+  for seed in 0..30 {
+    var is_down = false
+    for entry in run(cluster, Settings { limit: 1, seed, crashes: 100, down: [2] }).log {
+      match entry.event {
+        :crashed(node) => {
+          victims.add(node)
+          if node is :controller { is_down = true }
+        }
+        :restarted(:controller) => is_down = false
+        :controller(_) => expect not is_down
+        else => {}
+      }
+    }
+  }
+
+  // c never starts, so it can't crash and come back either.
+  expect victims == Set.of([Node.controller, :broker(0), :broker(1)])
 }
 
 test "a long chain gets through in the end, though it's interrupted in every way" {
