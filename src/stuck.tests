@@ -17,6 +17,18 @@ test "the link that was given up is named, even if it's further down the chain" 
     == [Stuck { broker: 0, reason: :given_up([Link { from: 1, to: 2 }]) }]
 }
 
+test "of two links in a row that were given up, the nearer is named" {
+  cluster = layout.parse("x: a b\ny: b c\nz: a")
+  var failures = Failures()
+  for _ in 0..6 {
+    failures.add(Handover { partition: 0, from: 0, to: 1 }, :lag, 0s)
+    failures.add(Handover { partition: 1, from: 1, to: 2 }, :lag, 0s)
+  }
+
+  expect find(cluster, cluster.first_leaders(), 1, failures)
+    == [Stuck { broker: 0, reason: :given_up([Link { from: 0, to: 1 }]) }]
+}
+
 // a is down, so each of its links is given up. Only then does z fill b, which can pass nothing on,
 // or can only pass a partition back to a.
 test "a link isn't named if no chain could go on from it to a broker with room" {
