@@ -41,9 +41,12 @@ full, so b passes to c first:
     Every broker is within the limit.
 
 The exit code is 0 if every broker ends within its limit, 1 if one can't be relieved, 2 for bad
-input, and 3 if the nodes broke a rule, which would be a bug. Times are simulated, and the same
-options give the same run. A run of 10,000 partitions takes about a second, and one of 100,000 about
-half a minute.
+input, and 3 if the nodes broke a rule, which would be a bug. It's 101 if the output can't be
+written, and 141 if its pipe is closed. Times are simulated, and the same options give the same run.
+
+A run's time grows with the square of the partitions: 10,000 take about a second, and 100,000 about
+half a minute. Heavy loss takes much longer. Explaining a limit that's too low can take memory that
+grows with the square of the brokers, up to 800 MB for 10,000.
 
 ## How a handover works
 
@@ -72,14 +75,15 @@ has sent.
 - A broker that leads holds every write that has ever been acknowledged.
 - A write is acknowledged only once a majority of its partition's replicas hold it.
 - No two brokers lead a partition in the same term, or at the same time.
-- No handover pushes a broker over the limit, counting what the brokers themselves lead. One that's
-  over it leads only partitions that it has had from the start.
+- A broker that begins within the limit stays within it, counting what it leads itself. One that's
+  over it leads only partitions that it led at the start, and that were never given to another. It
+  can get back one that it has released, if that handover is called off.
 - Only a broker that has had a copy from the start ever leads. A leader waits in a pause only for a
   successor that's at most 32 writes behind, which is one message.
-- No pause is forgotten. If a partition takes no writes, it's being handed over, or its leader
-  hasn't heard of a new term. Each tick of the controller repeats the order for such a partition,
-  and ends an overdue handover with a new term. A leader takes writes as soon as an order tells it
-  of one.
+- No pause is forgotten. If a partition's leader would refuse a write, the partition is being handed
+  over, or the leader hasn't heard of a new term. Each tick of the controller repeats the order for
+  such a partition, and ends an overdue handover with a new term. A leader takes writes as soon as
+  an order tells it of one.
 
 **The chains** (src/chains.stet, src/controller.stet and `run` in src/simulation.stet):
 - A chain that's found begins at its receiving end, and each handover that the controller takes from
@@ -98,7 +102,9 @@ broker uses one of them, and each is on such a chain that needs none of the othe
 **Where the proofs stop.**
 - They don't say that a call ends or can't panic, nor that an order gets through. So they give the
   steps by which a pause ends, and not how long it takes.
-- They take a crash to lose only what the nodes' `restart` methods forget.
+- They take a crash to lose only what the nodes' `restart` methods forget, and don't count a node's
+  time down as a pause.
+- A link that was given up may be one that would have worked on the next try.
 - They start from a layout and a limit, and end before anything is printed.
 
 ## What's checked on every run
@@ -117,5 +123,7 @@ A partition is checked to list no broker twice, which the count of a majority re
 - A chain is a shortest one, and ends at the emptiest broker that's so near.
 - Writes get copied and acknowledged, handovers work, and chains get through despite interruptions.
 - Runs and pauses end, and the deadlines and rests are as long as NOTES.md says.
+- An answer that a client gets is true, and crashes hit the nodes that NOTES.md says.
 - Each failure is counted once, and the outcome has the leaders that are on the controller's record.
+- Of the links that are in a broker's way, the nearest are the ones named.
 - Reading the options and the layout, the report, the timeline and the exit code.
