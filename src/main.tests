@@ -114,3 +114,29 @@ test "the timeline comes before the same report" with scenarios {
     expect output.ends_with("\n\n" + run_command("pair").stdout)
   })
 }
+
+test "an outage is reported, and the exit code is 1" with scenarios {
+  expected = """
+    2 brokers, 2 partitions, leader limit 1
+
+    broker  copies  led before  leads now
+    a            2           1          1
+    b            2           1          1
+
+    Chains     0 direct, 0 longer, 0 interrupted
+    Handovers  0 completed, 0 failed
+    Pauses     0
+    Writes     0 acknowledged, 0 refused, 0 unanswered
+
+    Every broker is within the limit.
+
+    Unavailable:
+      1 partition has a leader that's down: x
+      1 partition has too few copies up for a majority: y
+
+    """
+  with_tool(() => {
+    expect run_command("- --writes 0 --down a", input: "x: a b\ny: b a\n")
+      == CommandResult { exit_code: 1, stdout: expected }
+  })
+}
