@@ -6,6 +6,7 @@ import cli
 import io
 import system
 import ./options { Options }
+import ./outages { can_all_take_writes }
 import ./report
 import ./simulation
 import ./stuck
@@ -16,6 +17,11 @@ fn complain(exit_code: u8, message: Str) -> u8 {
 }
 
 fn main() -> u8 {
+  // An outage is never reported as a success.
+  claim every simulation.run(layout, settings) returned outcome {
+    if result == 0 { can_all_take_writes(layout, outcome.leaders, settings.down) }
+  }
+
   given = cli.read<Options>("leaders") catch e { return cli.report(e) }
   layout = given.layout() catch e { return complain(2, e.message) }
   settings = given.settings(layout) catch e { return complain(2, e.message) }

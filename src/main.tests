@@ -1,5 +1,6 @@
 // These tests run the real main on a simulated machine.
 import server/scenarios { CommandResult, run_command }
+import ./helpers { SmallBroker, SmallCluster, SmallLimit, small_layout }
 
 fn with_tool(scene: fn()) {
   scenarios.run(main, autostart: false, files: [("pair", "x: a b\ny: a b\n")], scene)
@@ -139,4 +140,49 @@ test "an outage is reported, and the exit code is 1" with scenarios {
     expect run_command("- --writes 0 --down a", input: "x: a b\ny: b a\n")
       == CommandResult { exit_code: 1, stdout: expected }
   })
+}
+
+test "the report lists each unavailable partition once, and no other" (
+  cluster: SmallCluster,
+  limit: SmallLimit,
+  drawn: List<SmallBroker>,
+) with scenarios {
+  small = small_layout(cluster)
+  down = drawn.filter(id => small.copy_counts()[id] > 0).map(id => small.brokers[id])
+  var input = ""
+  for partition in small.partitions {
+    input.add("{partition.name}: {partition.replicas.map(id => small.brokers[id]).join(" ")}\n")
+  }
+
+  options = down.map(name => " --down {name}").join("")
+  with_tool(() => {
+    run = run_command("- --writes 0 --limit {limit}{options}", input)
+    var leaderless = List<Text>(), outnumbered = List<Text>()
+    for partition in small.partitions {
+      copies = partition.replicas.map(id => small.brokers[id])
+
+      // A broker that's down can neither pass a partition on nor be given one.
+      if down.has(copies[0]) {
+        leaderless.push(partition.name)
+      } else if copies.count(name => not down.has(name)) <= copies.size / 2 {
+        outnumbered.push(partition.name)
+      }
+    }
+
+    lines = outage_line(leaderless, "a leader that's down")
+      + outage_line(outnumbered, "too few copies up for a majority")
+    (before, section) = run.stdout.cut_text("\n\nUnavailable:\n")
+    expect section == if lines == "" { none } else { some(lines[..]) }
+    expect run.exit_code == if lines == "" and not before.contains("Can't be") { 0 } else { 1 }
+  })
+}
+
+fn outage_line(names: [Text], cause: Str) -> Text {
+  match names.size {
+    0 => ""
+    1 => "  1 partition has {cause}: {names[0]}\n"
+    2..=6 => "  {names.size} partitions have {cause}: {names.join(", ")}\n"
+    else =>
+      "  {names.size} partitions have {cause}: {names[..6].join(", ")}, and {names.size - 6} more\n"
+  }
 }
