@@ -3,7 +3,6 @@
 ## Open questions
 - **What is a machine's leader limit?** The spec gives no number. It is the same for every broker: the partitions divided by the brokers, rounded up, unless the user sets it. Brokers that are down count in that share. Brokers that are over the limit never take from each other, so a limit that's too low leaves them uneven, such as 8 and 2 where 5 and 5 would do.
 - **When is a write acknowledged?** The spec doesn't say. Once a majority of the partition's replicas hold it, so a replica can lag behind acknowledged writes.
-- **Should a crashed leader be replaced?** The spec only has handovers, so it isn't. Its partitions take no writes until it's back, and a crash never damages a disk. The report still counts them under "leads now", and not as paused, so a run can exit with 0 though a `--down` broker's partitions take no writes.
 - **When can't a machine be relieved?** Six failures in a row give a link up for the rest of the run, even if it has often worked. So bad luck can leave a broker over the limit: with `--partitions 10000 --loss 50`, b2 -> b3 is given up after 669 handovers. The alternative is to try such links again, at the cost of more pauses and longer runs.
 - **May a broker that began over its limit take back a partition that it has released?** It does, if that handover is called off, so its own count can fall to the limit and rise again. The controller counts the partition as that broker's throughout. The alternative is to leave writes paused until the release gets through.
 - **Which characters may a name have?** Any but ASCII blanks, commas, `#` and control characters, and a partition's ends at the first colon. That allows `host:9092`, but `topic:0: a b` names a broker `0:`, and a no-break space joins two names into one. The alternative is to refuse all but a short list of characters.
@@ -15,6 +14,7 @@
 4. No bulk data is moved: leadership goes to a broker that already has a copy, and that is at most one message of writes behind.
 5. Writes that were paused start again, whether the handover works or fails, once the leader can hear from the controller.
 6. A broker is left over its limit only if each chain that would relieve it has a link that was given up, and the report says why.
+7. A run never exits with 0 while a partition is unavailable, and the report counts every such partition once, and no other.
 
 ## Other rules that a user would notice
 - One handover runs at a time, and the busiest broker that can be relieved goes first. Its chain is a shortest one, and ends at the emptiest broker that's so near.
@@ -23,6 +23,7 @@
 - After a failure, handovers between those two brokers in that direction rest for 100 ms, doubling each time, and a longer chain may be used meanwhile. Six failures in a row end the attempts.
 - A pause lasts from when the old leader stops taking writes until any broker takes them. A crash after the release makes it last until that node is back.
 - If a leader hasn't accepted its new term 10 s after it began, the run can end without it, and a partition that's waiting for it is listed as still paused.
+- A leader that has crashed or is `--down` isn't replaced. Its partitions take no writes while it's away, and still count under "leads now", not as paused. A crash never damages a disk.
 - `--crashes` hits a handover's leader, its successor or the controller within 20 ms of its start, for 100 to 600 ms. The controller forgets its chain, but finishes the handover.
 - Writes that are copied to a `--slow` broker take 400 ms longer.
 - Clients write to partitions at random, from 500 ms before the controller starts until it's done, and don't retry. Answers then have 1 s more to arrive. An unanswered write may still be in the log.

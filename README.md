@@ -3,7 +3,7 @@
 Simulates a message cluster in which a few brokers lead most of the partitions. A controller evens
 that out by passing leadership to brokers that already have a copy. If no direct transfer helps a
 broker, it finds a chain in which each broker passes one leadership on. The command reports leader
-counts, pauses in writes, and brokers that can't be relieved.
+counts, pauses in writes, brokers that can't be relieved, and partitions that can't take writes.
 
 ## Running it
 
@@ -40,8 +40,16 @@ full, so b passes to c first:
 
     Every broker is within the limit.
 
-The exit code is 0 if every broker ends within its limit, 1 if one can't be relieved, 2 for bad
-input, and 3 if the nodes broke a rule, which would be a bug. It's 101 if the output can't be
+A partition is *unavailable* if its leader at the end of the run is a `--down` broker, or else if no
+more than half of its copies are on brokers that are up. Crashes, lag and loss play no part in that.
+If there are any, the report ends with them. With `--down a`, the lines `x: a b` and `y: b a` give:
+
+    Unavailable:
+      1 partition has a leader that's down: x
+      1 partition has too few copies up for a majority: y
+
+The exit code is 1 if a broker can't be relieved or a partition is unavailable, 2 for bad input, 3
+if the nodes broke a rule, which would be a bug, and otherwise 0. It's 101 if the output can't be
 written, and 141 if its pipe is closed. Times are simulated, and the same options give the same run.
 
 A run's time grows with the square of the partitions: 10,000 take about a second, and 100,000 about
@@ -63,7 +71,7 @@ voids any release that's still on its way. It drops the rest of the chain, and s
 | replica, broker | the rules that a broker follows |
 | roster, chains, failures, controller | the rules that the controller follows |
 | packets, network, cluster, simulation, audit | the simulated world, and what watches it |
-| layout, options, stuck, report, timeline, main | the command |
+| layout, options, stuck, outages, report, timeline, main | the command |
 | protocol, safety, proofs/ | what a node's step may do, and why that's safe |
 
 ## What's proved
@@ -99,13 +107,18 @@ are listed. A group that's said to have no room has none, and can't pass a parti
 are named instead, there's at least one, and all were given up. Every chain that would relieve the
 broker uses one of them, and each is on such a chain that needs none of the others.
 
+**The outages** (src/outages.stet and src/main.stet). Given the final leaders and the brokers that
+are down, just the unavailable partitions are found, once each, under the right cause and in the
+layout's order. A run that has an outcome exits with 0 only if no partition is unavailable, and does
+exit with 0 if there's also no broker over the limit.
+
 **Where the proofs stop.**
 - They don't say that a call ends or can't panic, nor that an order gets through. So they give the
   steps by which a pause ends, and not how long it takes.
 - They take a crash to lose only what the nodes' `restart` methods forget, and don't count a node's
   time down as a pause.
 - A link that was given up may be one that would have worked on the next try.
-- They start from a layout and a limit, and end before anything is printed.
+- They start from a layout and the settings, and say nothing of what's printed.
 
 ## What's checked on every run
 
@@ -126,4 +139,5 @@ A partition is checked to list no broker twice, which the count of a majority re
 - An answer that a client gets is true, and crashes hit the nodes that NOTES.md says.
 - Each failure is counted once, and the outcome has the leaders that are on the controller's record.
 - Of the links that are in a broker's way, the nearest are the ones named.
-- Reading the options and the layout, the report, the timeline and the exit code.
+- Reading the options and the layout, the report, the timeline, and which code a failure exits with.
+  The report's list of unavailable partitions is compared with a model, on drawn clusters.

@@ -1,10 +1,11 @@
 // leaders [FILE] [OPTIONS]
 //
-// Exits with 0 if every broker ends within its limit, 1 if one can't be relieved, 2 for bad input,
-// and 3 if the simulated nodes broke a rule.
+// Exits with 1 if a broker can't be relieved or a partition is unavailable, 2 for bad input, 3 if
+// the simulated nodes broke a rule, and otherwise 0.
 import cli
 import io
 import system
+import ./layout { BrokerId }
 import ./options { Options }
 import ./outages { can_all_take_writes }
 import ./report
@@ -22,6 +23,13 @@ fn main() -> u8 {
     if result == 0 { can_all_take_writes(layout, outcome.leaders, settings.down) }
   }
 
+  // Nor does a run fail if it has no outage and leaves no broker over the limit.
+  claim every simulation.run(layout, settings) returned outcome {
+    result == 0
+      or not can_all_take_writes(layout, outcome.leaders, settings.down)
+      or any broker: BrokerId { outcome.leaders.count_of(broker) > settings.limit }
+  }
+
   given = cli.read<Options>("leaders") catch e { return cli.report(e) }
   layout = given.layout() catch e { return complain(2, e.message) }
   settings = given.settings(layout) catch e { return complain(2, e.message) }
@@ -35,6 +43,7 @@ fn main() -> u8 {
   }
 
   unrelieved = stuck.find(layout, outcome.leaders, outcome.limit, outcome.failures)
-  Console.print(report.summary(layout, outcome, unrelieved).trim_end())
-  if unrelieved.is_empty() { 0 } else { 1 }
+  unavailable = outages.find(layout, outcome.leaders, settings.down)
+  Console.print(report.summary(layout, outcome, unrelieved, unavailable).trim_end())
+  if unrelieved.is_empty() and unavailable.is_empty() { 0 } else { 1 }
 }

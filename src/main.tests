@@ -84,6 +84,9 @@ test "a broker that can't be relieved is reported, and the exit code is 1" with 
       a leads 2: every chain needs a handover that kept failing
         b -> c: the successor didn't answer
 
+    Unavailable:
+      1 partition has too few copies up for a majority: clicks
+
     """
   with_tool(() => {
     expect run_command("- --writes 0 --down c", input: three_in_a_row)
@@ -139,6 +142,107 @@ test "an outage is reported, and the exit code is 1" with scenarios {
   with_tool(() => {
     expect run_command("- --writes 0 --down a", input: "x: a b\ny: b a\n")
       == CommandResult { exit_code: 1, stdout: expected }
+  })
+}
+
+test "losing a follower is no outage if a majority is left" with scenarios {
+  expected = """
+    3 brokers, 2 partitions, leader limit 1
+
+    broker  copies  led before  leads now
+    a            2           1          1
+    b            2           1          1
+    c            2           0          0
+
+    Chains     0 direct, 0 longer, 0 interrupted
+    Handovers  0 completed, 0 failed
+    Pauses     0
+    Writes     0 acknowledged, 0 refused, 0 unanswered
+
+    Every broker is within the limit.
+
+    """
+  input = "x: a b c\ny: b c a\n"
+  with_tool(() => {
+    expect run_command("- --writes 0 --down c", input) == CommandResult { stdout: expected }
+  })
+}
+
+test "half of the copies are too few, and a long list of outages is cut short" with scenarios {
+  expected = """
+    5 brokers, 10 partitions, leader limit 8
+
+    broker  copies  led before  leads now
+    a           10           8          8
+    c            2           1          1
+    b            2           0          0
+    d            2           1          1
+    e            1           0          0
+
+    Chains     0 direct, 0 longer, 0 interrupted
+    Handovers  0 completed, 0 failed
+    Pauses     0
+    Writes     0 acknowledged, 0 refused, 0 unanswered
+
+    Every broker is within the limit.
+
+    Unavailable:
+      8 partitions have a leader that's down: p8, p7, p6, p5, p4, p3, and 2 more
+      1 partition has too few copies up for a majority: four
+
+    """
+  input = "p8: a\np7: a\np6: a\np5: a\np4: a\np3: a\np2: a\np1: a\nfour: c a b d\nfive: d a b c e\n"
+  with_tool(() => {
+    expect run_command("- --writes 0 --down a --down b --limit 8", input)
+      == CommandResult { exit_code: 1, stdout: expected }
+  })
+}
+
+test "outages come after the brokers that can't be relieved" with scenarios {
+  expected = """
+    2 brokers, 2 partitions, leader limit 1
+
+    broker  copies  led before  leads now
+    a            2           2          2
+    b            2           0          0
+
+    Chains     0 direct, 0 longer, 6 interrupted
+    Handovers  0 completed, 6 failed
+               6 because the successor didn't answer
+    Pauses     0
+    Writes     0 acknowledged, 0 refused, 0 unanswered
+
+    Can't be relieved:
+      a leads 2: every chain needs a handover that kept failing
+        a -> b: the successor didn't answer
+
+    Unavailable:
+      2 partitions have too few copies up for a majority: x, y
+
+    """
+  input = "x: a b\ny: a b\n"
+  with_tool(() => {
+    expect run_command("- --writes 0 --down b", input)
+      == CommandResult { exit_code: 1, stdout: expected }
+  })
+}
+
+test "it's an outage if every broker is down" with scenarios {
+  with_tool(() => {
+    run = run_command("- --down a --down b", input: "x: a b\ny: b a\n")
+    expect run.exit_code == 1
+    expect run.stdout.ends_with(
+      "\n\nUnavailable:\n  2 partitions have a leader that's down: x, y\n"
+    )
+  })
+}
+
+test "crashes, lag and loss make no partition unavailable" with scenarios {
+  with_tool(() => {
+    faults = each("--loss 100", "--slow a --slow b", "--crashes 100")
+    run = run_command("- {faults}", input: "x: a b\ny: a b\nz: b a\nw: a b\n")
+    expect not run.stdout.contains("Unavailable")
+    expect run.exit_code == if run.stdout.contains("Can't be relieved") { 1 } else { 0 }
   })
 }
 

@@ -1,7 +1,8 @@
 // The summary of a run.
 import unicode
 import ./failures { Link }
-import ./layout { Layout }
+import ./layout { Layout, PartitionId }
+import ./outages { Outages }
 import ./replica { Obstacle }
 import ./simulation { Outcome }
 import ./stuck { Stuck }
@@ -19,16 +20,22 @@ pub table describe(obstacle: Obstacle) -> Str {
 // To a tenth of a millisecond.
 pub fn in_ms(time: Duration) -> Text { "{(F64(time.micros()) / 1000.0).to_fixed(1)} ms" }
 
-pub fn summary(layout: Layout, outcome: Outcome, unrelieved: [Stuck]) -> Text {
+pub fn summary(
+  layout: Layout,
+  outcome: Outcome,
+  unrelieved: [Stuck],
+  unavailable: Outages,
+) -> Text {
   brokers = layout.brokers.size.with_noun("broker", "brokers")
   partitions = layout.partitions.size.with_noun("partition", "partitions")
-  sections = [
+  var sections: List<Text> = [
     "{brokers}, {partitions}, leader limit {outcome.limit}\n",
     leader_counts(layout, outcome),
     statistics(layout, outcome),
     verdict(layout, outcome, unrelieved),
   ]
 
+  if not unavailable.is_empty() { sections.push(describe_outages(layout, unavailable)) }
   sections.join("\n")
 }
 
@@ -57,8 +64,7 @@ fn statistics(layout: Layout, outcome: Outcome) -> Text {
 
   rows.push(["Pauses", pauses(outcome)])
   if not outcome.still_paused.is_empty() {
-    names = outcome.still_paused.map(partition => layout.partitions[partition].name)
-    rows.push(["Still paused", shortened(names).join(", ")])
+    rows.push(["Still paused", partition_names(layout, outcome.still_paused)])
   }
 
   rows.push(["Writes", writes(outcome)])
@@ -130,6 +136,22 @@ fn verdict(layout: Layout, outcome: Outcome, unrelieved: [Stuck]) -> Text {
 fn describe_link(layout: Layout, outcome: Outcome, link: Link) -> Text {
   streak = outcome.failures.streaks.get(link) else panic("a link that's given up has failed")
   "{layout.brokers[link.from]} -> {layout.brokers[link.to]}: {describe(streak.last_obstacle)}"
+}
+
+fn describe_outages(layout: Layout, unavailable: Outages) -> Text {
+  "Unavailable:\n"
+    + outage_line(layout, unavailable.leader_down, "a leader that's down")
+    + outage_line(layout, unavailable.no_majority, "too few copies up for a majority")
+}
+
+fn outage_line(layout: Layout, partitions: [PartitionId], cause: Str) -> Text {
+  if partitions.is_empty() { return "" }
+  subject = partitions.size.with_noun("partition has", "partitions have")
+  "  {subject} {cause}: {partition_names(layout, partitions)}\n"
+}
+
+fn partition_names(layout: Layout, partitions: [PartitionId]) -> Text {
+  shortened(partitions.map(id => layout.partitions[id].name)).join(", ")
 }
 
 fn shortened(take items: List<Text>) -> List<Text> {

@@ -18,3 +18,12 @@ for seed in $(seq 100); do
   test "$code" -eq 1 || { echo "seed $seed: exit code $code"; exit 1; }
   if grep 'Still paused' out; then echo "seed $seed"; exit 1; fi
 done
+
+# Each partition has four copies in a row of a ring, and every other broker is down.
+awk 'BEGIN { for (i = 0; i < 10000; i++) print "p" i ": b" i % 100 " b" (i + 1) % 100 \
+  " b" (i + 2) % 100 " b" (i + 3) % 100 }' > ring
+code=0
+"$PROGRAM" ring $(seq -f '--down b%g' 0 2 98) > out || code=$?
+test "$code" -eq 1
+grep -qxF "  5,000 partitions have a leader that's down: p0, p2, p4, p6, p8, p10, and 4994 more" out
+grep -qF '  5,000 partitions have too few copies up for a majority: p1, p3, ' out
