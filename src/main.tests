@@ -290,3 +290,43 @@ fn outage_line(names: [Text], cause: Str) -> Text {
       "  {names.size} partitions have {cause}: {names[..6].join(", ")}, and {names.size - 6} more\n"
   }
 }
+
+test "names may have colons in them" with scenarios {
+  expected = """
+      500.0 ms  plan: h1:9092 -> h2:9092
+      500.0 ms  orders:0: h1:9092 -> h2:9092 begins
+      512.7 ms  orders:0: h1:9092 -> h2:9092 is complete, in term 2
+      513.9 ms  orders:0: h2:9092 takes writes, after a pause of 6.0 ms
+
+    2 brokers, 2 partitions, leader limit 1
+
+    broker   copies  led before  leads now
+    h1:9092       2           2          1
+    h2:9092       2           0          1
+
+    Chains     1 direct, 0 longer, 0 interrupted
+    Handovers  1 completed, 0 failed
+    Pauses     1, median 6.0 ms, longest 6.0 ms
+    Writes     0 acknowledged, 0 refused, 0 unanswered
+
+    Every broker is within the limit.
+
+    """
+  input = "orders:0: h1:9092 h2:9092\norders:1 :\th1:9092 h2:9092  # a\u{a0}comment: here\n"
+  with_tool(() => {
+    expect run_command("- --writes 0 --timeline", input) == CommandResult { stdout: expected }
+  })
+}
+
+test "a line that could be misread is refused" with scenarios {
+  (input, message) = each(
+    (
+      "x: a b\norders:0 a b\n",
+      "line 2: expected a colon and then a space after the partition's name",
+    ),
+    ("# layout\nx: b c\na: b: c\n", "line 3: a name can't end with a colon"),
+    ("x: a\u{a0}b\ny: a b\n", "line 1: white space can only be ordinary spaces and tabs"),
+  )
+
+  with_tool(() => { expect run_command("-", input) == refused(message) })
+}
