@@ -20,8 +20,46 @@ pub table Mistake | message: Str {
 
 pub data InvalidLayout { line_number: Int, mistake: Mistake }
 
+// The lines that have more than a comment, without their comments.
+spec fn entries(lines: [Str]) -> [List<u8>] {
+  lines
+    .map(line => line.bytes.cut('#').0)
+    .filter(content => not utf8_chars(content).all(code => is_blank_char(code)))
+}
+
+spec fn are_written_as(partitions: [Partition], lines: [List<u8>], brokers: [Text]) -> Bool {
+  partitions.size == lines.size
+    and every i, partition in partitions { partition.is_written_as(lines[i].word_list(), brokers) }
+}
+
+// The words are just the partition's name, a colon, and its brokers' names with the leader first.
+spec fn Partition.is_written_as(self, words: [List<u8>], brokers: [Text]) -> Bool {
+  start = words.size - @replicas.size
+  is_name(@name)
+    and ((start == 1 and words[0] == @name.bytes + [':'])
+      or (start == 2 and words[0] == @name.bytes and words[1] == [':']))
+    and @first_leader == @replicas[0]
+    and every i, id in @replicas {
+      id < brokers.size and is_name(brokers[id]) and words[start + i] == brokers[id].bytes
+    }
+}
+
+spec fn is_name(name: Str) -> Bool { name.size > 0 and name[name.size - 1] != ':' }
+
 // Reads lines such as `orders: a b c`, where the first broker leads. A # begins a comment.
 pub fn parse(text: Str) -> Layout {
+  claim if succeeds {
+    are_written_as(result.partitions, entries(text.lines()), result.brokers)
+  }
+
+  // No broker is made up, or listed twice.
+  claim if succeeds {
+    every id, name in result.brokers {
+      not result.brokers[..id].has(name)
+        and any partition in result.partitions { partition.replicas.has(id) }
+    }
+  }
+
   var ids = Map<Text, BrokerId>(), names = Set<Text>(), partitions = List<Partition>()
   for index, line in text.lines() {
     (content, _) = line.cut('#')
