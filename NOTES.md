@@ -5,7 +5,7 @@
 - **When is a write acknowledged?** The spec doesn't say. Once a majority of the partition's replicas hold it, so a replica can lag behind acknowledged writes.
 - **When can't a machine be relieved?** Six failures in a row give a link up for the rest of the run, even if it has often worked. So bad luck can leave a broker over the limit: with `--partitions 10000 --loss 50`, b2 -> b3 is given up after 669 handovers. The alternative is to try such links again, at the cost of more pauses and longer runs.
 - **May a broker that began over its limit take back a partition that it has released?** It does, if that handover is called off, so its own count can fall to the limit and rise again. The controller counts the partition as that broker's throughout. The alternative is to leave writes paused until the release gets through.
-- **Which characters may a name have?** Any but ASCII blanks, commas, `#` and control characters, and a partition's ends at the first colon. That allows `host:9092`, but `topic:0: a b` names a broker `0:`, and a no-break space joins two names into one. The alternative is to refuse all but a short list of characters.
+- **Should other invisible characters be refused?** Only white space and U+200B are. Joiners (U+200C, U+200D, U+2060), soft hyphens and a U+FEFF past the file's start can be part of a name, so two names can look alike and be different brokers. A line with only those joiners or U+FEFF counts as blank. Refusing joiners would rule out some Persian and Indic names.
 
 ## Rules that must always hold
 1. No acknowledged write is lost: leadership passes only to a replica that holds them all.
@@ -15,6 +15,7 @@
 5. Writes that were paused start again, whether the handover works or fails, once the leader can hear from the controller.
 6. A broker is left over its limit only if each chain that would relieve it has a link that was given up, and the report says why.
 7. A run never exits with 0 while a partition is unavailable, and the report counts every such partition once, and no other.
+8. A layout that's accepted has just the partitions and brokers that its lines name, by the rules in README.md.
 
 ## Other rules that a user would notice
 - One handover runs at a time, and the busiest broker that can be relieved goes first. Its chain is a shortest one, and ends at the emptiest broker that's so near.

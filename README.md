@@ -14,8 +14,18 @@ counts, pauses in writes, brokers that can't be relieved, and partitions that ca
     tmp/main --help
 
 For a cluster of your own, name a file, or `-` for standard input. Each line has a partition and the
-brokers that hold it, leader first, and `#` begins a comment. Here a can only pass to b, which is
-full, so b passes to c first:
+brokers that hold it, leader first, and `#` begins a comment.
+- A partition's name ends at the first colon that's followed by a space or a tab. So
+  `orders:0: h1:9092 h2:9092` is the partition `orders:0` on two brokers. `orders : a b` works too.
+- A line with no such colon is refused, even `x:a b`. Blank lines are skipped.
+- A name that ends with a colon is refused, whether a partition's or a broker's. So is one with a
+  comma or a control character.
+- Outside a comment, any Unicode white space but spaces and tabs is refused, and so is a zero-width
+  space (U+200B). A line ends with LF or CR LF.
+
+A refusal prints only the line's number and what's wrong, on standard error, and exits with 2.
+
+Here a can only pass to b, which is full, so b passes to c first:
 
     $ printf 'audit: a\norders: a b\nclicks: b c\n' | tmp/main - --timeline
       500.0 ms  plan: a -> b -> c
@@ -112,13 +122,17 @@ are down, just the unavailable partitions are found, once each, under the right 
 layout's order. A run that has an outcome exits with 0 only if no partition is unavailable, and does
 exit with 0 if there's also no broker over the limit.
 
+**The layout** (src/layout.stet). If a text is accepted, it has a partition for each line that isn't
+blank or a comment, in order. That line's words are just the partition's name, a colon and its
+brokers, leader first. No name ends with a colon, and no broker is made up or listed twice.
+
 **Where the proofs stop.**
 - They don't say that a call ends or can't panic, nor that an order gets through. So they give the
   steps by which a pause ends, and not how long it takes.
 - They take a crash to lose only what the nodes' `restart` methods forget, and don't count a node's
   time down as a pause.
 - A link that was given up may be one that would have worked on the next try.
-- They start from a layout and the settings, and say nothing of what's printed.
+- They start from the layout's text and the settings, and say nothing of what's printed.
 
 ## What's checked on every run
 
@@ -139,5 +153,7 @@ A partition is checked to list no broker twice, which the count of a majority re
 - An answer that a client gets is true, and crashes hit the nodes that NOTES.md says.
 - Each failure is counted once, and the outcome has the leaders that are on the controller's record.
 - Of the links that are in a broker's way, the nearest are the ones named.
-- Reading the options and the layout, the report, the timeline, and which code a failure exits with.
+- Good layouts are accepted, and odd white space, commas, control characters and a partition that's
+  listed twice are refused. Every short line is compared with a model.
+- Reading the options, the report, the timeline, and which code a failure exits with.
   The report's list of unavailable partitions is compared with a model, on drawn clusters.

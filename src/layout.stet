@@ -13,6 +13,9 @@ pub data Layout { brokers: List<Text>, partitions: List<Partition> }
 
 pub table Mistake | message: Str {
   bad_line        | "expected a partition and its brokers, as in `orders: a b c`"
+  no_colon        | "expected a colon and then a space after the partition's name"
+  stray_colon     | "a name can't end with a colon"
+  odd_space       | "white space can only be ordinary spaces and tabs"
   unprintable     | "a name has a control character in it"
   same_partition  | "this partition is already listed"
   same_broker     | "a broker can hold only one copy of a partition"
@@ -62,7 +65,21 @@ pub fn parse(text: Str) -> Layout {
 
   var ids = Map<Text, BrokerId>(), names = Set<Text>(), partitions = List<Partition>()
   for index, line in text.lines() {
+    invariant is_numbered(ids)
+    invariant are_written_as(partitions, entries(text.lines()[..index]), ids.keys())
+    invariant every id in 0..ids.size {
+      any partition in partitions { partition.replicas.has(id) }
+    }
+
     (content, _) = line.cut('#')
+    prove entries(text.lines()[..index + 1])
+      == entries(text.lines()[..index]) + if content.is_blank() { [] } else { [content.bytes] }
+
+    // This comes first, since a line that has nothing else would count as blank.
+    if content.chars.any(is_odd_space) {
+      fail InvalidLayout { line_number: index + 1, mistake: :odd_space }
+    }
+
     if content.is_blank() { continue }
     partition = parse_partition(content, edit ids) catch mistake {
       fail InvalidLayout { line_number: index + 1, mistake }
@@ -79,17 +96,46 @@ pub fn parse(text: Str) -> Layout {
   Layout { brokers: ids.keys(), partitions }
 }
 
+// These look like a space, or like nothing, so a reader couldn't tell where a name ends.
+fn is_odd_space(c: Char) -> Bool { c == '\u{200b}' or (c.is_space() and c is not ' ' | '\t') }
+
+spec fn is_numbered(ids: Map<Text, BrokerId>) -> Bool {
+  every id, name in ids.keys() { ids.get(name) == some(id) }
+}
+
 // Adds the brokers that it hasn't met before to `ids`.
 fn parse_partition(line: Str, edit ids: Map<Text, BrokerId>) -> Partition {
+  proved require is_numbered(ids)
+  claim is_numbered(ids) and (old ids).keys().is_prefix_of(ids.keys())
+  claim if succeeds { result.is_written_as(line.bytes.word_list(), ids.keys()) }
+  claim if succeeds {
+    every id in (old ids).size..ids.size { result.replicas.has(id) }
+  }
+
   if line.chars.any(c => c != '\t' and c.is_unsafe_to_print()) { fail Mistake.unprintable }
 
   // Otherwise `a, b` would quietly name a broker "a,".
   if line.has(',') { fail Mistake.bad_line }
-  (before, some(after)) = line.cut(':') else fail Mistake.bad_line
-  [name] = before.words().list() else fail Mistake.bad_line
+
+  // A colon inside a word is part of a name, as in `orders:0: h1:9092`.
+  words = line.words().list()
+  colon_at = words.find_where(word => word.ends_with(":")) else fail Mistake.no_colon
+  name = match words[..colon_at + 1] {
+    [word] if word != ":" => word.trim_suffix(":")
+    [word, ":"] => word
+    else => fail Mistake.bad_line
+  }
+
+  holders = words[colon_at + 1..]
+  if name.ends_with(":") or holders.any(word => word.ends_with(":")) { fail Mistake.stray_colon }
 
   var replicas = List<BrokerId>()
-  for word in after.words() {
+  for done, word in holders {
+    invariant is_numbered(ids) and (old ids).keys().is_prefix_of(ids.keys())
+    invariant replicas.size == done
+    invariant every i, id in replicas { id < ids.size and ids.keys()[id] == holders[i] }
+    invariant every id in (old ids).size..ids.size { replicas.has(id) }
+
     next_id = ids.size
     broker: BrokerId = ids.get_or_insert(word, next_id)
     if replicas.has(broker) { fail Mistake.same_broker }

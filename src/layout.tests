@@ -9,9 +9,19 @@ test "a layout lists each partition's leader first" {
 }
 
 test "a mistake is reported with its line" {
-  expect parse(each("x a b", "x:", ": a", "x y: a", "x: a, b")) fails InvalidLayout {
+  expect parse(each("x:", ": a", "x y: a", "x: a, b")) fails InvalidLayout {
     line_number: 1,
     mistake: :bad_line,
+  }
+
+  expect parse(each("x a b", "x:a b", "x :a", "x # y: a")) fails InvalidLayout {
+    line_number: 1,
+    mistake: :no_colon,
+  }
+
+  expect parse(each("x:: a", "x: a:", "x: a: b", "x: : a")) fails InvalidLayout {
+    line_number: 1,
+    mistake: :stray_colon,
   }
 
   expect parse("x: a\n\nx: b") fails InvalidLayout { line_number: 3, mistake: :same_partition }
