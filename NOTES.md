@@ -1,10 +1,6 @@
 # Notes
 
 ## Open questions
-- **What is a machine's leader limit?** The spec gives no number. It is the same for every broker: the partitions divided by the brokers, rounded up, unless the user sets it. Brokers that are down count in that share. Brokers that are over the limit never take from each other, so a limit that's too low leaves them uneven, such as 8 and 2 where 5 and 5 would do.
-- **When is a write acknowledged?** The spec doesn't say. Once a majority of the partition's replicas hold it, so a replica can lag behind acknowledged writes.
-- **When can't a machine be relieved?** Six failures in a row give a link up for the rest of the run, even if it has often worked. So bad luck can leave a broker over the limit: with `--partitions 10000 --loss 50`, b2 -> b3 is given up after 669 handovers. The alternative is to try such links again, at the cost of more pauses and longer runs.
-- **May a broker that began over its limit take back a partition that it has released?** It does, if that handover is called off, so its own count can fall to the limit and rise again. The controller counts the partition as that broker's throughout. The alternative is to leave writes paused until the release gets through.
 - **Should other invisible characters be refused?** Only white space and U+200B are. Joiners (U+200C, U+200D, U+2060), soft hyphens and a U+FEFF past the file's start can be part of a name, so two names can look alike and be different brokers. A line with only those joiners or U+FEFF counts as blank. Refusing joiners would rule out some Persian and Indic names.
 
 ## Rules that must always hold
@@ -18,10 +14,14 @@
 8. A layout that's accepted has just the partitions and brokers that its lines name, by the rules in README.md.
 
 ## Other rules that a user would notice
+- Every broker has the same limit: the partitions divided by the brokers, rounded up, unless the user sets it. Brokers that are down count in that share.
+- Brokers that are over the limit never take from each other, so a limit that's too low leaves them uneven, such as 8 and 2.
+- A write is acknowledged once a majority of its partition's replicas hold it, so a replica can lag behind acknowledged writes.
 - One handover runs at a time, and the busiest broker that can be relieved goes first. Its chain is a shortest one, and ends at the emptiest broker that's so near.
 - Brokers within the limit are evened out too, wherever a chain leads to one that leads at least two fewer.
 - A leader gives its successor 60 ms, and the controller gives the leader 200 ms. A `--delay` near those makes handovers fail.
-- After a failure, handovers between those two brokers in that direction rest for 100 ms, doubling each time, and a longer chain may be used meanwhile. Six failures in a row end the attempts.
+- After a failure, handovers between those two brokers in that direction rest for 100 ms, doubling each time, and a longer chain may be used meanwhile. Six failures in a row give the link up for the rest of the run, even if it has often worked.
+- A broker gets back a partition whose handover is called off, even if it began over its limit and had released it. The controller counts the partition as that broker's throughout.
 - A pause lasts from when the old leader stops taking writes until any broker takes them. A crash after the release makes it last until that node is back.
 - If a leader hasn't accepted its new term 10 s after it began, the run can end without it, and a partition that's waiting for it is listed as still paused.
 - A leader that has crashed or is `--down` isn't replaced. Its partitions take no writes while it's away, and still count under "leads now", not as paused. A crash never damages a disk.
