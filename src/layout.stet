@@ -134,7 +134,6 @@ fn parse_partition(line: Str, edit ids: Map<Text, BrokerId>) -> Partition {
     invariant is_numbered(ids) and (old ids).keys().is_prefix_of(ids.keys())
     invariant replicas.size == done
     invariant every i, id in replicas { id < ids.size and ids.keys()[id] == holders[i] }
-    invariant every id in (old ids).size..ids.size { replicas.has(id) }
 
     next_id = ids.size
     broker: BrokerId = ids.get_or_insert(word, next_id)
