@@ -1,24 +1,29 @@
 # Notes
 
 ## Open questions
-- **Should other invisible characters be refused?** Only white space and U+200B are. Joiners (U+200C, U+200D, U+2060), soft hyphens and a U+FEFF past the file's start can be part of a name, so two names can look alike and be different brokers. A line with only those joiners or U+FEFF counts as blank. Refusing joiners would rule out some Persian and Indic names.
+- **Should a saved layout keep brokers that hold no copy?** A made-up cluster can have some, as with `--brokers 8 --partitions 1`. A layout's lines can't name them, so they're left out, and the next run has fewer brokers to share among.
+- **Is the same size given twice "two sizes for one broker"?** It's taken to be, so `--size a=2 --size a=2` is refused, though `--drain a --drain a` is fine.
 
 ## Rules that must always hold
 1. No acknowledged write is lost: leadership passes only to a replica that holds them all.
 2. A partition never has two accepted leaders in one term.
-3. No handover pushes a broker over its leader limit, wherever its chain is interrupted. One that began over it gets nobody else's partition until it has room.
+3. No handover pushes a broker over its own limit, wherever its chain is interrupted. One that began over it gets nobody else's partition until it has room, so a drained broker never does.
 4. No bulk data is moved: leadership goes to a broker that already has a copy, and that is at most one message of writes behind.
 5. Writes that were paused start again, whether the handover works or fails, once the leader can hear from the controller.
 6. A broker is left over its limit only if each chain that would relieve it has a link that was given up, and the report says why.
 7. A run never exits with 0 while a partition is unavailable, and the report counts every such partition once, and no other.
 8. A layout that's accepted has just the partitions and brokers that its lines name, by the rules in README.md.
+9. The report says "Safe to stop" just when every partition would be available with the drained brokers stopped. If it says "Not safe to stop", the exit code is 1.
+10. A saved layout reads back with the same partitions and copies, led by the final leaders. A save that fails leaves any old file whole.
 
 ## Other rules that a user would notice
-- Every broker has the same limit: the partitions divided by the brokers, rounded up, unless the user sets it. Brokers that are down count in that share.
+- Brokers that are down count when the partitions are shared out into limits, unless they're drained too.
 - Brokers that are over the limit never take from each other, so a limit that's too low leaves them uneven, such as 8 and 2.
 - A write is acknowledged once a majority of its partition's replicas hold it, so a replica can lag behind acknowledged writes.
-- One handover runs at a time, and the busiest broker that can be relieved goes first. Its chain is a shortest one, and ends at the emptiest broker that's so near.
-- Brokers within the limit are evened out too, wherever a chain leads to one that leads at least two fewer.
+- One handover runs at a time. A broker's busyness is what it leads divided by its size, compared exactly. Of the brokers that a chain would help, drained ones go first, then others over their limit, then the rest. In each group the busiest goes first, and of equals the first in the table.
+- A chain is a shortest one. Of the receivers that near, it ends at the one that would be least busy afterwards, and of equals the first that the search met.
+- A broker over its limit may be relieved by any that has room. One within its limit is helped only if the receiver has room and, with the extra partition, would be less busy than the giver is now.
+- No chain passes through a broker that's over its limit, even to empty a drained one. That broker is relieved first, and may use up the room.
 - A leader gives its successor 60 ms, and the controller gives the leader 200 ms. A `--delay` near those makes handovers fail.
 - After a failure, handovers between those two brokers in that direction rest for 100 ms, doubling each time, and a longer chain may be used meanwhile. Six failures in a row give the link up for the rest of the run, even if it has often worked.
 - A broker gets back a partition whose handover is called off, even if it began over its limit and had released it. The controller counts the partition as that broker's throughout.
@@ -30,3 +35,7 @@
 - Clients write to partitions at random, from 500 ms before the controller starts until it's done, and don't retry. Answers then have 1 s more to arrive. An unanswered write may still be in the log.
 - In the report, a direct transfer that fails counts as an interrupted chain.
 - For a broker that can't be relieved, the report names the nearest links that were given up and that still lead to a broker with room.
+- With `--drain` or `--size`, even `--size a=1`, the report has a `limit` column in place of the first line's limit. "With room for" is the sum of those brokers' limits.
+- The verdict on stopping covers all the drained brokers together, with the `--down` ones, and counts partitions that are unavailable already. It goes by the final leaders, even one that's still paused.
+- The layout is saved before anything is printed, so a save that fails prints no report. A run that exits with 101 or 141 has saved it.
+- A soft hyphen, U+2060 and a U+FEFF past the file's start are refused in the same words as odd white space. U+200C and U+200D are allowed, and a line with only those counts as blank.
