@@ -20,8 +20,9 @@ brokers that hold it, leader first, and `#` begins a comment.
 - A line with no such colon is refused, even `x:a b`. Blank lines are skipped.
 - A name that ends with a colon is refused, whether a partition's or a broker's. So is one with a
   comma or a control character.
-- Outside a comment, any Unicode white space but spaces and tabs is refused, and so is a zero-width
-  space (U+200B). A line ends with LF or CR LF.
+- Outside a comment, any Unicode white space but spaces and tabs is refused. So are a zero-width
+  space (U+200B), a soft hyphen (U+00AD), a word joiner (U+2060) and a U+FEFF past the file's start.
+  The joiners U+200C and U+200D are allowed. A line ends with LF or CR LF.
 
 A refusal prints only the line's number and what's wrong, on standard error, and exits with 2.
 

@@ -50,6 +50,7 @@ spec fn Partition.is_written_as(self, words: [List<u8>], brokers: [Text]) -> Boo
 spec fn is_name(name: Str) -> Bool { name.size > 0 and name[name.size - 1] != ':' }
 
 // Reads lines such as `orders: a b c`, where the first broker leads. A # begins a comment.
+// `lines` drops a byte-order mark at the start.
 pub fn parse(text: Str) -> Layout {
   claim if succeeds {
     are_written_as(result.partitions, entries(text.lines()), result.brokers)
@@ -96,8 +97,11 @@ pub fn parse(text: Str) -> Layout {
   Layout { brokers: ids.keys(), partitions }
 }
 
-// These look like a space, or like nothing, so a reader couldn't tell where a name ends.
-fn is_odd_space(c: Char) -> Bool { c == '\u{200b}' or (c.is_space() and c is not ' ' | '\t') }
+// These look like a space, or like nothing, so a reader couldn't tell where a name ends. The
+// joiners U+200C and U+200D aren't among them, since Persian and Indic names need those.
+fn is_odd_space(c: Char) -> Bool {
+  c is '\u{ad}' | '\u{200b}' | '\u{2060}' | '\u{feff}' or (c.is_space() and c is not ' ' | '\t')
+}
 
 spec fn is_numbered(ids: Map<Text, BrokerId>) -> Bool {
   every id, name in ids.keys() { ids.get(name) == some(id) }

@@ -117,20 +117,20 @@ test "a layout is read back with just the names that were written" (lines: List<
   expect parse(text) == Layout { brokers, partitions }
 }
 
-// Unicode's White_Space property without the space, the tab and LF, and then the zero-width space.
+// Unicode's White_Space property without the space, the tab and LF, and then four invisible ones.
 table is_refused_space(code: u32) -> Bool {
   0x0b..=0x0d or 0x85 or 0xa0 or 0x1680 or 0x2000..=0x200a => true
   0x2028 or 0x2029 or 0x202f or 0x205f or 0x3000 => true
-  0x200b => true
-  else   => false
+  0xad or 0x200b or 0x2060 or 0xfeff => true
+  else                               => false
 }
 
 test "other white space is refused wherever it is, except in a comment" {
-  for code in u32(0)..=0x3000 {
+  for code in u32(0)..=0xffff {
     if not is_refused_space(code) { continue }
     c = Char.of(code) else panic("it's a character")
     for line in ["{c}x: a", "x{c}: a", "x:{c}a", "x: a{c}b", "x: a {c} ", "{c} ", " {c}# note"] {
-      expect parse("w: a\n{line}\n") fails InvalidLayout { line_number: 2, .. }
+      expect parse("w: a\n{line}\n") fails InvalidLayout { line_number: 2, mistake: :odd_space }
     }
 
     expect parse("x: a # b{c}c\n#{c}\n") == parse("x: a")
@@ -143,6 +143,11 @@ test "any other character that can be printed may be inside a name" {
     if is_refused_space(code) or c.is_unsafe_to_print() or c is ',' | '#' { continue }
     expect names_read_from("x{c}y: a{c}b") == some(["x{c}y", "a{c}b"])
   }
+}
+
+test "joiners may be inside a name" {
+  name = each("a\u{200c}b", "a\u{200d}b")
+  expect names_read_from("{name}: {name}") == some([name, name])
 }
 
 test "the fair share is rounded up" {

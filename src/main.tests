@@ -23,6 +23,14 @@ test "a byte-order mark is no part of the first line" with scenarios {
   })
 }
 
+test "a byte-order mark anywhere else is refused" with scenarios {
+  (input, line) = each(("\u{feff}\u{feff}x: a\n", 1), ("x: a\n\u{feff}y: a\n", 2))
+  with_tool(() => {
+    expect run_command("-", input)
+      == refused("line {line}: white space can only be ordinary spaces and tabs")
+  })
+}
+
 test "bad input exits with 2" with scenarios {
   with_tool(() => {
     expect run_command("missing") == refused("\"missing\": no such file or folder")

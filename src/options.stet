@@ -42,7 +42,7 @@ pub fn Options.layout(self) -> Layout {
 
   bytes = io.reader_or_stdin(file.path()).read_all() catch e { fail BadInput { message: "{e}" } }
   text = bytes.utf8() else fail BadInput { message: "the layout isn't UTF-8" }
-  layout.parse(text.trim_prefix("\u{feff}")) catch e {
+  layout.parse(text) catch e {
     fail BadInput { message: "line {e.line_number}: {e.mistake.message}" }
   }
 }
