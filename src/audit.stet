@@ -2,6 +2,7 @@
 // themselves, and takes nothing from the controller's records. It also times the pauses.
 import ./broker { Broker }
 import ./layout { BrokerId, Layout, PartitionId }
+import ./limits { Limits }
 import ./replica { Replica, Term, WriteId, max_tail }
 
 pub table Rule | message: Str {
@@ -24,17 +25,17 @@ type History {
 }
 
 pub type Audit {
-  limit: Size,
+  limits: Limits,
   first_counts: List<Int>,
   counts: List<Int>,  // How many partitions each broker leads now.
   histories: List<History>,
 }
 
-pub fn Audit.new(layout: Layout, limit: Size) -> Audit {
+pub fn Audit.new(layout: Layout, limits: Limits) -> Audit {
   leaders = layout.first_leaders()
   counts = layout.tally(leaders)
   histories = leaders.map(leader => History { leader, terms: Map.of_pairs([(1, leader)]) })
-  Audit { limit, first_counts: counts, counts, histories }
+  Audit { limits, first_counts: counts, counts, histories }
 }
 
 // A write counts as acknowledged once a broker says so, even if the client never hears.
@@ -85,7 +86,8 @@ fn Audit.see_leading(edit self, id: BrokerId, partition: PartitionId, replica: R
   if not history.is_held_by(replica) { fail Violation { rule: :write_lost, partition } }
 
   // A broker that began over the limit may get back a partition whose handover was called off.
-  most = if history.leader == id { max(@limit, @first_counts[id]) } else { @limit }
+  limit = @limits.of(id)
+  most = if history.leader == id { max(limit, @first_counts[id]) } else { limit }
   @counts[id] += 1
   if @counts[id] > most { fail Violation { rule: :over_limit, partition } }
   history.leader = id

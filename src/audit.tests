@@ -1,13 +1,16 @@
 // These tests send brokers messages that no real node would, to see that the audit notices.
+import ./limits { Quota }
 import ./packets { Message, Packet }
 import ./replica { Order }
 
 // Broker 0 leads partition 0, and broker 1 leads partition 1.
 type Watched { brokers: List<Broker>, audit: Audit, now: Duration = 0s }
 
-fn watched(limit: Size) -> Watched {
+fn watched(limit: Size) -> Watched { watched_with(:uniform(limit)) }
+
+fn watched_with(limits: Limits) -> Watched {
   cluster = layout.parse("x: a b\ny: b")
-  Watched { brokers: broker.start_all(cluster), audit: Audit(cluster, limit) }
+  Watched { brokers: broker.start_all(cluster), audit: Audit(cluster, limits) }
 }
 
 // Delivers a message about partition 0, a millisecond after the last.
@@ -55,7 +58,7 @@ test "it notices a lost write" {
 }
 
 test "it notices a broker that's pushed over its limit" {
-  var run = watched(limit: 1)
+  var run = watched_with(each(Limits.uniform(1), :by_broker([9, 1].map(limit => Quota { limit }))))
   run.release_after(writes: 0)
   expect run.tell(1, :order(Order { term: 2 })) fails Violation { rule: :over_limit, .. }
 }

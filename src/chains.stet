@@ -3,6 +3,7 @@
 part proofs/chains
 
 import ./layout { BrokerId, Layout, PartitionId }
+import ./limits { Limits }
 
 pub data Handover { partition: PartitionId, from: BrokerId, to: BrokerId }
 
@@ -20,13 +21,13 @@ pub spec fn starts_at_receiver(chain: [Handover]) -> Bool {
 }
 
 // If the handovers are made in this order, each is possible and finds room when its turn comes.
-pub spec fn fits(layout: Layout, leaders: [BrokerId], limit: Int, chain: [Handover]) -> Bool {
+pub spec fn fits(layout: Layout, leaders: [BrokerId], limits: Limits, chain: [Handover]) -> Bool {
   decreases chain.size
 
   first = chain.first() else return true
   is_possible(layout, leaders, first)
-    and leaders.count_of(first.to) < limit
-    and fits(layout, leaders.with_item_at(first.partition, first.to), limit, chain[1..])
+    and leaders.count_of(first.to) < limits.of(first.to)
+    and fits(layout, leaders.with_item_at(first.partition, first.to), limits, chain[1..])
 }
 
 // Brokers can pass partitions along it, from `giver_of(chain)` to `chain[0].to`.
@@ -42,16 +43,36 @@ pub spec fn giver_of(chain: [Handover]) -> BrokerId {
 }
 
 // The chain leads from a broker that's over the limit to one that has room.
-pub spec fn relieves(layout: Layout, leaders: [BrokerId], limit: Int, chain: [Handover]) -> Bool {
+pub spec fn relieves(
+  layout: Layout,
+  leaders: [BrokerId],
+  limits: Limits,
+  chain: [Handover],
+) -> Bool {
   is_chain(layout, leaders, chain)
-    and leaders.count_of(chain[0].to) < limit < leaders.count_of(giver_of(chain))
+    and leaders.count_of(chain[0].to) < limits.of(chain[0].to)
+    and leaders.count_of(giver_of(chain)) > limits.of(giver_of(chain))
 }
 
-// The chain makes the counts more even, and hands nothing to a broker that has no room for it.
-pub spec fn helps(layout: Layout, leaders: [BrokerId], limit: Int, chain: [Handover]) -> Bool {
+// The chain does its giver good, and hands nothing to a broker that has no room for it.
+pub spec fn helps(layout: Layout, leaders: [BrokerId], limits: Limits, chain: [Handover]) -> Bool {
   is_chain(layout, leaders, chain)
-    and leaders.count_of(chain[0].to) < min(limit, leaders.count_of(giver_of(chain)) - 1)
-    and every handover in chain { leaders.count_of(handover.to) <= limit }
+    and can_help(leaders, limits, giver_of(chain), chain[0].to)
+    and every handover in chain { leaders.count_of(handover.to) <= limits.of(handover.to) }
+}
+
+// The receiver has room. Unless the giver is over its limit, they do more than swap their counts.
+spec fn can_help(leaders: [BrokerId], limits: Limits, giver: BrokerId, receiver: BrokerId) -> Bool {
+  leaders.count_of(receiver) < limits.of(receiver)
+    and (leaders.count_of(giver) > limits.of(giver)
+      or leaders.count_of(receiver) + 1 < leaders.count_of(giver))
+}
+
+// Broker `a` needs help at least as urgently as `b`.
+spec fn is_as_urgent(leaders: [BrokerId], limits: Limits, a: BrokerId, b: BrokerId) -> Bool {
+  is_a_over = leaders.count_of(a) > limits.of(a)
+  is_b_over = leaders.count_of(b) > limits.of(b)
+  if is_a_over != is_b_over { is_a_over } else { leaders.count_of(a) >= leaders.count_of(b) }
 }
 
 spec fn is_usable(chain: [Handover], cost: fn(Handover) -> Int?) -> Bool {
@@ -61,64 +82,69 @@ spec fn is_usable(chain: [Handover], cost: fn(Handover) -> Int?) -> Bool {
 // Who leads what, at one moment.
 pub type Graph {
   pub readonly layout: read Layout,
-  pub readonly limit: Size,
+  pub readonly limits: read Limits,
   pub readonly leaders: ProofOnly<List<BrokerId>>,  // For each partition.
   led: List<List<PartitionId>>,                     // For each broker.
 }
   claim @led.size == @layout.brokers.size and is_grouped(@leaders, @led)
 
-pub fn Graph.new(layout: read Layout, leaders: [BrokerId], limit: Size) -> Graph {
-  claim identical(result.layout, layout) and result.leaders == leaders and result.limit == limit
+pub fn Graph.new(layout: read Layout, leaders: [BrokerId], limits: read Limits) -> Graph {
+  claim identical(result.layout, layout) and result.leaders == leaders and result.limits == limits
 
   var led = List.filled(layout.brokers.size, List<PartitionId>())
   for partition, leader in leaders { led[leader].push(partition) }
-  Graph { layout, limit, leaders: proof_only(leaders), led }
+  Graph { layout, limits, leaders: proof_only(leaders), led }
 }
 
 pub fn Graph.count(self, broker: BrokerId) -> Size { @led[broker].size }
 
-// A chain has to end at a broker with room, and do more than swap two brokers' counts.
+pub fn Graph.has_room(self, broker: BrokerId) -> Bool { @count(broker) < @limits.of(broker) }
+
+pub fn Graph.is_over(self, broker: BrokerId) -> Bool { @count(broker) > @limits.of(broker) }
+
+// The lowest is helped first.
+fn Graph.rank(self, broker: BrokerId) -> (Int, Int) {
+  (if @is_over(broker) { 0 } else { 1 }, -@count(broker))
+}
+
 fn Graph.can_end_at(self, source: BrokerId, receiver: BrokerId) -> Bool {
-  @count(receiver) < @limit and @count(receiver) + 1 < @count(source)
+  @has_room(receiver) and (@is_over(source) or @count(receiver) + 1 < @count(source))
 }
 
 // A broker that's over its limit has no room even after its own handover. Nothing is lost by
 // leaving it out, since the rest of the chain would relieve that broker instead.
-fn Graph.can_pass_through(self, broker: BrokerId) -> Bool { @count(broker) <= @limit }
+fn Graph.can_pass_through(self, broker: BrokerId) -> Bool { not @is_over(broker) }
 
-// Returns a shortest chain that relieves the busiest broker that can be relieved, in the order to
+// Returns a shortest chain for the most urgent broker that one would help, in the order to
 // run it: the receiving end first. `cost` is none for a handover that can't be used, and otherwise
 // chooses among those between the same two brokers.
 pub fn Graph.find_chain(self, cost: fn(Handover) -> Int?) -> List<Handover>? {
   claim if result is some(chain) {
-    helps(@layout, @leaders, @limit, chain)
-      and fits(@layout, @leaders, @limit, chain)
+    helps(@layout, @leaders, @limits, chain)
+      and fits(@layout, @leaders, @limits, chain)
       and is_usable(chain, cost)
   }
 
-  // If any chain would help, it finds one, for a broker that's at least as busy.
+  // If any chain would help, it finds one, for a broker that's at least as urgent.
   claim every other: List<Handover> {
-    if helps(@layout, @leaders, @limit, other) and is_usable(other, cost) {
-      result is some(chain)
-        and @leaders.count_of(giver_of(chain)) >= @leaders.count_of(giver_of(other))
+    if helps(@layout, @leaders, @limits, other) and is_usable(other, cost) {
+      result is some(chain) and is_as_urgent(@leaders, @limits, giver_of(chain), giver_of(other))
     }
   }
 
-  // The searches share their marks. A broker that was no use to a busier source can't help now.
+  // The searches share their marks. A broker that was no use to an earlier source can't help now.
   var is_seen = List.filled(@led.size, false)
   brokers = List.filled_by(@led.size, broker => BrokerId(broker))
   spec unsorted = brokers
-  sources = brokers.sorted_by(broker => -@count(broker))
+  sources = brokers.sorted_by(broker => @rank(broker))
   prove every other: List<Handover> {
-    if helps(@layout, @leaders, @limit, other) { sources.has(giver_of(other)) }
+    if helps(@layout, @leaders, @limits, other) { sources.has(giver_of(other)) }
   } by {
     prove giver_of(other) < @led.size and unsorted[giver_of(other)] == giver_of(other)
   }
 
   prove every j in 0..sources.size {
-    every i in 0..j {
-      @leaders.count_of(sources[i]) >= @leaders.count_of(sources[j])
-    }
+    every i in 0..j { is_as_urgent(@leaders, @limits, sources[i], sources[j]) }
   }
 
   for done, source in sources {
@@ -128,7 +154,7 @@ pub fn Graph.find_chain(self, cost: fn(Handover) -> Int?) -> List<Handover>? {
     // And none from the sources that are left can end among them.
     invariant every later in sources[done..] { @has_no_receiver(is_seen, later) }
     invariant every other: List<Handover> {
-      if helps(@layout, @leaders, @limit, other) and is_usable(other, cost) {
+      if helps(@layout, @leaders, @limits, other) and is_usable(other, cost) {
         sources[done..].has(giver_of(other))
       }
     }
@@ -149,8 +175,8 @@ fn Graph.chain_from(
 ) -> List<Handover>? {
   proved require @is_explored(is_seen, [], cost) and @has_no_receiver(is_seen, source)
   claim if result is some(chain) {
-    helps(@layout, @leaders, @limit, chain)
-      and fits(@layout, @leaders, @limit, chain)
+    helps(@layout, @leaders, @limits, chain)
+      and fits(@layout, @leaders, @limits, chain)
       and is_usable(chain, cost)
       and giver_of(chain) == source
   } else {

@@ -6,6 +6,7 @@ part proofs/cluster
 import ./broker { Broker, Timer }
 import ./controller { Controller }
 import ./layout { BrokerId, Layout, PartitionId }
+import ./limits { Limits }
 import ./packets { Packet }
 import ./protocol { heard_about, is_prefix }
 import ./replica { Replica, max_tail }
@@ -24,7 +25,7 @@ pub type Cluster {
   claim every method { (old @sent).is_prefix_of(@sent) }
   claim every method {
     identical(@controller.layout, old @controller.layout)
-      and @controller.roster.limit == old @controller.roster.limit
+      and @controller.roster.limits == old @controller.roster.limits
       and every partition, was in old @controller.roster.assignments {
         @controller.roster.assignments.get(partition) is some(now)
           and is_prefix(was.history, now.history)
@@ -80,10 +81,10 @@ pub proof fn Cluster.has_one_leader(self, id: BrokerId, partition: PartitionId) 
     and assignment.leader == id
 }
 
-// No handover pushes a broker over the limit: one that's over it leads only partitions that it led
+// No handover pushes a broker over its limit: one that's over it leads only partitions that it led
 // at the start, and that have never been passed on.
 pub proof fn Cluster.keeps_the_limit(self, id: BrokerId, partition: PartitionId) {
-  require @led_by(id) > @controller.roster.limit, @leads(id, partition)
+  require @led_by(id) > @controller.roster.limits.of(id), @leads(id, partition)
   claim @controller.layout.partitions.get(partition)?.first_leader == id
   claim @controller.roster.assignments.get(partition) is some(assignment)
     and assignment.is_unmoved()
@@ -117,10 +118,10 @@ pub proof fn Cluster.forgets_no_pause(self, partition: PartitionId) {
     or (record.is_unanswered and leader.term < record.assignment.term)
 }
 
-pub fn Cluster.new(layout: read Layout, limit: Size) -> Cluster {
-  claim identical(result.controller.layout, layout) and result.controller.roster.limit == limit
+pub fn Cluster.new(layout: read Layout, take limits: Limits) -> Cluster {
+  claim identical(result.controller.layout, layout) and result.controller.roster.limits == limits
 
-  first_controller = Controller(layout, limit)
+  first_controller = Controller(layout, limits)
   brokers = broker.start_all(layout)
   proof start_is_sound(first_controller, brokers)
   Cluster { controller: first_controller, brokers }

@@ -3,6 +3,7 @@
 import ./chains { Graph, Handover, fits, helps, relieves }
 import ./failures { Failures }
 import ./layout { Layout, PartitionId }
+import ./limits { Limits }
 import ./packets { Packet }
 import ./protocol { Record, controller_may_send, heard_about, is_record_step }
 import ./replica { Obstacle, Status, Term }
@@ -54,9 +55,9 @@ pub type Controller {
   }
 
   // Each handover of a chain fits when its turn comes, so the roster never refuses one.
-  claim fits(@layout, @roster.expected(), @roster.limit, @chain.items())
+  claim fits(@layout, @roster.expected(), @roster.limits, @chain.items())
   claim every method {
-    identical(@layout, old @layout) and @roster.limit == old @roster.limit
+    identical(@layout, old @layout) and @roster.limits == old @roster.limits
   }
   claim every method { Roster.begin never returned false }
 
@@ -111,7 +112,7 @@ pub spec fn Controller.follows(self, before: Controller, heard: Packet?) -> Bool
 // No handover is under way or planned, and each chain that would help has a link that's given up.
 pub spec fn Controller.is_settled(self) -> Bool {
   @roster.handover is none and @chain.size == 0 and every chain: List<Handover> {
-    if helps(@layout, @roster.named(), @roster.limit, chain) { @failures.blocks(chain) }
+    if helps(@layout, @roster.named(), @roster.limits, chain) { @failures.blocks(chain) }
   }
 }
 
@@ -119,9 +120,9 @@ pub spec fn Controller.is_settled(self) -> Bool {
 pub proof fn Controller.leaves_no_relief(self) {
   require @is_settled()
   claim every chain: List<Handover> {
-    if relieves(@layout, @roster.named(), @roster.limit, chain) { @failures.blocks(chain) }
+    if relieves(@layout, @roster.named(), @roster.limits, chain) { @failures.blocks(chain) }
   } by {
-    chains.start_of_relief_helps(@layout, @roster.named(), @roster.limit, chain)
+    chains.start_of_relief_helps(@layout, @roster.named(), @roster.limits, chain)
   }
 }
 
@@ -135,10 +136,10 @@ pub spec fn Controller.is_new(self) -> Bool {
     }
 }
 
-pub fn Controller.new(layout: read Layout, limit: Size) -> Controller {
-  claim identical(result.layout, layout) and result.roster.limit == limit and result.is_new()
+pub fn Controller.new(layout: read Layout, take limits: Limits) -> Controller {
+  claim identical(result.layout, layout) and result.roster.limits == limits and result.is_new()
 
-  Controller { layout, roster: Roster(layout, limit) }
+  Controller { layout, roster: Roster(layout, limits) }
 }
 
 pub fn Controller.is_done(self, now: Duration) -> Bool {
@@ -254,7 +255,7 @@ fn Controller.proceed(edit self, now: Duration) {
 fn Controller.search(edit self, now: Duration) {
   proved require @roster.handover is none and @chain.size == 0
 
-  graph = Graph(@layout, @roster.leaders(), @roster.limit)
+  graph = Graph(@layout, @roster.leaders(), @roster.limits)
   if graph.find_chain(handover => @failures.cost(handover, now)) is some(chain) {
     @actions.push(:log(:planned(chain)))
     @chain = Deque.of(chain)

@@ -28,7 +28,7 @@ fn Controller.hear(
 }
 
 test "a chain runs from its receiving end, and orders are repeated until they're answered" {
-  var controller = Controller(cluster, 1)
+  var controller = Controller(cluster, :uniform(1))
   expect show(controller.tick(0s)) == ["b y 1>c"]
   expect controller.hear(1, 1, 1, :paused(2)) == []
   expect show(controller.tick(10ms)) == ["b y 1>c"]
@@ -43,7 +43,7 @@ test "a chain runs from its receiving end, and orders are repeated until they're
 }
 
 test "a failure drops the rest of the chain, which is found again after a rest" {
-  var controller = Controller(cluster, 1)
+  var controller = Controller(cluster, :uniform(1))
   _ = controller.tick(0s)
   expect controller.hear(1, 1, 1, :declined(:lag)) == ["failed: lag", "b y 2"]
   expect controller.hear(1, 1, 2, :serving) == []
@@ -52,7 +52,7 @@ test "a failure drops the rest of the chain, which is found again after a rest" 
 }
 
 test "a leader that says nothing gets its partition back, and its late release is ignored" {
-  var controller = Controller(cluster, 1)
+  var controller = Controller(cluster, :uniform(1))
   _ = controller.tick(0s)
   expect show(controller.tick(200ms)) == ["failed: silent_leader", "b y 2"]
   expect controller.hear(1, 1, 1, :released(2)) == []
@@ -61,7 +61,7 @@ test "a leader that says nothing gets its partition back, and its late release i
 }
 
 test "after a restart, it finishes the handover that it had begun, and finds the rest again" {
-  var controller = Controller(cluster, 1)
+  var controller = Controller(cluster, :uniform(1))
   _ = controller.tick(0s)
   controller.restart(0s)
   expect show(controller.tick(0s)) == ["b y 1>c"]
@@ -85,7 +85,7 @@ fn Controller.answer(edit self, edit now: Duration, role: Role) {
 }
 
 test "only six failures in a row end the attempts, and not six in all" {
-  var controller = Controller(one_link, 2), now = 0s
+  var controller = Controller(one_link, :uniform(2)), now = 0s
   for _ in 0..2 {
     for _ in 0..5 { controller.answer(edit now, :declined(:lag)) }
     controller.answer(edit now, :released(1))
@@ -95,14 +95,14 @@ test "only six failures in a row end the attempts, and not six in all" {
 }
 
 test "after the sixth failure in a row, no handover begins" {
-  var controller = Controller(one_link, 2), now = 0s
+  var controller = Controller(one_link, :uniform(2)), now = 0s
   for _ in 0..6 { controller.answer(edit now, :declined(:lag)) }
   _ = controller.tick(1h)
   expect controller.roster.handover is none and controller.is_done(1h)
 }
 
 test "after a restart, the leader has its whole time to answer again" {
-  var controller = Controller(cluster, 1)
+  var controller = Controller(cluster, :uniform(1))
   _ = controller.tick(0s)
   controller.restart(500ms)
   expect show(controller.tick(699ms)) == ["b y 1>c"]
@@ -110,7 +110,7 @@ test "after a restart, the leader has its whole time to answer again" {
 }
 
 test "a restart forgets the rest of the chain" {
-  var controller = Controller(cluster, 1)
+  var controller = Controller(cluster, :uniform(1))
   _ = controller.tick(0s)
   expect controller.chain.size == 1
   controller.restart(0s)

@@ -2,6 +2,7 @@
 // and doesn't pause writes forever for one that can't work.
 import ./chains { Handover, relieves }
 import ./layout { BrokerId, Layout, PartitionId }
+import ./limits { Limits }
 import ./replica { Obstacle }
 
 // After this many failures in a row from one broker to another, that link is given up.
@@ -79,10 +80,10 @@ pub spec fn Failures.blocks_all_relief(
   self,
   layout: Layout,
   leaders: [BrokerId],
-  limit: Int,
+  limits: Limits,
 ) -> Bool {
   every chain: List<Handover> {
-    if relieves(layout, leaders, limit, chain) { @blocks(chain) }
+    if relieves(layout, leaders, limits, chain) { @blocks(chain) }
   }
 }
 

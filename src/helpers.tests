@@ -1,10 +1,20 @@
 // Small generated clusters, and a slow model of the best that can be done with one.
 import ./layout { BrokerId, Layout, Partition }
+import ./limits { Limits, Quota }
 
 pub type SmallBroker = Int where 0 <= it < 5
 pub data SmallPartition { leader: SmallBroker, second: SmallBroker, third: SmallBroker? }
 pub type SmallCluster = List<SmallPartition> where it.size <= 9
 pub type SmallLimit = Int where 0 <= it <= 4
+pub data SmallQuota { limit: SmallLimit }
+pub type SmallLimits = uniform(SmallLimit) | by_broker([SmallQuota; 5])
+
+pub fn small_limits(drawn: SmallLimits) -> Limits {
+  match drawn {
+    :uniform(limit) => :uniform(limit)
+    :by_broker(quotas) => :by_broker(quotas.map(quota => Quota { limit: quota.limit }))
+  }
+}
 
 pub fn small_layout(cluster: SmallCluster) -> Layout {
   var partitions = List<Partition>()
@@ -37,12 +47,16 @@ pub fn possible_counts(layout: Layout) -> List<List<Int>> {
   found
 }
 
-pub fn excess(counts: [Int], limit: Int) -> Int { counts.sum(count => max(count - limit, 0)) }
+fn excess(counts: [Int], limits: Limits) -> Int {
+  List.filled_by(counts.size, id => max(counts[id] - limits.of(id), 0)).sum()
+}
 
-// No other choice of leaders has less over the limit. If there's none over, none is more even.
-pub fn is_best(layout: Layout, counts: [Int], limit: Int) -> Bool {
+fn unevenness(counts: [Int]) -> Int { counts.sum(n => n * n) }
+
+// No other choice of leaders has less over the limits. Of those with none over, none is more even.
+pub fn is_best(layout: Layout, counts: [Int], limits: Limits) -> Bool {
   possible_counts(layout).all(other => {
-    excess(counts, limit) <= excess(other, limit)
-      and (excess(counts, limit) > 0 or counts.sum(n => n * n) <= other.sum(n => n * n))
+    excess(counts, limits) <= excess(other, limits)
+      and (excess(other, limits) > 0 or unevenness(counts) <= unevenness(other))
   })
 }

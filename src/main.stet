@@ -23,11 +23,13 @@ fn main() -> u8 {
     if result == 0 { can_all_take_writes(layout, outcome.leaders, settings.down) }
   }
 
-  // Nor does a run fail if it has no outage and leaves no broker over the limit.
+  // Nor does a run fail if it has no outage and leaves no broker over its limit.
   claim every simulation.run(layout, settings) returned outcome {
     result == 0
       or not can_all_take_writes(layout, outcome.leaders, settings.down)
-      or any broker: BrokerId { outcome.leaders.count_of(broker) > settings.limit }
+      or any broker: BrokerId {
+        outcome.leaders.count_of(broker) > settings.limits.of(broker)
+      }
   }
 
   given = cli.read<Options>("leaders") catch e { return cli.report(e) }
@@ -42,7 +44,7 @@ fn main() -> u8 {
     Console.print("")
   }
 
-  unrelieved = stuck.find(layout, outcome.leaders, outcome.limit, outcome.failures)
+  unrelieved = stuck.find(layout, outcome.leaders, outcome.limits, outcome.failures)
   unavailable = outages.find(layout, outcome.leaders, settings.down)
   Console.print(report.summary(layout, outcome, unrelieved, unavailable).trim_end())
   if unrelieved.is_empty() and unavailable.is_empty() { 0 } else { 1 }

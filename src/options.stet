@@ -59,7 +59,7 @@ fn Options.generated_layout(self) -> Layout {
 
 pub fn Options.settings(self, cluster: Layout) -> Settings {
   Settings {
-    limit: if @limit is some(limit) { limit } else { cluster.fair_share() },
+    limits: :uniform(if @limit is some(limit) { limit } else { cluster.fair_share() }),
     seed: @seed,
     writes_per_second: @writes,
     network: Network { loss: @loss, max_delay: @delay, slow: find_brokers(cluster, @slow) },

@@ -23,7 +23,7 @@ test "each option reaches the run" {
   }
 
   expect given.settings(layout.parse("x: a b c")) == Settings {
-    limit: 2,
+    limits: :uniform(2),
     seed: 8,
     writes_per_second: 3,
     network: Network { loss: 4, max_delay: 6ms, slow: [2, 0] },

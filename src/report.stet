@@ -28,8 +28,9 @@ pub fn summary(
 ) -> Text {
   brokers = layout.brokers.size.with_noun("broker", "brokers")
   partitions = layout.partitions.size.with_noun("partition", "partitions")
+  limit = if outcome.limits is :uniform(most) { ", leader limit {most}" } else { "" }
   var sections: List<Text> = [
-    "{brokers}, {partitions}, leader limit {outcome.limit}\n",
+    "{brokers}, {partitions}{limit}\n",
     leader_counts(layout, outcome),
     statistics(layout, outcome),
     verdict(layout, outcome, unrelieved),
@@ -119,7 +120,7 @@ fn verdict(layout: Layout, outcome: Outcome, unrelieved: [Stuck]) -> Text {
       :no_room(group) => {
         names = shortened(group.map(id => layout.brokers[id])).join(", ")
         confined = group.sum(id => counts[id]).with_noun("partition has", "partitions have")
-        "{confined} copies only on {names}, with room for {group.size * outcome.limit}"
+        "{confined} copies only on {names}, with room for {group.sum(id => outcome.limits.of(id))}"
       }
       :given_up(links) => {
         lines = shortened(links.map(link => describe_link(layout, outcome, link)))

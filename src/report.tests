@@ -6,7 +6,7 @@ import ./controller
 test "pauses that ended are timed, and those that didn't are named" {
   cluster = layout.parse("x: a b\ny: b a")
   outcome = Outcome {
-    limit: 1,
+    limits: :uniform(1),
     leaders: [0, 1],
     failures: Failures(),
     still_paused: [1],
@@ -28,7 +28,7 @@ const b_to_c = Handover { partition: 1, from: 1, to: 2 }
 
 fn outcome_of(events: [controller.Event], take failures: Failures) -> Outcome {
   log = events.map(event => Entry { at: 1s, event: :controller(event) })
-  Outcome { limit: 1, leaders: [0, 2], failures, still_paused: [], answers: [], log }
+  Outcome { limits: :uniform(1), leaders: [0, 2], failures, still_paused: [], answers: [], log }
 }
 
 test "a chain that stops partway is interrupted, though its first handover worked" {

@@ -1,7 +1,8 @@
 // The controller's saved record of who leads each partition. Only this module begins a term, and
-// it keeps to the leader limit whatever handovers are asked of it.
+// it keeps to each broker's limit whatever handovers are asked of it.
 import ./chains { Handover, is_possible }
 import ./layout { BrokerId, Layout, PartitionId }
+import ./limits { Limits }
 import ./replica { Order, Status, Term }
 
 pub type Assignment {
@@ -37,23 +38,26 @@ pub fn Assignment.renew(edit self) {
 // A partition counts against its old leader until the handover is complete, so there's always room
 // to call one off.
 pub type Roster {
-  pub readonly limit: Size,
+  pub readonly limits: Limits,
   pub readonly assignments: List<Assignment>,
   pub readonly handover: Handover? = none,  // There's at most one at a time.
 }
   claim if @handover is some(handover) {
-    handover.partition < @assignments.size and leaderships(@assignments, handover.to) < @limit
+    handover.partition < @assignments.size
+      and leaderships(@assignments, handover.to) < @limits.of(handover.to)
   }
 
-  // A broker that's above the limit has only partitions that nobody else has ever been given.
+  // A broker that's above its limit has only partitions that nobody else has ever been given.
   claim every assignment in @assignments {
-    leaderships(@assignments, assignment.leader) <= @limit or assignment.is_unmoved()
+    leaderships(@assignments, assignment.leader) <= @limits.of(assignment.leader)
+      or assignment.is_unmoved()
   }
 
-  // No broker's count rises above the limit, and one that's already above it never rises.
+  // No broker's count rises above its limit, and one that's already above it never rises.
   claim every method {
-    @limit == old @limit and every broker: BrokerId {
-      leaderships(@assignments, broker) <= max(@limit, leaderships(old @assignments, broker))
+    @limits == old @limits and every broker: BrokerId {
+      leaderships(@assignments, broker)
+        <= max(@limits.of(broker), leaderships(old @assignments, broker))
     }
   }
 
@@ -73,8 +77,8 @@ pub spec fn leaderships(assignments: [Assignment], broker: BrokerId) -> Int {
   assignments.count(assignment => assignment.leader == broker)
 }
 
-pub fn Roster.new(layout: Layout, limit: Size) -> Roster {
-  Roster { limit, assignments: layout.first_leaders().map(leader => Assignment(leader)) }
+pub fn Roster.new(layout: Layout, limits: Limits) -> Roster {
+  Roster { limits, assignments: layout.first_leaders().map(leader => Assignment(leader)) }
 }
 
 fn Roster.led_by(self, broker: BrokerId) -> Int {
@@ -105,13 +109,13 @@ pub fn Roster.begin(edit self, layout: Layout, handover: Handover) -> Bool {
   claim result
     == (old @handover is none
       and is_possible(layout, @named(), handover)
-      and @named().count_of(handover.to) < @limit)
+      and @named().count_of(handover.to) < @limits.of(handover.to))
 
   is_allowed = @handover is none
     and @assignments[handover.partition].leader == handover.from
     and handover.to != handover.from
     and layout.partitions[handover.partition].replicas.has(handover.to)
-    and @led_by(handover.to) < @limit
+    and @led_by(handover.to) < @limits.of(handover.to)
   if is_allowed { @handover = handover }
   is_allowed
 }

@@ -8,7 +8,7 @@ fn released(term: Term, to: BrokerId) -> Status { Status { term, role: :released
 
 test "a chain can only run from its receiving end" {
   cluster = three_brokers()
-  var roster = Roster(cluster, 1)
+  var roster = Roster(cluster, :uniform(1))
   expect not roster.begin(cluster, a_to_b)
   expect roster.begin(cluster, b_to_c)
   expect not roster.begin(cluster, a_to_b)
@@ -23,14 +23,14 @@ test "a chain can only run from its receiving end" {
 
 test "a handover has to go from the leader to another broker with a copy" {
   cluster = three_brokers()
-  var roster = Roster(cluster, 9)
+  var roster = Roster(cluster, :uniform(9))
   (from, to) = each((0, 2), (0, 0), (2, 1))
   expect not roster.begin(cluster, Handover { partition: 0, from, to })
 }
 
 test "only the right release completes a handover" {
   cluster = three_brokers()
-  var roster = Roster(cluster, 1)
+  var roster = Roster(cluster, :uniform(1))
   expect roster.begin(cluster, b_to_c)
   expect not roster.complete(0, released(1, to: 2))
   expect not roster.complete(1, released(1, to: 0))
@@ -40,7 +40,7 @@ test "only the right release completes a handover" {
 
 test "a release is void once its handover has been called off, even if that's tried again" {
   cluster = three_brokers()
-  var roster = Roster(cluster, 1)
+  var roster = Roster(cluster, :uniform(1))
   expect roster.begin(cluster, b_to_c)
   roster.call_off()
   expect roster.order(1) == Order { term: 2 }

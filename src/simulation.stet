@@ -7,6 +7,7 @@ import ./cluster { Cluster }
 import ./controller
 import ./failures { Failures }
 import ./layout { BrokerId, Layout, PartitionId }
+import ./limits { Limits }
 import ./network { Network, Percent }
 import ./packets { Node, Packet }
 import ./replica { Obstacle }
@@ -24,7 +25,7 @@ const min_downtime = 100ms
 const max_downtime = 600ms
 
 pub data Settings {
-  limit: Size,
+  limits: Limits,
   seed: Int = 1,
   writes_per_second: u32 = 1000,
   network: Network = Network {},
@@ -44,7 +45,7 @@ pub data Entry { at: Duration, event: Event }
 pub type Answer = acknowledged | refused | unanswered
 
 pub data Outcome {
-  limit: Size,
+  limits: Limits,
   leaders: List<BrokerId>,
   failures: Failures,
   still_paused: List<PartitionId>,
@@ -78,7 +79,7 @@ type World {
   claim every method { (old @cluster.sent).is_prefix_of(@cluster.sent) }
 
   claim identical(@cluster.controller.layout, @layout)
-    and @cluster.controller.roster.limit == @settings.limit
+    and @cluster.controller.roster.limits == @settings.limits
   claim every method {
     identical(@layout, old @layout)
       and @settings == old @settings
@@ -91,13 +92,13 @@ spec fn is_genuine(cluster: Cluster, task: Task) -> Bool {
 
 // Fails with an audit.Violation if the nodes break a rule.
 pub fn run(layout: Layout, settings: Settings) -> Outcome {
-  claim if succeeds { result.limit == settings.limit and result.is_final(layout) }
+  claim if succeeds { result.limits == settings.limits and result.is_final(layout) }
 
   World(layout, settings).run()
 }
 
 pub spec fn Outcome.is_final(self, layout: Layout) -> Bool {
-  @failures.blocks_all_relief(layout, @leaders, @limit)
+  @failures.blocks_all_relief(layout, @leaders, @limits)
 }
 
 fn World.new(layout: read Layout, take settings: Settings) -> World {
@@ -105,14 +106,16 @@ fn World.new(layout: read Layout, take settings: Settings) -> World {
     layout,
     settings,
     rng: random.stream(settings.seed, 1),
-    cluster: Cluster(layout, settings.limit),
-    audit: Audit(layout, settings.limit),
+    cluster: Cluster(layout, settings.limits),
+    audit: Audit(layout, settings.limits),
     down: Set.of(settings.down.map(id => Node.broker(id))),
   }
 }
 
 fn World.run(take self) -> Outcome {
-  claim if succeeds { result.limit == @settings.limit and result.is_final(@layout) }
+  claim if succeeds {
+    result.limits == @settings.limits and result.is_final(@layout)
+  }
 
   @schedule(warm_up, :tick)
   if @settings.writes_per_second > 0 and not @layout.partitions.is_empty() { @schedule(0s, :write) }
@@ -124,7 +127,7 @@ fn World.run(take self) -> Outcome {
   proof @cluster.controller.leaves_no_relief()
 
   Outcome {
-    limit: @settings.limit,
+    limits: @settings.limits,
     leaders: @cluster.controller.roster.leaders(),
     failures: @cluster.controller.failures,
     still_paused: @audit.still_paused(),

@@ -1,16 +1,17 @@
 // The audit watches every run here, so each test also checks all of its rules.
 import ./failures { Link, link_of }
 import ./replica { Order }
-import ./helpers { SmallBroker, SmallCluster, SmallLimit, is_best, small_layout }
+import ./helpers { SmallBroker, SmallCluster, SmallLimits, is_best, small_layout, small_limits }
 
 test "with no faults, a run reaches the best spread, briefly pauses, and answers every write" (
   cluster: SmallCluster,
-  limit: SmallLimit,
+  drawn: SmallLimits,
   seed: Int,
 ) {
+  limits = small_limits(drawn)
   layout = small_layout(cluster)
-  outcome = run(layout, Settings { limit, seed, writes_per_second: 300 })
-  expect is_best(layout, layout.tally(outcome.leaders), limit)
+  outcome = run(layout, Settings { limits, seed, writes_per_second: 300 })
+  expect is_best(layout, layout.tally(outcome.leaders), limits)
   expect outcome.failures.streaks.is_empty() and outcome.still_paused == []
   expect not outcome.answers.has(:unanswered)
 
@@ -20,14 +21,15 @@ test "with no faults, a run reaches the best spread, briefly pauses, and answers
 
 test "a fifth of the packets can be lost, and the leaders still end up even" {
   cluster = layout.after_restarts(8, 48, 3, 1)
-  outcome = run(cluster, Settings { limit: 6, seed: each(0..10), network: Network { loss: 20 } })
+  outcome =
+    run(cluster, Settings { limits: :uniform(6), seed: each(0..10), network: Network { loss: 20 } })
   expect cluster.tally(outcome.leaders) == List.filled(8, 6)
   expect outcome.still_paused == [] and outcome.answers.has(:acknowledged)
 }
 
 test "no rule breaks, whatever fails" (
   cluster: SmallCluster,
-  limit: SmallLimit,
+  drawn: SmallLimits,
   seed: Int,
   loss: Percent,
   delay_ms: u8,
@@ -35,8 +37,9 @@ test "no rule breaks, whatever fails" (
   slow: SmallBroker?,
   down: SmallBroker?,
 ) {
+  limits = small_limits(drawn)
   network = Network { loss, max_delay: 1ms + Int(delay_ms) * 1ms, slow: listed(slow) }
-  settings = Settings { limit, seed, writes_per_second: 100, network, crashes, down: listed(down) }
+  settings = Settings { limits, seed, writes_per_second: 100, network, crashes, down: listed(down) }
   _ = run(small_layout(cluster), settings)
 }
 
@@ -46,28 +49,30 @@ fn listed(id: SmallBroker?) -> List<BrokerId> {
 
 test "through crashes, lag and loss, every pause ends, and only failed links hold the spread back" (
   cluster: SmallCluster,
-  limit: SmallLimit,
+  drawn: SmallLimits,
   seed: Int,
   slow: SmallBroker?,
 ) {
+  limits = small_limits(drawn)
   layout = small_layout(cluster)
   network = Network { loss: 30, slow: listed(slow) }
-  outcome = run(layout, Settings { limit, seed, writes_per_second: 100, network, crashes: 100 })
+  outcome = run(layout, Settings { limits, seed, writes_per_second: 100, network, crashes: 100 })
   expect outcome.still_paused == []
   expect outcome.failures.streaks.any((_, streak) => streak.is_final())
-    or is_best(layout, layout.tally(outcome.leaders), limit)
+    or is_best(layout, layout.tally(outcome.leaders), limits)
 }
 
 test "the outcome's leaders and failures are what the timeline adds up to" (
   cluster: SmallCluster,
-  limit: SmallLimit,
+  drawn: SmallLimits,
   seed: Int,
   down: SmallBroker?,
 ) {
+  limits = small_limits(drawn)
   layout = small_layout(cluster)
   network = Network { loss: 60 }
   settings = Settings {
-    limit,
+    limits,
     seed,
     writes_per_second: 10,
     network,
@@ -96,7 +101,13 @@ test "the outcome's leaders and failures are what the timeline adds up to" (
 
 test "a client is only told that a write is acknowledged if it's kept, or refused if it isn't" {
   cluster = layout.after_restarts(3, 6, 3, 1)
-  settings = Settings { limit: 2, seed: each(0..10), network: Network { loss: 30 }, crashes: 50 }
+  settings = Settings {
+    limits: :uniform(2),
+    seed: each(0..10),
+    network: Network { loss: 30 },
+    crashes: 50,
+  }
+
   var world = World(cluster, settings)
   world.schedule(0s, :write)
   world.schedule(0s, :tick)
@@ -119,7 +130,7 @@ test "crashes hit leaders, successors and the controller, which begins nothing w
   var victims = Set<Node>()
   for seed in 0..30 {
     var is_down = false
-    for entry in run(cluster, Settings { limit: 1, seed, crashes: 100, down: [2] }).log {
+    for entry in run(cluster, Settings { limits: :uniform(1), seed, crashes: 100, down: [2] }).log {
       match entry.event {
         :crashed(node) => {
           victims.add(node)
@@ -140,7 +151,13 @@ test "a long chain gets through in the end, though it's interrupted in every way
   cluster = layout.parse("s: a\nt: a b\nu: b c\nv: c d\nw: d e\nx: e f")
   var seen = Set<Obstacle>()
   for seed in 0..60 {
-    outcome = run(cluster, Settings { limit: 1, seed, network: Network { loss: 25 }, crashes: 30 })
+    outcome = run(cluster, Settings {
+      limits: :uniform(1),
+      seed,
+      network: Network { loss: 25 },
+      crashes: 30,
+    })
+
     expect outcome.leaders == [0, 1, 2, 3, 4, 5] and outcome.still_paused == []
     seen.extend(outcome.obstacles())
   }
@@ -151,8 +168,8 @@ test "a long chain gets through in the end, though it's interrupted in every way
 test "a chain goes around a broker that lags or is down, without pausing for it" {
   cluster = layout.parse("x: a b\ny: a c\nz: c d")
   (settings, obstacle) = each(
-    (Settings { limit: 1, network: Network { slow: [1] } }, Obstacle.lag),
-    (Settings { limit: 1, down: [1] }, Obstacle.silent_successor),
+    (Settings { limits: :uniform(1), network: Network { slow: [1] } }, Obstacle.lag),
+    (Settings { limits: :uniform(1), down: [1] }, Obstacle.silent_successor),
   )
 
   outcome = run(cluster, settings)
@@ -162,35 +179,43 @@ test "a chain goes around a broker that lags or is down, without pausing for it"
 
 test "healthy followers of a busy partition aren't taken to lag" {
   cluster = layout.parse("x: a b c\ny: a b c")
-  outcome = run(cluster, Settings { limit: 1, seed: each(0..5), writes_per_second: 5000 })
+  outcome =
+    run(cluster, Settings { limits: :uniform(1), seed: each(0..5), writes_per_second: 5000 })
   expect outcome.obstacles() == [] and outcome.leaders == [1, 0]
 }
 
 test "a pause for a slow successor ends at the leader's deadline" {
   network = Network { slow: [1] }
-  outcome =
-    run(layout.parse("x: a b c\ny: a"), Settings { limit: 1, writes_per_second: 100, network })
+  outcome = run(layout.parse("x: a b c\ny: a"), Settings {
+    limits: :uniform(1),
+    writes_per_second: 100,
+    network,
+  })
+
   expect outcome.obstacles().has(:lag) and outcome.leaders == [2, 0]
   expect outcome.pauses().size == 2 and outcome.pauses().all(pause => pause <= 60ms)
 }
 
 test "a run ends even if no packet arrives" {
-  outcome =
-    run(layout.parse("x: a b\ny: a b"), Settings { limit: 1, network: Network { loss: 100 } })
+  outcome = run(layout.parse("x: a b\ny: a b"), Settings {
+    limits: :uniform(1),
+    network: Network { loss: 100 },
+  })
+
   expect outcome.obstacles() == List.filled(6, Obstacle.silent_leader)
   expect outcome.leaders == [0, 0] and outcome.pauses() == []
 }
 
 test "the same seed gives the same run" {
   cluster = layout.after_restarts(5, 20, 3, 1)
-  settings = Settings { limit: 4, network: Network { loss: 20 }, crashes: 20 }
+  settings = Settings { limits: :uniform(4), network: Network { loss: 20 }, crashes: 20 }
   expect run(cluster, settings).log == run(cluster, settings).log
   expect run(cluster, settings).log != run(cluster, Settings { ..settings, seed: 2 }).log
 }
 
 test "tasks that are due together run in the order that they were scheduled" {
   row = layout.after_restarts(8, 0, 1, 1)
-  var world = World(row, Settings { limit: 1 })
+  var world = World(row, Settings { limits: :uniform(1) })
   nodes = List.filled_by(8, id => Node.broker(id))
   for node in nodes { world.schedule(1ms, :crash(node)) }
   world.advance(1ms)
@@ -201,7 +226,9 @@ test "tasks that are due together run in the order that they were scheduled" {
 // watching the run. Broker 0 leads both partitions, and with a limit of 1 it passes on the first.
 const pair = layout.parse("x: a b\ny: a b")
 
-fn quiet_world() -> World { World(pair, Settings { limit: 1, writes_per_second: 0 }) }
+fn quiet_world() -> World {
+  World(pair, Settings { limits: :uniform(1), writes_per_second: 0 })
+}
 
 // Has broker 0 acknowledge a write that nobody holds.
 fn World.acknowledge_falsely(edit self, partition: PartitionId) {

@@ -4,6 +4,7 @@ part proofs/stuck
 import ./chains { Graph, Handover, giver_of, is_chain, is_possible, relieves }
 import ./failures { Failures, Link, link_of }
 import ./layout { BrokerId, Layout }
+import ./limits { Limits }
 
 pub type Reason =
   // These brokers hold every copy of the partitions that they lead, and none of them has room.
@@ -14,12 +15,13 @@ pub type Reason =
 pub data Stuck { broker: BrokerId, reason: Reason }
 
 // Nobody in the group has room, and nobody can pass a partition out of it.
-spec fn is_full(layout: Layout, leaders: [BrokerId], limit: Int, group: [BrokerId]) -> Bool {
-  (every member in group { leaders.count_of(member) >= limit }) and every handover: Handover {
-    if is_possible(layout, leaders, handover) and group.has(handover.from) {
-      group.has(handover.to)
+spec fn is_full(layout: Layout, leaders: [BrokerId], limits: Limits, group: [BrokerId]) -> Bool {
+  (every member in group { leaders.count_of(member) >= limits.of(member) })
+    and every handover: Handover {
+      if is_possible(layout, leaders, handover) and group.has(handover.from) {
+        group.has(handover.to)
+      }
     }
-  }
 }
 
 // A partition could be passed along from one broker to the other, by a chain that avoids `links`.
@@ -52,12 +54,12 @@ spec fn avoids(chain: [Handover], links: [Link]) -> Bool {
 spec fn are_in_the_way(
   layout: Layout,
   leaders: [BrokerId],
-  limit: Int,
+  limits: Limits,
   broker: BrokerId,
   links: [Link],
 ) -> Bool {
   (every chain: List<Handover> {
-    if relieves(layout, leaders, limit, chain) and giver_of(chain) == broker {
+    if relieves(layout, leaders, limits, chain) and giver_of(chain) == broker {
       not avoids(chain, links)
     }
   })
@@ -65,7 +67,7 @@ spec fn are_in_the_way(
       is_joined(layout, leaders, broker, link.from, links)
         and is_link(layout, leaders, link)
         and any receiver: BrokerId {
-          leaders.count_of(receiver) < limit
+          leaders.count_of(receiver) < limits.of(receiver)
             and is_joined(layout, leaders, link.to, receiver, links)
         }
     }
@@ -75,44 +77,49 @@ spec fn Stuck.is_true(
   self,
   layout: Layout,
   leaders: [BrokerId],
-  limit: Int,
+  limits: Limits,
   failures: Failures,
 ) -> Bool {
-  leaders.count_of(@broker) > limit and match @reason {
-    :no_room(group) => group.has(@broker) and is_full(layout, leaders, limit, group)
+  leaders.count_of(@broker) > limits.of(@broker) and match @reason {
+    :no_room(group) => group.has(@broker) and is_full(layout, leaders, limits, group)
     :given_up(links) => links.size > 0
       and (every link in links { failures.is_given_up(link) })
-      and are_in_the_way(layout, leaders, limit, @broker, links)
+      and are_in_the_way(layout, leaders, limits, @broker, links)
   }
 }
 
-pub fn find(layout: Layout, leaders: [BrokerId], limit: Size, failures: Failures) -> List<Stuck> {
-  proved require failures.blocks_all_relief(layout, leaders, limit)
-  claim every stuck in result { stuck.is_true(layout, leaders, limit, failures) }
+pub fn find(
+  layout: Layout,
+  leaders: [BrokerId],
+  limits: Limits,
+  failures: Failures,
+) -> List<Stuck> {
+  proved require failures.blocks_all_relief(layout, leaders, limits)
+  claim every stuck in result { stuck.is_true(layout, leaders, limits, failures) }
   claim every broker in 0..layout.brokers.size {
-    if leaders.count_of(broker) > limit {
+    if leaders.count_of(broker) > limits.of(broker) {
       any stuck in result { stuck.broker == broker }
     }
   }
 
-  graph = Graph(layout, leaders, limit)
+  graph = Graph(layout, leaders, limits)
   links = links_by_giver(graph)
 
   var found = List<Stuck>()
   for broker in 0..layout.brokers.size {
-    invariant every stuck in found { stuck.is_true(layout, leaders, limit, failures) }
+    invariant every stuck in found { stuck.is_true(layout, leaders, limits, failures) }
     invariant every earlier in 0..broker {
-      if leaders.count_of(earlier) > limit {
+      if leaders.count_of(earlier) > limits.of(earlier) {
         any stuck in found { stuck.broker == earlier }
       }
     }
 
-    if graph.count(broker) <= limit { continue }
+    if not graph.is_over(broker) { continue }
     group = reach(links, broker, _ => true)
-    reason: Reason = if group.all(member => graph.count(member) >= limit) {
+    reason: Reason = if group.all(member => not graph.has_room(member)) {
       members = group.keys().sorted()
       prove every member: BrokerId { members.has(member) == group.has(member) }
-      prove is_full(layout, leaders, limit, members)
+      prove is_full(layout, leaders, limits, members)
       :no_room(members)
     } else {
       exits = links_in_the_way(graph, links, broker, failures)
@@ -120,7 +127,7 @@ pub fn find(layout: Layout, leaders: [BrokerId], limit: Size, failures: Failures
       :given_up(exits)
     }
 
-    prove Stuck { broker, reason }.is_true(layout, leaders, limit, failures)
+    prove Stuck { broker, reason }.is_true(layout, leaders, limits, failures)
     found.push(Stuck { broker, reason })
   }
 
@@ -142,10 +149,11 @@ fn links_in_the_way(
   broker: BrokerId,
   failures: Failures,
 ) -> List<Link> {
-  proved require are_links_of(graph, links), graph.leaders.count_of(broker) > graph.limit
-  proved require failures.blocks_all_relief(graph.layout, graph.leaders, graph.limit)
+  proved require are_links_of(graph, links),
+    graph.leaders.count_of(broker) > graph.limits.of(broker)
+  proved require failures.blocks_all_relief(graph.layout, graph.leaders, graph.limits)
   claim every link in result { failures.is_given_up(link) }
-  claim are_in_the_way(graph.layout, graph.leaders, graph.limit, broker, result)
+  claim are_in_the_way(graph.layout, graph.leaders, graph.limits, broker, result)
 
   near = reach(links, broker, link => not failures.is_given_up(link))
   exits = links_out_of(graph, links, near)
@@ -179,11 +187,11 @@ fn leads_to_room(graph: Graph, links: [List<Link>], start: BrokerId, near: Set<B
   proved require are_links_of(graph, links)
   claim result == finds_room(graph, start, near)
 
-  if graph.count(start) < graph.limit { return true }  // It usually has, which saves a search.
+  if graph.has_room(start) { return true }  // It usually has, which saves a search.
   beyond = reach(links, start, link => not near.has(link.from))
   proof beyond_is_joined(graph, links, start, near, beyond.keys())
   proof beyond_is_closed(graph, links, start, near, beyond)
-  beyond.any(broker => graph.count(broker) < graph.limit)
+  beyond.any(broker => graph.has_room(broker))
 }
 
 // The source, and each broker that a chain of open links leads to from there.

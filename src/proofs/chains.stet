@@ -75,7 +75,7 @@ spec fn Graph.is_explored(
         and cost(handover) is not none
         and is_seen.get(handover.from) == true
         and not waiting.has(handover.from) {
-      is_seen.get(handover.to) == true or @leaders.count_of(handover.to) > @limit
+      is_seen.get(handover.to) == true or @leaders.count_of(handover.to) > @limits.of(handover.to)
     }
   }
 }
@@ -83,9 +83,7 @@ spec fn Graph.is_explored(
 // No chain from this source could end at a broker that has been seen.
 spec fn Graph.has_no_receiver(self, is_seen: [Bool], source: BrokerId) -> Bool {
   every broker, is_marked in is_seen {
-    if is_marked {
-      @leaders.count_of(broker) >= min(@limit, @leaders.count_of(source) - 1)
-    }
+    if is_marked { not can_help(@leaders, @limits, source, broker) }
   }
 }
 
@@ -98,7 +96,7 @@ proof fn search_misses_nothing(
   require is_seen.get(source) == true, graph.is_explored(is_seen, [], cost)
   require graph.has_no_receiver(is_seen, source)
   claim every chain: List<Handover> {
-    if helps(graph.layout, graph.leaders, graph.limit, chain) and is_usable(chain, cost) {
+    if helps(graph.layout, graph.leaders, graph.limits, chain) and is_usable(chain, cost) {
       giver_of(chain) != source
     }
   } by {
@@ -113,7 +111,7 @@ proof fn chain_stays_seen(
   cost: fn(Handover) -> Int?,
   at: Int,
 ) {
-  require helps(graph.layout, graph.leaders, graph.limit, chain), is_usable(chain, cost)
+  require helps(graph.layout, graph.leaders, graph.limits, chain), is_usable(chain, cost)
   require graph.is_explored(is_seen, [], cost), is_seen.get(giver_of(chain)) == true
   require 0 <= at < chain.size
   decreases chain.size - at
@@ -129,7 +127,7 @@ spec fn Graph.is_on_the_way(
   arrivals: Map<BrokerId, Handover>,
   broker: BrokerId,
 ) -> Bool {
-  broker == source or (arrivals.has(broker) and @leaders.count_of(broker) <= @limit)
+  broker == source or (arrivals.has(broker) and @leaders.count_of(broker) <= @limits.of(broker))
 }
 
 spec fn Graph.leads_back_to(
@@ -177,20 +175,21 @@ proof fn trace_has_no_loop(
 }
 
 // Each broker in the middle has room once it has made its own handover, and nobody else fills that.
-proof fn simple_chain_fits(layout: Layout, leaders: [BrokerId], limit: Int, chain: [Handover]) {
-  require starts_at_receiver(chain), leaders.count_of(chain[0].to) < limit
+proof fn simple_chain_fits(layout: Layout, leaders: [BrokerId], limits: Limits, chain: [Handover]) {
+  require starts_at_receiver(chain), leaders.count_of(chain[0].to) < limits.of(chain[0].to)
   require every handover in chain {
-    is_possible(layout, leaders, handover) and leaders.count_of(handover.to) <= limit
+    is_possible(layout, leaders, handover)
+      and leaders.count_of(handover.to) <= limits.of(handover.to)
   }
 
   require chain.all_distinct(handover => handover.from), chain.all_distinct(handover => handover.to)
   decreases chain.size
-  claim fits(layout, leaders, limit, chain)
+  claim fits(layout, leaders, limits, chain)
 
   if chain.size > 1 {
     after = leaders.with_item_at(chain[0].partition, chain[0].to)
 
-    simple_chain_fits(layout, after, limit, chain[1..])
+    simple_chain_fits(layout, after, limits, chain[1..])
   }
 }
 
@@ -204,10 +203,10 @@ proof fn traced_chain_fits(
 ) {
   require graph.leads_back_to(source, arrivals, cost), not arrivals.has(source)
   require arrivals.has(receiver)
-  require graph.leaders.count_of(receiver) < min(graph.limit, graph.leaders.count_of(source) - 1)
+  require can_help(graph.leaders, graph.limits, source, receiver)
   require is_traced(receiver, arrivals, chain), not arrivals.has(end_of(receiver, chain))
-  claim helps(graph.layout, graph.leaders, graph.limit, chain) and giver_of(chain) == source
-  claim fits(graph.layout, graph.leaders, graph.limit, chain) and is_usable(chain, cost)
+  claim helps(graph.layout, graph.leaders, graph.limits, chain) and giver_of(chain) == source
+  claim fits(graph.layout, graph.leaders, graph.limits, chain) and is_usable(chain, cost)
 
   prove every i in 0..chain.size { arrivals.get(chain[i].to) == chain[i] }
   prove every j in 0..chain.size {
@@ -216,22 +215,24 @@ proof fn traced_chain_fits(
     trace_has_no_loop(receiver, arrivals, chain, i, j)
   }
 
-  simple_chain_fits(graph.layout, graph.leaders, graph.limit, chain)
+  simple_chain_fits(graph.layout, graph.leaders, graph.limits, chain)
 }
 
 // How many of the chain's handovers it takes to get to the first giver that's over the limit.
-pub spec fn helpful_size(leaders: [BrokerId], limit: Int, chain: [Handover]) -> Int {
-  1 + (chain.find_where(handover => leaders.count_of(handover.from) > limit) else 0)
+pub spec fn helpful_size(leaders: [BrokerId], limits: Limits, chain: [Handover]) -> Int {
+  1
+    + (chain.find_where(handover => leaders.count_of(handover.from) > limits.of(handover.from))
+      else 0)
 }
 
 pub proof fn start_of_relief_helps(
   layout: Layout,
   leaders: [BrokerId],
-  limit: Int,
+  limits: Limits,
   chain: [Handover],
 ) {
-  require relieves(layout, leaders, limit, chain)
+  require relieves(layout, leaders, limits, chain)
 
-  spec size = helpful_size(leaders, limit, chain)
-  claim 0 < size <= chain.size and helps(layout, leaders, limit, chain[..size])
+  spec size = helpful_size(leaders, limits, chain)
+  claim 0 < size <= chain.size and helps(layout, leaders, limits, chain[..size])
 }

@@ -147,9 +147,9 @@ proof fn room_needs_a_link(
   require are_links_of(graph, links),
     is_traced(links, broker, group, _ => true),
     group.size <= 1 << 48
-  require graph.leaders.count_of(broker) > graph.limit
-  require any member in group { graph.leaders.count_of(member) < graph.limit }
-  require are_in_the_way(graph.layout, graph.leaders, graph.limit, broker, exits)
+  require graph.leaders.count_of(broker) > graph.limits.of(broker)
+  require any member in group { graph.leaders.count_of(member) < graph.limits.of(member) }
+  require are_in_the_way(graph.layout, graph.leaders, graph.limits, broker, exits)
   claim exits.size > 0
 
   trace_has_chains(graph, links, broker, group, _ => true)
@@ -164,19 +164,19 @@ proof fn near_has_no_room(
 ) {
   require are_links_of(graph, links), near.size <= 1 << 48
   require is_traced(links, broker, near, link => not failures.is_given_up(link))
-  require graph.leaders.count_of(broker) > graph.limit
-  require failures.blocks_all_relief(graph.layout, graph.leaders, graph.limit)
-  claim every member in near { graph.leaders.count_of(member) >= graph.limit }
+  require graph.leaders.count_of(broker) > graph.limits.of(broker)
+  require failures.blocks_all_relief(graph.layout, graph.leaders, graph.limits)
+  claim every member in near { graph.leaders.count_of(member) >= graph.limits.of(member) }
 
   trace_has_chains(graph, links, broker, near, link => not failures.is_given_up(link))
 }
 
 // This broker has room, or a chain that doesn't pass through `near` leads to one that has.
 spec fn finds_room(graph: Graph, start: BrokerId, near: Set<BrokerId>) -> Bool {
-  graph.leaders.count_of(start) < graph.limit or any chain: List<Handover> {
+  graph.leaders.count_of(start) < graph.limits.of(start) or any chain: List<Handover> {
     is_chain(graph.layout, graph.leaders, chain)
       and giver_of(chain) == start
-      and graph.leaders.count_of(chain[0].to) < graph.limit
+      and graph.leaders.count_of(chain[0].to) < graph.limits.of(chain[0].to)
       and every handover in chain { not near.has(handover.from) }
   }
 }
@@ -191,7 +191,7 @@ proof fn beyond_is_joined(
   require are_links_of(graph, links), beyond.size <= 1 << 48
   require is_traced(links, start, beyond, link => not near.has(link.from))
   claim every broker in beyond {
-    if graph.leaders.count_of(broker) < graph.limit { finds_room(graph, start, near) }
+    if graph.leaders.count_of(broker) < graph.limits.of(broker) { finds_room(graph, start, near) }
   }
 
   trace_has_chains(graph, links, start, beyond, link => not near.has(link.from))
@@ -235,7 +235,8 @@ proof fn chain_stays_in(group: Set<BrokerId>, chain: [Handover], at: Int) {
 // A chain from `near` to a broker with room has a last handover out of `near`.
 proof fn chain_has_exit(graph: Graph, near: Set<BrokerId>, chain: List<Handover>) {
   require is_chain(graph.layout, graph.leaders, chain), near.has(giver_of(chain))
-  require not near.has(chain[0].to), graph.leaders.count_of(chain[0].to) < graph.limit
+  require not near.has(chain[0].to),
+    graph.leaders.count_of(chain[0].to) < graph.limits.of(chain[0].to)
   claim any handover in chain {
     near.has(handover.from) and not near.has(handover.to) and finds_room(graph, handover.to, near)
   }
@@ -248,7 +249,7 @@ proof fn chain_has_exit(graph: Graph, near: Set<BrokerId>, chain: List<Handover>
 proof fn chain_finds_room(graph: Graph, near: Set<BrokerId>, chain: List<Handover>) {
   require chain.size <= 1 << 48
   require is_chain(graph.layout, graph.leaders, chain),
-    graph.leaders.count_of(chain[0].to) < graph.limit
+    graph.leaders.count_of(chain[0].to) < graph.limits.of(chain[0].to)
   require every handover in chain { not near.has(handover.from) }
   claim finds_room(graph, giver_of(chain), near)
 }
@@ -263,7 +264,7 @@ proof fn exits_are_in_the_way(
 ) {
   require are_links_of(graph, links), near.has(broker), near.keys().size <= 1 << 48
   require is_traced(links, broker, near.keys(), link => not failures.is_given_up(link))
-  require every member in near { graph.leaders.count_of(member) >= graph.limit }
+  require every member in near { graph.leaders.count_of(member) >= graph.limits.of(member) }
   require every link in named {
     near.has(link.from)
       and failures.is_given_up(link)
@@ -280,11 +281,11 @@ proof fn exits_are_in_the_way(
     }
   }
 
-  claim are_in_the_way(graph.layout, graph.leaders, graph.limit, broker, named)
+  claim are_in_the_way(graph.layout, graph.leaders, graph.limits, broker, named)
 
   trace_has_chains(graph, links, broker, near.keys(), link => not failures.is_given_up(link))
   prove every chain: List<Handover> {
-    if relieves(graph.layout, graph.leaders, graph.limit, chain) and giver_of(chain) == broker {
+    if relieves(graph.layout, graph.leaders, graph.limits, chain) and giver_of(chain) == broker {
       not avoids(chain, named)
     }
   } by {
