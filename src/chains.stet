@@ -61,18 +61,28 @@ pub spec fn helps(layout: Layout, leaders: [BrokerId], limits: Limits, chain: [H
     and every handover in chain { leaders.count_of(handover.to) <= limits.of(handover.to) }
 }
 
-// The receiver has room. Unless the giver is over its limit, they do more than swap their counts.
+// The receiver has room. Unless the giver is over its limit, the receiver would also be less busy
+// with one more partition than the giver is now.
 spec fn can_help(leaders: [BrokerId], limits: Limits, giver: BrokerId, receiver: BrokerId) -> Bool {
   leaders.count_of(receiver) < limits.of(receiver)
     and (leaders.count_of(giver) > limits.of(giver)
-      or leaders.count_of(receiver) + 1 < leaders.count_of(giver))
+      or limits.is_less_busy(
+        receiver,
+        leaders.count_of(receiver) + 1,
+        giver,
+        leaders.count_of(giver),
+      ))
 }
 
 // Broker `a` needs help at least as urgently as `b`.
 spec fn is_as_urgent(leaders: [BrokerId], limits: Limits, a: BrokerId, b: BrokerId) -> Bool {
   is_a_over = leaders.count_of(a) > limits.of(a)
   is_b_over = leaders.count_of(b) > limits.of(b)
-  if is_a_over != is_b_over { is_a_over } else { leaders.count_of(a) >= leaders.count_of(b) }
+  if is_a_over != is_b_over {
+    is_a_over
+  } else {
+    not limits.is_less_busy(a, leaders.count_of(a), b, leaders.count_of(b))
+  }
 }
 
 spec fn is_usable(chain: [Handover], cost: fn(Handover) -> Int?) -> Bool {
@@ -102,13 +112,20 @@ pub fn Graph.has_room(self, broker: BrokerId) -> Bool { @count(broker) < @limits
 
 pub fn Graph.is_over(self, broker: BrokerId) -> Bool { @count(broker) > @limits.of(broker) }
 
+fn Graph.busyness(self, broker: BrokerId) -> Int { @limits.busyness(broker, @count(broker)) }
+
+// How busy it would be with one more partition.
+fn Graph.busyness_after(self, broker: BrokerId) -> Int {
+  @limits.busyness(broker, @count(broker) + 1)
+}
+
 // The lowest is helped first.
 fn Graph.rank(self, broker: BrokerId) -> (Int, Int) {
-  (if @is_over(broker) { 0 } else { 1 }, -@count(broker))
+  (if @is_over(broker) { 0 } else { 1 }, -@busyness(broker))
 }
 
 fn Graph.can_end_at(self, source: BrokerId, receiver: BrokerId) -> Bool {
-  @has_room(receiver) and (@is_over(source) or @count(receiver) + 1 < @count(source))
+  @has_room(receiver) and (@is_over(source) or @busyness_after(receiver) < @busyness(source))
 }
 
 // A broker that's over its limit has no room even after its own handover. Nothing is lost by
@@ -216,7 +233,7 @@ fn Graph.chain_from(
     prove @leads_back_to(source, arrivals, cost)
 
     receivers = reached.keys().filter(broker => @can_end_at(source, broker))
-    if receivers.min_by(broker => @count(broker)) is some(receiver) {
+    if receivers.min_by(broker => @busyness_after(broker)) is some(receiver) {
       chain = trace_back(receiver, arrivals)
       proof traced_chain_fits(self, source, arrivals, receiver, chain, cost)
       return chain

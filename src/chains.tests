@@ -1,5 +1,5 @@
 import ./helpers { SmallCluster, SmallLimits, is_best, small_layout, small_limits }
-import ./limits { Quota }
+import ./limits { BrokerSize, Quota }
 
 // The first chain for a layout, as text. `cost` is given a handover in the same form.
 fn first_chain(text: Str, limits: Limits, cost: fn(Str) -> Int?) -> Text? {
@@ -54,6 +54,84 @@ test "there's no chain if nobody has room, or if it would only swap two counts" 
 test "a broker that's over its own limit goes first, and may pass to a busier one" {
   limits = Limits.by_broker([9, 9, 0].map(limit => Quota { limit }))
   expect first_chain("w: a b\nx: a\ny: a\nz: c a", limits, _ => 0) == "z c>a"
+}
+
+// Limits that are out of the way.
+fn sized(sizes: [BrokerSize]) -> Limits { :by_broker(sizes.map(size => Quota { limit: 99, size })) }
+
+test "a broker within its limit is helped only by one that would still be less busy" {
+  expect first_chain("x: a b", sized([1, 2]), _ => 0) == "x a>b"
+  expect first_chain("x: a b\ny: b", sized([1, 2]), _ => 0) is none
+  expect first_chain("x: a b\ny: a", sized([2, 1]), _ => 0) is none
+}
+
+test "the busiest for its size goes first" {
+  expect first_chain("v: a c\nw: a\nx: a\ny: b c\nz: b", sized([2, 1, 1]), _ => 0) == "y b>c"
+}
+
+test "the receiver is the one that's least busy afterwards, and not beforehand" {
+  expect first_chain("x: a b c\ny: a\nz: c", sized([1, 1, 3]), _ => 0) == "x a>c"
+}
+
+// A slow model of the search: the giver, the number of handovers and the receivers that it may
+// pick. It searches afresh from every broker, and compares fractions by multiplying.
+fn expected_chain(
+  layout: Layout,
+  leaders: [BrokerId],
+  limits: Limits,
+) -> (BrokerId, Int, List<BrokerId>)? {
+  counts = layout.tally(leaders)
+  sizes = List.filled_by(counts.size, id => limits.quota(id).size)
+  groups = List.filled_by(counts.size, id => if counts[id] > limits.of(id) { 1 } else { 2 })
+  var best: (BrokerId, Int, List<BrokerId>)? = none
+  for giver in 0..counts.size {
+    var within: List<BrokerId> = [giver]
+    for length in 1..counts.size {
+      passers = within.filter(id => id == giver or counts[id] <= limits.of(id))
+      for id, partition in layout.partitions {
+        if not passers.has(leaders[id]) { continue }
+        for holder in partition.replicas { within.push_unique(holder) }
+      }
+
+      receivers = within.filter(id => {
+        counts[id] < limits.of(id)
+          and (groups[giver] < 2 or (counts[id] + 1) * sizes[giver] < counts[giver] * sizes[id])
+      })
+
+      if receivers.is_empty() { continue }
+      if best is some((other, _, _)) {
+        is_busier = counts[giver] * sizes[other] > counts[other] * sizes[giver]
+        if groups[giver] > groups[other] or (groups[giver] == groups[other] and not is_busier) {
+          break
+        }
+      }
+
+      least_busy = receivers.filter(a => {
+        receivers.all(b => (counts[a] + 1) * sizes[b] <= (counts[b] + 1) * sizes[a])
+      })
+
+      best = (giver, length, least_busy)
+      break
+    }
+  }
+
+  best
+}
+
+test "each chain has the giver, the length and a receiver that the model finds" (
+  cluster: SmallCluster,
+  drawn: SmallLimits,
+) {
+  layout = small_layout(cluster)
+  limits = small_limits(drawn)
+  var leaders = layout.first_leaders()
+  while expected_chain(layout, leaders, limits) is some((giver, length, receivers)) {
+    chain = Graph(layout, leaders, limits).find_chain(_ => 0) else panic("a chain was missed")
+    expect chain.last()?.from == giver and chain.size == length and receivers.has(chain[0].to)
+    for handover in chain { leaders[handover.partition] = handover.to }
+  }
+
+  expect Graph(layout, leaders, limits).find_chain(_ => 0) is none
 }
 
 test "chains stay in the limit at each step, and end at the best spread" (

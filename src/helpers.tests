@@ -6,13 +6,15 @@ pub type SmallBroker = Int where 0 <= it < 5
 pub data SmallPartition { leader: SmallBroker, second: SmallBroker, third: SmallBroker? }
 pub type SmallCluster = List<SmallPartition> where it.size <= 9
 pub type SmallLimit = Int where 0 <= it <= 4
-pub data SmallQuota { limit: SmallLimit }
+pub type SmallSize = Int where 1 <= it <= 5
+pub data SmallQuota { limit: SmallLimit, size: SmallSize }
 pub type SmallLimits = uniform(SmallLimit) | by_broker([SmallQuota; 5])
 
 pub fn small_limits(drawn: SmallLimits) -> Limits {
   match drawn {
     :uniform(limit) => :uniform(limit)
-    :by_broker(quotas) => :by_broker(quotas.map(quota => Quota { limit: quota.limit }))
+    :by_broker(quotas) =>
+      :by_broker(quotas.map(quota => Quota { limit: quota.limit, size: quota.size }))
   }
 }
 
@@ -51,12 +53,17 @@ fn excess(counts: [Int], limits: Limits) -> Int {
   List.filled_by(counts.size, id => max(counts[id] - limits.of(id), 0)).sum()
 }
 
-fn unevenness(counts: [Int]) -> Int { counts.sum(n => n * n) }
+// Each partition adds how busy it made its broker, in sixtieths, which every small size divides.
+fn unevenness(counts: [Int], limits: Limits) -> Int {
+  List
+    .filled_by(counts.size, id => counts[id] * (counts[id] + 1) * 30 / limits.quota(id).size)
+    .sum()
+}
 
 // No other choice of leaders has less over the limits. Of those with none over, none is more even.
 pub fn is_best(layout: Layout, counts: [Int], limits: Limits) -> Bool {
   possible_counts(layout).all(other => {
     excess(counts, limits) <= excess(other, limits)
-      and (excess(other, limits) > 0 or unevenness(counts) <= unevenness(other))
+      and (excess(other, limits) > 0 or unevenness(counts, limits) <= unevenness(other, limits))
   })
 }

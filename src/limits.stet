@@ -1,10 +1,13 @@
-// How many partitions each broker may lead.
+// How many partitions each broker may lead, and how busy they make it.
 import ./layout { BrokerId }
 
-pub data Quota { limit: Size }
+pub const max_size = 1000
+pub type BrokerSize = Int where 1 <= it <= max_size
+
+pub data Quota { limit: Size, size: BrokerSize = 1 }
 
 pub type Limits =
-  | uniform(Size)           // Every broker has this limit.
+  | uniform(Size)           // Every broker has this limit, and a size of 1.
   | by_broker(List<Quota>)  // In the layout's order.
 
 // Claims speak of every id, so even one that isn't in the layout needs an answer.
@@ -16,3 +19,14 @@ pub fn Limits.quota(self, broker: BrokerId) -> Quota {
 }
 
 pub fn Limits.of(self, broker: BrokerId) -> Size { @quota(broker).limit }
+
+// What a broker leads divided by its size, in millionths. Two such fractions that differ do so by
+// more than a millionth, so rounding down keeps their order and makes no false tie.
+pub fn Limits.busyness(self, broker: BrokerId, partitions: Int) -> Int {
+  partitions * (max_size * max_size) / @quota(broker).size
+}
+
+// Broker `a` with `on_a` partitions is less busy than `b` with `on_b`, as exact fractions.
+pub spec fn Limits.is_less_busy(self, a: BrokerId, on_a: Int, b: BrokerId, on_b: Int) -> Bool {
+  on_a * @quota(b).size < on_b * @quota(a).size
+}
