@@ -1,5 +1,5 @@
 // How many partitions each broker may lead, and how busy they make it.
-import ./layout { BrokerId }
+import ./layout { BrokerId, Layout }
 
 pub const max_size = 1000
 pub type BrokerSize = Int where 1 <= it <= max_size
@@ -9,6 +9,25 @@ pub data Quota { limit: Size, size: BrokerSize = 1 }
 pub type Limits =
   | uniform(Size)           // Every broker has this limit, and a size of 1.
   | by_broker(List<Quota>)  // In the layout's order.
+
+// Each broker may lead `per_size` times its size, or if that's none, its share of the partitions.
+pub fn share_out(layout: Layout, per_size: u32?, sizes: Map<BrokerId, BrokerSize>) -> Limits {
+  if sizes.is_empty() {
+    return :uniform(if per_size is some(limit) { limit } else { layout.fair_share() })
+  }
+
+  all_sizes = List.filled_by(layout.brokers.size, id => sizes.get(id) else BrokerSize(1))
+  total = all_sizes.sum()
+  :by_broker(all_sizes.map(size => {
+    limit = if per_size is some(n) {
+      Int(n) * size
+    } else {
+      (layout.partitions.size * size).ceil_div(total)
+    }
+
+    Quota { limit, size }
+  }))
+}
 
 // Claims speak of every id, so even one that isn't in the layout needs an answer.
 pub fn Limits.quota(self, broker: BrokerId) -> Quota {

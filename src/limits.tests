@@ -12,3 +12,23 @@ test "the two closest fractions are told apart" {
   expect limits.busyness(0, 998) < limits.busyness(1, 999)
   expect limits.busyness(0, 999) == limits.busyness(1, 1000)
 }
+
+fn limits_of(text: Str, per_size: u32?, sizes: [(BrokerId, BrokerSize)]) -> List<Int> {
+  cluster = layout.parse(text)
+  limits = share_out(cluster, per_size, Map.of_pairs(sizes))
+  List.filled_by(cluster.brokers.size, id => Int(limits.of(id)))
+}
+
+const four_partitions = "w: a b c\nx: a\ny: a\nz: a"
+
+test "a limit is the broker's share by size, rounded up" {
+  expect limits_of(four_partitions, none, []) == [2, 2, 2]
+  expect limits_of(four_partitions, none, [(1, 2)]) == [1, 2, 1]
+  expect limits_of(four_partitions, none, [(0, 1000), (1, 1000)]) == [2, 2, 1]
+}
+
+test "a limit that the user sets is multiplied by the size" {
+  expect limits_of(four_partitions, 7, [(1, 3)]) == [7, 21, 7]
+  expect limits_of(four_partitions, 0, [(1, 3)]) == [0, 0, 0]
+  expect limits_of("x: a", u32.max_value(), [(0, 1000)]) == [4_294_967_295_000]
+}

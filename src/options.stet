@@ -2,6 +2,7 @@
 import cli
 import io
 import ./layout { BrokerId, Layout }
+import ./limits { BrokerSize, max_size, share_out }
 import ./network { Delay, Network, Percent }
 import ./simulation { Settings }
 
@@ -13,7 +14,8 @@ pub data Options {
   brokers: Count?,        // with no file, how many brokers to make up (default: 8)
   partitions: u32?,       // with no file, how many partitions (default: 48)
   replicas: Count?,       // with no file, the copies of each partition (default: 3, if they fit)
-  limit: u32?,            // the most that a broker may lead (default: its share, rounded up)
+  limit: u32?,            // the most that a broker of size 1 may lead (default: its share)
+  size: List<Text>,       // a broker's size, from 1 to 1000 (default: 1)
   writes: u32 = 1000,     // writes a second, across the cluster
   loss: Percent = 0,      // the percentage of packets that are lost
   delay: Delay = 5ms,     // the longest that a packet takes
@@ -26,6 +28,7 @@ pub data Options {
 
 pub Options is cli.Cli {
   file as "FILE",
+  size as "--size BROKER=N",
   loss as "--loss PERCENT",
   crashes as "--crashes PERCENT",
   slow as "--slow BROKER",
@@ -59,7 +62,7 @@ fn Options.generated_layout(self) -> Layout {
 
 pub fn Options.settings(self, cluster: Layout) -> Settings {
   Settings {
-    limits: :uniform(if @limit is some(limit) { limit } else { cluster.fair_share() }),
+    limits: share_out(cluster, @limit, read_sizes(cluster, @size)),
     seed: @seed,
     writes_per_second: @writes,
     network: Network { loss: @loss, max_delay: @delay, slow: find_brokers(cluster, @slow) },
@@ -68,8 +71,34 @@ pub fn Options.settings(self, cluster: Layout) -> Settings {
   }
 }
 
+fn read_sizes(cluster: Layout, entries: [Text]) -> Map<BrokerId, BrokerSize> {
+  var sizes = Map<BrokerId, BrokerSize>()
+  for entry in entries {
+    (name, size) = split_size(entry) else fail BadInput {
+      message: "--size {entry}: expected BROKER=N, with a whole number from 1 to {max_size}",
+    }
+
+    broker = find_broker(cluster, name)
+    if sizes.has(broker) {
+      fail BadInput { message: "--size is given twice for {name}" }
+    }
+
+    sizes[broker] = size
+  }
+
+  sizes
+}
+
+// A broker's name may have an = in it.
+fn split_size(entry: Str) -> (Str, BrokerSize)? {
+  (name, some(digits)) = entry.cut_last('=') else return none
+  (name, try BrokerSize.of(try digits.to_int()))
+}
+
 fn find_brokers(cluster: Layout, names: [Text]) -> List<BrokerId> {
-  names.map(name => {
-    cluster.brokers.find(name) else fail BadInput { message: "there's no broker named {name}" }
-  })
+  names.map(name => find_broker(cluster, name))
+}
+
+fn find_broker(cluster: Layout, name: Str) -> BrokerId {
+  cluster.brokers.find(name) else fail BadInput { message: "there's no broker named {name}" }
 }

@@ -4,6 +4,7 @@ const unset = Options {
   partitions: none,
   replicas: none,
   limit: none,
+  size: [],
   slow: [],
   down: [],
   timeline: false,

@@ -49,7 +49,12 @@ fn leader_counts(layout: Layout, outcome: Outcome) -> Text {
     rows.push([name, "{copies[id]}", "{before[id]}", "{after[id]}"])
   }
 
-  unicode.format_table(rows, [:left, :right, :right, :right])
+  if outcome.limits is :by_broker(quotas) {
+    rows[0].push("limit")
+    for id, quota in quotas { rows[id + 1].push("{quota.limit}") }
+  }
+
+  unicode.format_table(rows, [:left, :right, :right, :right, :right])
 }
 
 fn statistics(layout: Layout, outcome: Outcome) -> Text {
