@@ -74,15 +74,17 @@ spec fn can_help(leaders: [BrokerId], limits: Limits, giver: BrokerId, receiver:
       ))
 }
 
-// Broker `a` needs help at least as urgently as `b`.
+// Drained brokers that still lead come first, then others that are over their limit, then the rest.
+spec fn group_of(leaders: [BrokerId], limits: Limits, broker: BrokerId) -> Int {
+  if leaders.count_of(broker) <= limits.of(broker) { return 3 }
+  if limits.quota(broker).is_drained { 1 } else { 2 }
+}
+
+// Broker `a` is in an earlier group than `b`, or in the same one and at least as busy.
 spec fn is_as_urgent(leaders: [BrokerId], limits: Limits, a: BrokerId, b: BrokerId) -> Bool {
-  is_a_over = leaders.count_of(a) > limits.of(a)
-  is_b_over = leaders.count_of(b) > limits.of(b)
-  if is_a_over != is_b_over {
-    is_a_over
-  } else {
-    not limits.is_less_busy(a, leaders.count_of(a), b, leaders.count_of(b))
-  }
+  group_of(leaders, limits, a) < group_of(leaders, limits, b)
+    or (group_of(leaders, limits, a) == group_of(leaders, limits, b)
+      and not limits.is_less_busy(a, leaders.count_of(a), b, leaders.count_of(b)))
 }
 
 spec fn is_usable(chain: [Handover], cost: fn(Handover) -> Int?) -> Bool {
@@ -121,7 +123,8 @@ fn Graph.busyness_after(self, broker: BrokerId) -> Int {
 
 // The lowest is helped first.
 fn Graph.rank(self, broker: BrokerId) -> (Int, Int) {
-  (if @is_over(broker) { 0 } else { 1 }, -@busyness(broker))
+  group = if not @is_over(broker) { 3 } else if @limits.quota(broker).is_drained { 1 } else { 2 }
+  (group, -@busyness(broker))
 }
 
 fn Graph.can_end_at(self, source: BrokerId, receiver: BrokerId) -> Bool {

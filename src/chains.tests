@@ -73,6 +73,19 @@ test "the receiver is the one that's least busy afterwards, and not beforehand" 
   expect first_chain("x: a b c\ny: a\nz: c", sized([1, 1, 3]), _ => 0) == "x a>c"
 }
 
+const drained = Quota { limit: 0, is_drained: true }
+
+test "a drained broker goes before a busier one that's over its limit" {
+  limits = Limits.by_broker([Quota { limit: 1 }, Quota { limit: 1 }, drained])
+  expect first_chain("w: a b\nx: a\ny: a\nz: c b", limits, _ => 0) == "z c>b"
+}
+
+test "no chain passes through a drained broker" {
+  limits = Limits.by_broker([Quota { limit: 1 }, drained, Quota { limit: 1 }])
+  expect first_chain("x: a b\ny: a\nz: b c", limits, _ => 0) == "z b>c"
+  expect first_chain("x: a b\ny: a\nz: c b", limits, _ => 0) is none
+}
+
 // A slow model of the search: the giver, the number of handovers and the receivers that it may
 // pick. It searches afresh from every broker, and compares fractions by multiplying.
 fn expected_chain(
@@ -82,7 +95,10 @@ fn expected_chain(
 ) -> (BrokerId, Int, List<BrokerId>)? {
   counts = layout.tally(leaders)
   sizes = List.filled_by(counts.size, id => limits.quota(id).size)
-  groups = List.filled_by(counts.size, id => if counts[id] > limits.of(id) { 1 } else { 2 })
+  groups = List.filled_by(counts.size, id => {
+    if limits.quota(id).is_drained { 0 } else if counts[id] > limits.of(id) { 1 } else { 2 }
+  })
+
   var best: (BrokerId, Int, List<BrokerId>)? = none
   for giver in 0..counts.size {
     var within: List<BrokerId> = [giver]

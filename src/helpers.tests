@@ -7,14 +7,17 @@ pub data SmallPartition { leader: SmallBroker, second: SmallBroker, third: Small
 pub type SmallCluster = List<SmallPartition> where it.size <= 9
 pub type SmallLimit = Int where 0 <= it <= 4
 pub type SmallSize = Int where 1 <= it <= 5
-pub data SmallQuota { limit: SmallLimit, size: SmallSize }
+pub data SmallQuota { limit: SmallLimit, size: SmallSize, is_drained: Bool }
 pub type SmallLimits = uniform(SmallLimit) | by_broker([SmallQuota; 5])
 
 pub fn small_limits(drawn: SmallLimits) -> Limits {
   match drawn {
     :uniform(limit) => :uniform(limit)
-    :by_broker(quotas) =>
-      :by_broker(quotas.map(quota => Quota { limit: quota.limit, size: quota.size }))
+    :by_broker(quotas) => :by_broker(quotas.map(quota => Quota {
+      limit: if quota.is_drained { 0 } else { quota.limit },
+      size: quota.size,
+      is_drained: quota.is_drained,
+    }))
   }
 }
 

@@ -4,29 +4,40 @@ import ./layout { BrokerId, Layout }
 pub const max_size = 1000
 pub type BrokerSize = Int where 1 <= it <= max_size
 
-pub data Quota { limit: Size, size: BrokerSize = 1 }
+pub data Quota { limit: Size, size: BrokerSize = 1, is_drained: Bool = false }
+  where limit == 0 or not is_drained
 
 pub type Limits =
-  | uniform(Size)           // Every broker has this limit, and a size of 1.
+  | uniform(Size)           // Every broker has this limit and a size of 1, and none is drained.
   | by_broker(List<Quota>)  // In the layout's order.
 
-// Each broker may lead `per_size` times its size, or if that's none, its share of the partitions.
-pub fn share_out(layout: Layout, per_size: u32?, sizes: Map<BrokerId, BrokerSize>) -> Limits {
-  if sizes.is_empty() {
+// A broker that isn't drained may lead `per_size` times its size, or if that's none, its share of
+// the partitions.
+pub fn share_out(
+  layout: Layout,
+  per_size: u32?,
+  sizes: Map<BrokerId, BrokerSize>,
+  drained: Set<BrokerId>,
+) -> Limits {
+  if sizes.is_empty() and drained.is_empty() {
     return :uniform(if per_size is some(limit) { limit } else { layout.fair_share() })
   }
 
-  all_sizes = List.filled_by(layout.brokers.size, id => sizes.get(id) else BrokerSize(1))
-  total = all_sizes.sum()
-  :by_broker(all_sizes.map(size => {
-    limit = if per_size is some(n) {
-      Int(n) * size
-    } else {
-      (layout.partitions.size * size).ceil_div(total)
-    }
+  var quotas = List.filled_by(layout.brokers.size, id => {
+    Quota { limit: 0, size: sizes.get(id) else 1, is_drained: drained.has(id) }
+  })
 
-    Quota { limit, size }
-  }))
+  total = quotas.sum(quota => if quota.is_drained { 0 } else { quota.size })
+  for edit quota in quotas {
+    if quota.is_drained { continue }
+    quota.limit = if per_size is some(limit) {
+      Int(limit) * quota.size
+    } else {
+      (layout.partitions.size * quota.size).ceil_div(total)
+    }
+  }
+
+  :by_broker(quotas)
 }
 
 // Claims speak of every id, so even one that isn't in the layout needs an answer.

@@ -13,9 +13,14 @@ test "the two closest fractions are told apart" {
   expect limits.busyness(0, 999) == limits.busyness(1, 1000)
 }
 
-fn limits_of(text: Str, per_size: u32?, sizes: [(BrokerId, BrokerSize)]) -> List<Int> {
+fn limits_of(
+  text: Str,
+  per_size: u32?,
+  sizes: [(BrokerId, BrokerSize)],
+  drained: [BrokerId] = [],
+) -> List<Int> {
   cluster = layout.parse(text)
-  limits = share_out(cluster, per_size, Map.of_pairs(sizes))
+  limits = share_out(cluster, per_size, Map.of_pairs(sizes), Set.of(drained))
   List.filled_by(cluster.brokers.size, id => Int(limits.of(id)))
 }
 
@@ -31,4 +36,10 @@ test "a limit that the user sets is multiplied by the size" {
   expect limits_of(four_partitions, 7, [(1, 3)]) == [7, 21, 7]
   expect limits_of(four_partitions, 0, [(1, 3)]) == [0, 0, 0]
   expect limits_of("x: a", u32.max_value(), [(0, 1000)]) == [4_294_967_295_000]
+}
+
+test "a drained broker may lead nothing, and its size doesn't count" {
+  expect limits_of(four_partitions, none, [(0, 9), (1, 3)], drained: [0]) == [0, 3, 1]
+  expect limits_of(four_partitions, none, [], drained: [0, 2]) == [0, 4, 0]
+  expect limits_of(four_partitions, 7, [], drained: [1]) == [7, 0, 7]
 }

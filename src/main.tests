@@ -415,3 +415,20 @@ test "a bad size is refused" with scenarios {
     expect run_command("pair --size a=1000 --size b=1000").exit_code == 0
   })
 }
+
+test "a drained broker is emptied, and the others share its partitions" with scenarios {
+  with_tool(() => {
+    run = run_command("--brokers 4 --partitions 12 --drain b1")
+    rows = run.stdout.lines()[3..7].map(row => row.words().list()[3..].join(" "))
+    expect rows == ["4 4", "0 0", "4 4", "4 4"] and run.exit_code == 0
+  })
+}
+
+test "draining every broker, or an unknown one, is refused" with scenarios {
+  with_tool(() => {
+    expect run_command("- --drain a --drain b", input: "x: a b\n")
+      == refused("--drain can't name every broker")
+    expect run_command("pair --drain c") == refused("there's no broker named c")
+    expect run_command("pair --drain a --drain a") == run_command("pair --drain a")
+  })
+}

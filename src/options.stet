@@ -15,6 +15,7 @@ pub data Options {
   partitions: u32?,       // with no file, how many partitions (default: 48)
   replicas: Count?,       // with no file, the copies of each partition (default: 3, if they fit)
   limit: u32?,            // the most that a broker of size 1 may lead (default: its share)
+  drain: List<Text>,      // a broker to empty, so that it can be stopped
   size: List<Text>,       // a broker's size, from 1 to 1000 (default: 1)
   writes: u32 = 1000,     // writes a second, across the cluster
   loss: Percent = 0,      // the percentage of packets that are lost
@@ -28,6 +29,7 @@ pub data Options {
 
 pub Options is cli.Cli {
   file as "FILE",
+  drain as "--drain BROKER",
   size as "--size BROKER=N",
   loss as "--loss PERCENT",
   crashes as "--crashes PERCENT",
@@ -61,8 +63,13 @@ fn Options.generated_layout(self) -> Layout {
 }
 
 pub fn Options.settings(self, cluster: Layout) -> Settings {
+  drained = Set.of(find_brokers(cluster, @drain))
+  if not drained.is_empty() and drained.size == cluster.brokers.size {
+    fail BadInput { message: "--drain can't name every broker" }
+  }
+
   Settings {
-    limits: share_out(cluster, @limit, read_sizes(cluster, @size)),
+    limits: share_out(cluster, @limit, read_sizes(cluster, @size), drained),
     seed: @seed,
     writes_per_second: @writes,
     network: Network { loss: @loss, max_delay: @delay, slow: find_brokers(cluster, @slow) },

@@ -4,6 +4,7 @@ const unset = Options {
   partitions: none,
   replicas: none,
   limit: none,
+  drain: [],
   size: [],
   slow: [],
   down: [],

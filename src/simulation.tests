@@ -87,6 +87,8 @@ test "the outcome's leaders and failures are what the timeline adds up to" (
     match entry.event {
       :controller(:completed(handover, _)) => {
         leaders[handover.partition] = handover.to
+        expect layout.tally(leaders)[handover.to] <= limits.of(handover.to)
+        expect not limits.quota(handover.to).is_drained
         _ = in_a_row.swap_remove(link_of(handover))
       }
       :controller(:failed(handover, _)) => in_a_row.increment(link_of(handover))
