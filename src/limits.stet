@@ -50,6 +50,14 @@ pub fn Limits.quota(self, broker: BrokerId) -> Quota {
 
 pub fn Limits.of(self, broker: BrokerId) -> Size { @quota(broker).limit }
 
+// In the layout's order.
+pub fn Limits.drained(self) -> List<BrokerId> {
+  claim every broker: BrokerId { result.has(broker) == @quota(broker).is_drained }
+
+  :by_broker(quotas) = self else return []
+  List.filled_by(quotas.size, id => BrokerId(id)).filter(id => quotas[id].is_drained)
+}
+
 // What a broker leads divided by its size, in millionths. Two such fractions that differ do so by
 // more than a millionth, so rounding down keeps their order and makes no false tie.
 pub fn Limits.busyness(self, broker: BrokerId, partitions: Int) -> Int {

@@ -1,20 +1,25 @@
 // leaders [FILE] [OPTIONS]
 //
-// Exits with 1 if a broker can't be relieved or a partition is unavailable, 2 for bad input, 3 if
-// the simulated nodes broke a rule, and otherwise 0.
+// Exits with 1 if a broker can't be relieved, a partition is unavailable or the drained brokers
+// aren't safe to stop, 2 for bad input, 3 if the simulated nodes broke a rule, and otherwise 0.
 import cli
 import io
 import system
-import ./layout { BrokerId }
+import ./layout { BrokerId, Layout }
 import ./options { Options }
 import ./outages { can_all_take_writes }
 import ./report
-import ./simulation
+import ./simulation { Outcome, Settings }
 import ./stuck
 import ./timeline
 
 fn complain(exit_code: u8, message: Str) -> u8 {
   io.report(exit_code, "leaders: {system.unquoted_line(message)}")
+}
+
+// Every partition would be available with the drained brokers down, and those that are already.
+spec fn is_safe_to_stop(layout: Layout, settings: Settings, outcome: Outcome) -> Bool {
+  can_all_take_writes(layout, outcome.leaders, settings.down + settings.limits.drained())
 }
 
 fn main() -> u8 {
@@ -23,13 +28,16 @@ fn main() -> u8 {
     if result == 0 { can_all_take_writes(layout, outcome.leaders, settings.down) }
   }
 
-  // Nor does a run fail if it has no outage and leaves no broker over its limit.
+  // Nor is one that stopping the drained brokers would cause.
   claim every simulation.run(layout, settings) returned outcome {
-    result == 0
-      or not can_all_take_writes(layout, outcome.leaders, settings.down)
-      or any broker: BrokerId {
-        outcome.leaders.count_of(broker) > settings.limits.of(broker)
-      }
+    if result == 0 { is_safe_to_stop(layout, settings, outcome) }
+  }
+
+  // Nor does a run fail if it has neither, and leaves no broker over its limit.
+  claim every simulation.run(layout, settings) returned outcome {
+    result == 0 or not is_safe_to_stop(layout, settings, outcome) or any broker: BrokerId {
+      outcome.leaders.count_of(broker) > settings.limits.of(broker)
+    }
   }
 
   given = cli.read<Options>("leaders") catch e { return cli.report(e) }
@@ -46,6 +54,7 @@ fn main() -> u8 {
 
   unrelieved = stuck.find(layout, outcome.leaders, outcome.limits, outcome.failures)
   unavailable = outages.find(layout, outcome.leaders, settings.down)
-  Console.print(report.summary(layout, outcome, unrelieved, unavailable).trim_end())
-  if unrelieved.is_empty() and unavailable.is_empty() { 0 } else { 1 }
+  if_stopped = outages.find(layout, outcome.leaders, settings.down + settings.limits.drained())
+  Console.print(report.summary(layout, outcome, unrelieved, unavailable, if_stopped).trim_end())
+  if unrelieved.is_empty() and unavailable.is_empty() and if_stopped.is_empty() { 0 } else { 1 }
 }

@@ -1,7 +1,7 @@
 // The summary of a run.
 import unicode
 import ./failures { Link }
-import ./layout { Layout, PartitionId }
+import ./layout { BrokerId, Layout, PartitionId }
 import ./outages { Outages }
 import ./replica { Obstacle }
 import ./simulation { Outcome }
@@ -25,6 +25,7 @@ pub fn summary(
   outcome: Outcome,
   unrelieved: [Stuck],
   unavailable: Outages,
+  if_stopped: Outages,  // With the drained brokers down too.
 ) -> Text {
   brokers = layout.brokers.size.with_noun("broker", "brokers")
   partitions = layout.partitions.size.with_noun("partition", "partitions")
@@ -36,7 +37,12 @@ pub fn summary(
     verdict(layout, outcome, unrelieved),
   ]
 
-  if not unavailable.is_empty() { sections.push(describe_outages(layout, unavailable)) }
+  if not unavailable.is_empty() {
+    sections.push("Unavailable:\n" + outage_lines(layout, unavailable, "has", "have"))
+  }
+
+  drained = outcome.limits.drained()
+  if not drained.is_empty() { sections.push(stop_verdict(layout, drained, if_stopped)) }
   sections.join("\n")
 }
 
@@ -123,7 +129,7 @@ fn verdict(layout: Layout, outcome: Outcome, unrelieved: [Stuck]) -> Text {
   for entry in unrelieved {
     why = match entry.reason {
       :no_room(group) => {
-        names = shortened(group.map(id => layout.brokers[id])).join(", ")
+        names = broker_names(layout, group)
         confined = group.sum(id => counts[id]).with_noun("partition has", "partitions have")
         "{confined} copies only on {names}, with room for {group.sum(id => outcome.limits.of(id))}"
       }
@@ -144,16 +150,29 @@ fn describe_link(layout: Layout, outcome: Outcome, link: Link) -> Text {
   "{layout.brokers[link.from]} -> {layout.brokers[link.to]}: {describe(streak.last_obstacle)}"
 }
 
-fn describe_outages(layout: Layout, unavailable: Outages) -> Text {
-  "Unavailable:\n"
-    + outage_line(layout, unavailable.leader_down, "a leader that's down")
-    + outage_line(layout, unavailable.no_majority, "too few copies up for a majority")
+pub fn stop_verdict(layout: Layout, drained: [BrokerId], if_stopped: Outages) -> Text {
+  names = broker_names(layout, drained)
+  if if_stopped.is_empty() { return "Safe to stop: {names}\n" }
+  "Not safe to stop: {names}\n" + outage_lines(layout, if_stopped, "would have", "would have")
 }
 
-fn outage_line(layout: Layout, partitions: [PartitionId], cause: Str) -> Text {
-  if partitions.is_empty() { return "" }
-  subject = partitions.size.with_noun("partition has", "partitions have")
-  "  {subject} {cause}: {partition_names(layout, partitions)}\n"
+// `has` is the verb for one partition, and `have` for several.
+fn outage_lines(layout: Layout, found: Outages, has: Str, have: Str) -> Text {
+  var text = ""
+  for (partitions, cause) in [
+    (found.leader_down[..], "a leader that's down"),
+    (found.no_majority[..], "too few copies up for a majority"),
+  ] {
+    if partitions.is_empty() { continue }
+    subject = partitions.size.with_noun("partition {has}", "partitions {have}")
+    text.add("  {subject} {cause}: {partition_names(layout, partitions)}\n")
+  }
+
+  text
+}
+
+fn broker_names(layout: Layout, brokers: [BrokerId]) -> Text {
+  shortened(brokers.map(id => layout.brokers[id])).join(", ")
 }
 
 fn partition_names(layout: Layout, partitions: [PartitionId]) -> Text {
