@@ -1,7 +1,8 @@
 // leaders [FILE] [OPTIONS]
 //
 // Exits with 1 if a broker can't be relieved, a partition is unavailable or the drained brokers
-// aren't safe to stop, 2 for bad input, 3 if the simulated nodes broke a rule, and otherwise 0.
+// aren't safe to stop, 2 for bad input or a layout that can't be saved, 3 if the simulated nodes
+// broke a rule, and otherwise 0.
 import cli
 import io
 import system
@@ -9,6 +10,7 @@ import ./layout { BrokerId, Layout }
 import ./options { Options }
 import ./outages { can_all_take_writes }
 import ./report
+import ./saving
 import ./simulation { Outcome, Settings }
 import ./stuck
 import ./timeline
@@ -16,6 +18,9 @@ import ./timeline
 fn complain(exit_code: u8, message: Str) -> u8 {
   io.report(exit_code, "leaders: {system.unquoted_line(message)}")
 }
+
+// A file is replaced all at once, or not at all.
+fn save(path: Path, text: Str) { io.save_or_print(path, add => add(text)) }
 
 // Every partition would be available with the drained brokers down, and those that are already.
 spec fn is_safe_to_stop(layout: Layout, settings: Settings, outcome: Outcome) -> Bool {
@@ -33,18 +38,27 @@ fn main() -> u8 {
     if result == 0 { is_safe_to_stop(layout, settings, outcome) }
   }
 
-  // Nor does a run fail if it has neither, and leaves no broker over its limit.
-  claim every simulation.run(layout, settings) returned outcome {
+  // Nor does a run fail if it has neither, leaves no broker over its limit and can save.
+  claim save failed _ or every simulation.run(layout, settings) returned outcome {
     result == 0 or not is_safe_to_stop(layout, settings, outcome) or any broker: BrokerId {
       outcome.leaders.count_of(broker) > settings.limits.of(broker)
     }
   }
+
+  claim if save failed _ { result == 2 }
 
   given = cli.read<Options>("leaders") catch e { return cli.report(e) }
   layout = given.layout() catch e { return complain(2, e.message) }
   settings = given.settings(layout) catch e { return complain(2, e.message) }
   outcome = simulation.run(layout, settings) catch e {
     return complain(3, "{layout.partitions[e.partition].name} broke a rule: {e.rule.message}")
+  }
+
+  // This comes first, so that no verdict is printed for a layout that wasn't saved.
+  if given.save is some(file) {
+    save(file.path(), saving.layout_text(layout, outcome.leaders)) catch e {
+      return complain(2, "the layout wasn't saved: {e}")
+    }
   }
 
   if given.timeline {

@@ -24,6 +24,7 @@ pub data Options {
   slow: List<Text>,       // a broker whose copies lag behind
   down: List<Text>,       // a broker that never starts
   seed: Int = 1,          // the same seed gives the same run
+  save: cli.File?,        // write the final layout here, for another run to start from
   timeline: Bool,         // print each event before the report
 }
 
@@ -34,7 +35,8 @@ pub Options is cli.Cli {
   loss as "--loss PERCENT",
   crashes as "--crashes PERCENT",
   slow as "--slow BROKER",
-  down as "--down BROKER"
+  down as "--down BROKER",
+  save as "--save FILE"
 }
 
 pub data BadInput { message: Text }

@@ -8,6 +8,7 @@ const unset = Options {
   size: [],
   slow: [],
   down: [],
+  save: none,
   timeline: false,
 }
 
