@@ -624,3 +624,35 @@ test "a save that fails exits with 2, prints no report, and leaves the old file"
 test "a crash or a failing disk leaves the old layout or the new one" with scenarios {
   with_tool(() => check_all_or_nothing("pair --writes 0 --save pair"))
 }
+
+// The saved layout says who leads in the end, and the second run really has those brokers down.
+test "the verdict is what the next run finds with the drained brokers stopped" (
+  cluster: SmallCluster,
+  drawn: (SmallBroker, SmallBroker?),
+  down: SmallBroker?,
+  is_faulty: Bool,
+) with scenarios {
+  small = small_layout(cluster)
+  input = "all: a b c d e\n" + saving.layout_text(small, small.first_leaders())
+  drained = small.brokers.filter(name => {
+    small.brokers.find(name) == drawn.0 or small.brokers.find(name) == drawn.1
+  })
+
+  already_down = down.map(id => " --down {small.brokers[id]}") else ""
+  faults = if is_faulty { " --loss 60 --crashes 50" } else { "" }
+  with_tool(() => {
+    drains = drained.map(name => " --drain {name}").join("")
+    first = run_command("- --writes 0 --save out{drains}{already_down}{faults}", input)
+    stops = drained.map(name => " --down {name}").join("")
+    second = run_command("out --writes 0{stops}{already_down}")
+
+    if second.stdout.cut_text("\nUnavailable:\n").1 is some(lines) {
+      foreseen = lines.replace(" have ", " would have ").replace(" has ", " would have ")
+      expect first.stdout.ends_with("\n\nNot safe to stop: {drained.join(", ")}\n{foreseen}")
+      expect first.exit_code == 1
+    } else {
+      expect first.stdout.ends_with("\n\nSafe to stop: {drained.join(", ")}\n")
+      expect first.exit_code == if first.stdout.contains("Can't be relieved") { 1 } else { 0 }
+    }
+  })
+}

@@ -27,3 +27,11 @@ code=0
 test "$code" -eq 1
 grep -qxF "  5,000 partitions have a leader that's down: p0, p2, p4, p6, p8, p10, and 4994 more" out
 grep -qF '  5,000 partitions have too few copies up for a majority: p1, p3, ' out
+
+# Ten brokers of the ring are drained, and ten are three times as big, under loss and crashes.
+"$PROGRAM" ring $(seq -f '--drain b%g' 0 10 90) $(seq -f '--size b%g=3' 5 10 95) \
+  --loss 10 --crashes 10 --save ring > out
+grep -qxF 'Safe to stop: b0, b10, b20, b30, b40, b50, and 4 more' out
+test "$(wc -l < ring)" -eq 10000
+test "$(awk '$2 ~ /0$/' ring | wc -l)" -eq 0
+test "$(awk '$2 ~ /5$/' ring | wc -l)" -ge 2700
