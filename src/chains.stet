@@ -121,10 +121,22 @@ fn Graph.busyness_after(self, broker: BrokerId) -> Int {
   @limits.busyness(broker, @count(broker) + 1)
 }
 
-// The lowest is helped first.
-fn Graph.rank(self, broker: BrokerId) -> (Int, Int) {
-  group = if not @is_over(broker) { 3 } else if @limits.quota(broker).is_drained { 1 } else { 2 }
-  (group, -@busyness(broker))
+// Every broker, in the order to help them.
+fn Graph.by_urgency(self) -> List<BrokerId> {
+  claim every broker in 0..@led.size { result.has(broker) }
+  claim every j in 0..result.size {
+    every i in 0..j { is_as_urgent(@leaders, @limits, result[i], result[j]) }
+  }
+
+  brokers = List.filled_by(@led.size, broker => BrokerId(broker))
+
+  // If all are alike, the counts give the same order, and thousands of brokers sort much faster.
+  if @limits is :uniform(_) { return brokers.sorted_by(broker => -@count(broker)) }
+  brokers.sorted_by(broker => (@group(broker), -@busyness(broker)))
+}
+
+fn Graph.group(self, broker: BrokerId) -> Int {
+  if not @is_over(broker) { 3 } else if @limits.quota(broker).is_drained { 1 } else { 2 }
 }
 
 fn Graph.can_end_at(self, source: BrokerId, receiver: BrokerId) -> Bool {
@@ -154,17 +166,9 @@ pub fn Graph.find_chain(self, cost: fn(Handover) -> Int?) -> List<Handover>? {
 
   // The searches share their marks. A broker that was no use to an earlier source can't help now.
   var is_seen = List.filled(@led.size, false)
-  brokers = List.filled_by(@led.size, broker => BrokerId(broker))
-  spec unsorted = brokers
-  sources = brokers.sorted_by(broker => @rank(broker))
+  sources = @by_urgency()
   prove every other: List<Handover> {
     if helps(@layout, @leaders, @limits, other) { sources.has(giver_of(other)) }
-  } by {
-    prove giver_of(other) < @led.size and unsorted[giver_of(other)] == giver_of(other)
-  }
-
-  prove every j in 0..sources.size {
-    every i in 0..j { is_as_urgent(@leaders, @limits, sources[i], sources[j]) }
   }
 
   for done, source in sources {
