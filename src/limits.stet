@@ -64,7 +64,27 @@ pub fn Limits.busyness(self, broker: BrokerId, partitions: Int) -> Int {
   partitions * (max_size * max_size) / @quota(broker).size
 }
 
-// Broker `a` with `on_a` partitions is less busy than `b` with `on_b`, as exact fractions.
+// Broker `a` with `on_a` partitions is less busy than `b` with `on_b`.
 pub spec fn Limits.is_less_busy(self, a: BrokerId, on_a: Int, b: BrokerId, on_b: Int) -> Bool {
-  on_a * @quota(b).size < on_b * @quota(a).size
+  on_a * 1_000_000 / @quota(a).size < on_b * 1_000_000 / @quota(b).size
+}
+
+// That's just how the exact fractions compare.
+pub proof fn Limits.compares_exactly(self, a: BrokerId, on_a: Int, b: BrokerId, on_b: Int) {
+  require on_a >= 0, on_b >= 0
+  claim @is_less_busy(a, on_a, b, on_b) == (on_a * @quota(b).size < on_b * @quota(a).size)
+
+  millionths_keep_order(on_a, @quota(a).size, on_b, @quota(b).size)
+}
+
+proof fn millionths_keep_order(m: Int, a: BrokerSize, n: Int, b: BrokerSize) {
+  require m >= 0, n >= 0
+  claim (m * 1_000_000 / a < n * 1_000_000 / b) == (m * b < n * a)
+
+  x = m * 1_000_000 / a
+  y = n * 1_000_000 / b
+  prove x * a * b <= m * b * 1_000_000 < (x + 1) * a * b
+  prove y * a * b <= n * a * 1_000_000 < (y + 1) * a * b
+  prove 0 < a * b <= 1_000_000
+  prove if x < y { (x + 1) * a * b <= y * a * b } else { y * a * b <= x * a * b }
 }

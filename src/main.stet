@@ -67,6 +67,10 @@ fn main() -> u8 {
   }
 
   unrelieved = stuck.find(layout, outcome.leaders, outcome.limits, outcome.failures)
+  prove if unrelieved.first() is some(first) {
+    outcome.leaders.count_of(first.broker) > settings.limits.of(first.broker)
+  }
+
   unavailable = outages.find(layout, outcome.leaders, settings.down)
   if_stopped = outages.find(layout, outcome.leaders, settings.down + settings.limits.drained())
   Console.print(report.summary(layout, outcome, unrelieved, unavailable, if_stopped).trim_end())
