@@ -11,6 +11,20 @@ pub type Limits =
   | uniform(Size)           // Every broker has this limit and a size of 1, and none is drained.
   | by_broker(List<Quota>)  // In the layout's order.
 
+spec fn size_of(sizes: Map<BrokerId, BrokerSize>, id: Int) -> Int { sizes.get(id) else 1 }
+
+spec fn undrained_size(
+  layout: Layout,
+  sizes: Map<BrokerId, BrokerSize>,
+  drained: Set<BrokerId>,
+) -> Int {
+  range_list(0, layout.brokers.size).sum(id => if drained.has(id) { 0 } else { size_of(sizes, id) })
+}
+
+spec fn is_rounded_up(quotient: Int, dividend: Int, divisor: Int) -> Bool {
+  (quotient - 1) * divisor < dividend <= quotient * divisor
+}
+
 // A broker that isn't drained may lead `per_size` times its size, or if that's none, its share of
 // the partitions.
 pub fn share_out(
@@ -19,6 +33,24 @@ pub fn share_out(
   sizes: Map<BrokerId, BrokerSize>,
   drained: Set<BrokerId>,
 ) -> Limits {
+  claim every id in 0..layout.brokers.size {
+    result.quota(id).size == size_of(sizes, id) and result.quota(id).is_drained == drained.has(id)
+  }
+
+  claim every id in 0..layout.brokers.size {
+    if drained.has(id) {
+      result.of(id) == 0
+    } else if per_size is some(limit) {
+      result.of(id) == limit * size_of(sizes, id)
+    } else {
+      is_rounded_up(
+        result.of(id),
+        layout.partitions.size * size_of(sizes, id),
+        undrained_size(layout, sizes, drained),
+      )
+    }
+  }
+
   if sizes.is_empty() and drained.is_empty() {
     return :uniform(if per_size is some(limit) { limit } else { layout.fair_share() })
   }

@@ -11,7 +11,7 @@ import ./options { Options }
 import ./outages { can_all_take_writes }
 import ./report
 import ./saving
-import ./simulation { Outcome, Settings }
+import ./simulation { Outcome }
 import ./stuck
 import ./timeline
 
@@ -23,8 +23,12 @@ fn complain(exit_code: u8, message: Str) -> u8 {
 fn save(path: Path, text: Str) { io.save_or_print(path, add => add(text)) }
 
 // Every partition would be available with the drained brokers down, and those that are already.
-spec fn is_safe_to_stop(layout: Layout, settings: Settings, outcome: Outcome) -> Bool {
-  can_all_take_writes(layout, outcome.leaders, settings.down + settings.limits.drained())
+spec fn is_safe_to_stop(layout: Layout, outcome: Outcome, down: [BrokerId]) -> Bool {
+  can_all_take_writes(layout, outcome.leaders, down + outcome.limits.drained())
+}
+
+spec fn leaves_one_over(outcome: Outcome) -> Bool {
+  any broker: BrokerId { outcome.leaders.count_of(broker) > outcome.limits.of(broker) }
 }
 
 fn main() -> u8 {
@@ -35,14 +39,13 @@ fn main() -> u8 {
 
   // Nor is one that stopping the drained brokers would cause.
   claim every simulation.run(layout, settings) returned outcome {
-    if result == 0 { is_safe_to_stop(layout, settings, outcome) }
+    if result == 0 { is_safe_to_stop(layout, outcome, settings.down) }
   }
 
-  // Nor does a run fail if it has neither, leaves no broker over its limit and can save.
+  // A run exits with 0 if it has neither kind of outage, leaves no broker over its limit and can
+  // save.
   claim save failed _ or every simulation.run(layout, settings) returned outcome {
-    result == 0 or not is_safe_to_stop(layout, settings, outcome) or any broker: BrokerId {
-      outcome.leaders.count_of(broker) > settings.limits.of(broker)
-    }
+    result == 0 or not is_safe_to_stop(layout, outcome, settings.down) or leaves_one_over(outcome)
   }
 
   claim if save failed _ { result == 2 }
@@ -66,13 +69,31 @@ fn main() -> u8 {
     Console.print("")
   }
 
-  unrelieved = stuck.find(layout, outcome.leaders, outcome.limits, outcome.failures)
-  prove if unrelieved.first() is some(first) {
-    outcome.leaders.count_of(first.broker) > settings.limits.of(first.broker)
+  print_report(layout, outcome, settings.down)
+}
+
+// Returns the exit code.
+fn print_report(layout: Layout, outcome: Outcome, down: [BrokerId]) -> u8 {
+  proved require outcome.is_final(layout)
+  claim if result == 0 {
+    can_all_take_writes(layout, outcome.leaders, down) and is_safe_to_stop(layout, outcome, down)
+  } else {
+    not is_safe_to_stop(layout, outcome, down) or leaves_one_over(outcome)
   }
 
-  unavailable = outages.find(layout, outcome.leaders, settings.down)
-  if_stopped = outages.find(layout, outcome.leaders, settings.down + settings.limits.drained())
+  // The report's verdict is "Safe to stop" just when that's so.
+  claim before report.summary(_, _, _, _, found) {
+    found.is_empty() == is_safe_to_stop(layout, outcome, down)
+  }
+
+  unrelieved = stuck.find(layout, outcome.leaders, outcome.limits, outcome.failures)
+  prove if unrelieved.size > 0 { leaves_one_over(outcome) } by {
+    broker = unrelieved[0].broker
+    prove outcome.leaders.count_of(broker) > outcome.limits.of(broker)
+  }
+
+  unavailable = outages.find(layout, outcome.leaders, down)
+  if_stopped = outages.find(layout, outcome.leaders, down + outcome.limits.drained())
   Console.print(report.summary(layout, outcome, unrelieved, unavailable, if_stopped).trim_end())
   if unrelieved.is_empty() and unavailable.is_empty() and if_stopped.is_empty() { 0 } else { 1 }
 }

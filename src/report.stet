@@ -27,6 +27,10 @@ pub fn summary(
   unavailable: Outages,
   if_stopped: Outages,  // With the drained brokers down too.
 ) -> Text {
+  claim if outcome.limits.drained().size > 0 {
+    result.ends_with(stop_verdict(layout, outcome.limits.drained(), if_stopped))
+  }
+
   brokers = layout.brokers.size.with_noun("broker", "brokers")
   partitions = layout.partitions.size.with_noun("partition", "partitions")
   limit = if outcome.limits is :uniform(most) { ", leader limit {most}" } else { "" }
@@ -151,6 +155,9 @@ fn describe_link(layout: Layout, outcome: Outcome, link: Link) -> Text {
 }
 
 pub fn stop_verdict(layout: Layout, drained: [BrokerId], if_stopped: Outages) -> Text {
+  claim result.starts_with("Safe to stop: ") == if_stopped.is_empty()
+  claim result.starts_with("Not safe to stop: ") == not if_stopped.is_empty()
+
   names = broker_names(layout, drained)
   if if_stopped.is_empty() { return "Safe to stop: {names}\n" }
   "Not safe to stop: {names}\n" + outage_lines(layout, if_stopped, "would have", "would have")
