@@ -24,13 +24,13 @@ pub table Mistake | message: Str {
 pub data InvalidLayout { line_number: Int, mistake: Mistake }
 
 // The lines that have more than a comment, without their comments.
-spec fn entries(lines: [Str]) -> [List<u8>] {
+pub spec fn entries(lines: [Str]) -> [List<u8>] {
   lines
     .map(line => line.bytes.cut('#').0)
     .filter(content => not utf8_chars(content).all(code => is_blank_char(code)))
 }
 
-spec fn are_written_as(partitions: [Partition], lines: [List<u8>], brokers: [Text]) -> Bool {
+pub spec fn are_written_as(partitions: [Partition], lines: [List<u8>], brokers: [Text]) -> Bool {
   partitions.size == lines.size
     and every i, partition in partitions { partition.is_written_as(lines[i].word_list(), brokers) }
 }

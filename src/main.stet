@@ -50,6 +50,13 @@ fn main() -> u8 {
 
   claim if save failed _ { result == 2 }
 
+  // What's saved is the run's layout, with its final leaders.
+  claim before save(_, text) {
+    any simulation.run(layout, _) returned outcome {
+      saving.is_text_of(text.bytes, layout, outcome.leaders)
+    }
+  }
+
   given = cli.read<Options>("leaders") catch e { return cli.report(e) }
   layout = given.layout() catch e { return complain(2, e.message) }
   settings = given.settings(layout) catch e { return complain(2, e.message) }
