@@ -3,7 +3,8 @@
 Simulates a message cluster in which a few brokers lead most of the partitions. A controller evens
 that out by passing leadership to brokers that already have a copy. If no direct transfer helps a
 broker, it finds a chain in which each broker passes one leadership on. The command reports leader
-counts, pauses in writes, brokers that can't be relieved, and partitions that can't take writes.
+counts, pauses in writes, brokers that can't be relieved, and partitions that can't take writes. It
+can also empty a broker, and say whether that's safe to stop.
 
 ## Running it
 
@@ -59,13 +60,72 @@ If there are any, the report ends with them. With `--down a`, the lines `x: a b`
       1 partition has a leader that's down: x
       1 partition has too few copies up for a majority: y
 
-The exit code is 1 if a broker can't be relieved or a partition is unavailable, 2 for bad input, 3
-if the nodes broke a rule, which would be a bug, and otherwise 0. It's 101 if the output can't be
-written, and 141 if its pipe is closed. Times are simulated, and the same options give the same run.
+The exit code is 1 if a broker can't be relieved, a partition is unavailable or the drained brokers
+aren't safe to stop. It's 2 for bad input or a layout that can't be saved, 3 if the nodes broke a
+rule, which would be a bug, and otherwise 0. It's 101 if the output can't be written, and 141 if its
+pipe is closed. Times are simulated, and the same options give the same run.
 
 A run's time grows with the square of the partitions: 10,000 take about a second, and 100,000 about
 half a minute. Heavy loss takes much longer. Explaining a limit that's too low can take memory that
 grows with the square of the brokers, up to 800 MB for 10,000.
+
+## Limits, draining and saving
+
+- `--size BROKER=N` gives a broker a size from 1 to 1000, in place of 1. It's split at the last `=`.
+- `--drain BROKER` gives a broker a limit of 0. It stays up, keeps its copies and counts toward
+  majorities, unless it's `--down` too.
+- Any other broker's limit is the partitions times its size, divided by the total size of the
+  brokers that aren't drained, rounded up. With `--limit N`, it's N times its size.
+- `--save FILE` writes the final layout whenever the exit code is 0 or 1. Each line has the final
+  leader, and then the other brokers in the order that they had. Comments aren't kept. FILE may be
+  the input, and is left whole if the save fails.
+
+`--size` and `--drain` can be repeated. An unknown broker, a bad size, two sizes for one broker, or
+draining every broker is refused.
+
+With `--drain`, the report ends with a verdict on stopping all the drained brokers together. That's
+safe if no partition would be unavailable with them and the `--down` brokers down.
+
+### Restarting two brokers in turn
+
+Start from an even cluster, and empty b0:
+
+    $ tmp/main --brokers 4 --partitions 12 --save cluster.txt | tail -1
+    Every broker is within the limit.
+    $ tmp/main cluster.txt --drain b0 --save cluster.txt
+    4 brokers, 12 partitions
+
+    broker  copies  led before  leads now  limit
+    b1           9           3          4      4
+    b0           9           3          0      0
+    b2           9           3          4      4
+    b3           9           3          4      4
+
+    Chains     2 direct, 1 longer (up to 2 handovers), 0 interrupted
+    Handovers  4 completed, 0 failed
+    Pauses     4, median 8.0 ms, longest 10.3 ms
+    Writes     546 acknowledged, 5 refused, 0 unanswered
+
+    Every broker is within the limit.
+
+    Safe to stop: b0
+
+Stop b0. Once it's back, do the same for b1, and then even the leaders out again:
+
+    $ tmp/main cluster.txt --drain b0 --down b0 | tail -1
+    Safe to stop: b0
+    $ tmp/main cluster.txt --drain b1 --save cluster.txt | tail -1
+    Safe to stop: b1
+    $ tmp/main cluster.txt --drain b1 --down b1 | tail -1
+    Safe to stop: b1
+    $ tmp/main cluster.txt --save cluster.txt | tail -1
+    Every broker is within the limit.
+
+The two can't be stopped together:
+
+    $ tmp/main cluster.txt --drain b0 --drain b1 | tail -2
+    Not safe to stop: b1, b0
+      6 partitions would have too few copies up for a majority: p0, p1, p2, p9, p10, p11
 
 ## How a handover works
 
@@ -80,9 +140,9 @@ voids any release that's still on its way. It drops the rest of the chain, and s
 | In src/ | |
 |-|-|
 | replica, broker | the rules that a broker follows |
-| roster, chains, failures, controller | the rules that the controller follows |
+| limits, roster, chains, failures, controller | the rules that the controller follows |
 | packets, network, cluster, simulation, audit | the simulated world, and what watches it |
-| layout, options, stuck, outages, report, timeline, main | the command |
+| layout, saving, options, stuck, outages, report, timeline, main | the command |
 | protocol, safety, proofs/ | what a node's step may do, and why that's safe |
 
 ## What's proved
@@ -94,9 +154,9 @@ has sent.
 - A broker that leads holds every write that has ever been acknowledged.
 - A write is acknowledged only once a majority of its partition's replicas hold it.
 - No two brokers lead a partition in the same term, or at the same time.
-- A broker that begins within the limit stays within it, counting what it leads itself. One that's
-  over it leads only partitions that it led at the start, and that were never given to another. It
-  can get back one that it has released, if that handover is called off.
+- A broker that begins within its own limit stays within it, counting what it leads itself. One
+  that's over it, or is drained, leads only partitions that it led at the start, and that were never
+  given to another. It can get back one that it has released, if that handover is called off.
 - Only a broker that has had a copy from the start ever leads. A leader waits in a pause only for a
   successor that's at most 32 writes behind, which is one message.
 - No pause is forgotten. If a partition's leader would refuse a write, the partition is being handed
@@ -104,24 +164,38 @@ has sent.
   such a partition, and ends an overdue handover with a new term. A leader takes writes as soon as
   an order tells it of one.
 
+**The limits** (src/limits.stet). Given the sizes, the drained brokers and any `--limit`, each
+broker's limit is as the rules above say. Busyness is compared just as the exact fractions would be.
+
 **The chains** (src/chains.stet, src/controller.stet and `run` in src/simulation.stet):
 - A chain that's found begins at its receiving end, and each handover that the controller takes from
   it finds room when its turn comes.
-- If a chain over the links that it may use would help, the search finds one, for the busiest broker
-  that has such a chain.
-- In a run's outcome, a broker is over the limit only if each chain that would relieve it has a link
+- If a chain over the links that it may use would help, the search finds one, and any that it finds
+  does help. Of the brokers that have such a chain, it's for a drained one if there is one, or else
+  one that's over its limit, and for the busiest in that group.
+- In a run's outcome, a broker is over its limit only if each chain that would relieve it has a link
   that was given up. That takes a count of six failures, and a handover that works starts its link's
   count again.
 
-**The reasons** (src/stuck.stet). Given the final leaders, just the brokers that are over the limit
+**The reasons** (src/stuck.stet). Given the final leaders, just the brokers that are over their limit
 are listed. A group that's said to have no room has none, and can't pass a partition out. If links
 are named instead, there's at least one, and all were given up. Every chain that would relieve the
 broker uses one of them, and each is on such a chain that needs none of the others.
 
 **The outages** (src/outages.stet and src/main.stet). Given the final leaders and the brokers that
 are down, just the unavailable partitions are found, once each, under the right cause and in the
-layout's order. A run that has an outcome exits with 0 only if no partition is unavailable, and does
-exit with 0 if there's also no broker over the limit.
+layout's order. A run that has an outcome exits with 0 only if no partition is unavailable, or would
+be with the drained brokers stopped. It does exit with 0 if there's also no broker over its limit,
+and no save fails. A save that fails exits with 2.
+
+**The verdict** (src/main.stet and src/report.stet). If a broker is drained, the report's text ends
+with a verdict. That begins "Safe to stop" if every partition would be available with the drained
+and the `--down` brokers down, given the final leaders, and otherwise "Not safe to stop".
+
+**Saving** (src/saving.stet and src/main.stet). What's saved is the run's layout with its final
+leaders. If that text is accepted, it has the same partitions in the same order, each with its final
+leader and then its other brokers in the order that they had. This takes each name to have no white
+space or `#`, not to end with a colon, and not to begin with U+FEFF.
 
 **The layout** (src/layout.stet). If a text is accepted, it has a partition for each line that isn't
 blank or a comment, in order. That line's words are just the partition's name, a colon and its
@@ -133,7 +207,8 @@ brokers, leader first. No name ends with a colon, and no broker is made up or li
 - They take a crash to lose only what the nodes' `restart` methods forget, and don't count a node's
   time down as a pause.
 - A link that was given up may be one that would have worked on the next try.
-- They start from the layout's text and the settings, and say nothing of what's printed.
+- They start from the layout's text and the settings, and say nothing of what's printed, apart from
+  the verdict's first words.
 
 ## What's checked on every run
 
@@ -142,13 +217,16 @@ acknowledged write, two brokers lead in one term or at once, a broker is pushed 
 writes are paused for a successor that's far behind. Tests plant forged packets in a run, to see
 that the audit is watching.
 
-A partition is checked to list no broker twice, which the count of a majority relies on.
+A partition is checked to list no broker twice, which the count of a majority relies on. A
+leader that's saved is checked to hold a copy.
 
 ## What's only tested
 
-- The search leaves as little over the limit as any choice of leaders could, and if that's nothing,
-  the spread is the most even one. Small clusters are compared with every possible choice.
-- A chain is a shortest one, and ends at the emptiest broker that's so near.
+- The search leaves as little over the limits as any choice of leaders could, and if that's nothing,
+  the spread is the most even one within them, for the brokers' sizes. Small clusters are compared with
+  every possible choice.
+- A chain is a shortest one, and ends at the receiver that near that would be least busy. Of equal
+  givers, the first in the table is helped.
 - Writes get copied and acknowledged, handovers work, and chains get through despite interruptions.
 - Runs and pauses end, and the deadlines and rests are as long as NOTES.md says.
 - An answer that a client gets is true, and crashes hit the nodes that NOTES.md says.
@@ -156,5 +234,8 @@ A partition is checked to list no broker twice, which the count of a majority re
 - Of the links that are in a broker's way, the nearest are the ones named.
 - Good layouts are accepted, and odd white space, commas, control characters and a partition that's
   listed twice are refused. Every short line is compared with a model.
+- A saved layout is accepted, and the names that a layout may have read back. It's saved on exit
+  codes 0 and 1. A kill, a power loss or a failing disk leaves the old file or the new one.
+- The verdict's lists are those that the next run reports with the drained brokers down.
 - Reading the options, the report, the timeline, and which code a failure exits with.
   The report's list of unavailable partitions is compared with a model, on drawn clusters.
