@@ -89,8 +89,8 @@ fn print_report(layout: Layout, outcome: Outcome, down: [BrokerId]) -> u8 {
   }
 
   // The report's verdict is "Safe to stop" just when that's so.
-  claim before report.summary(_, _, _, _, found) {
-    found.is_empty() == is_safe_to_stop(layout, outcome, down)
+  claim before report.summary(_, shown, _, _, found) {
+    identical(shown, outcome) and found.is_empty() == is_safe_to_stop(layout, outcome, down)
   }
 
   unrelieved = stuck.find(layout, outcome.leaders, outcome.limits, outcome.failures)

@@ -215,6 +215,14 @@ proof fn traced_chain_fits(
     trace_has_no_loop(receiver, arrivals, chain, i, j)
   }
 
+  // Each broker in the middle was passed through, so it's within its limit.
+  prove every i in 1..chain.size {
+    graph.leaders.count_of(chain[i].to) <= graph.limits.of(chain[i].to)
+  } by {
+    prove chain[i].to == chain[i - 1].from and arrivals.has(chain[i].to)
+    prove graph.is_on_the_way(source, arrivals, chain[i - 1].from)
+  }
+
   simple_chain_fits(graph.layout, graph.leaders, graph.limits, chain)
 }
 
