@@ -167,9 +167,6 @@ pub fn Graph.find_chain(self, cost: fn(Handover) -> Int?) -> List<Handover>? {
   // The searches share their marks. A broker that was no use to an earlier source can't help now.
   var is_seen = List.filled(@led.size, false)
   sources = @by_urgency()
-  prove every other: List<Handover> {
-    if helps(@layout, @leaders, @limits, other) { sources.has(giver_of(other)) }
-  }
 
   for done, source in sources {
     // No chain can get out of the marks.

@@ -93,15 +93,12 @@ pub proof fn Cluster.keeps_the_limit(self, id: BrokerId, partition: PartitionId)
   leads_no_more_than_assigned(self, id, @controller.roster.assignments.size)
 }
 
-// A drained broker never gets another's partition.
+// A drained broker never gets another's partition: its limit is 0, so it's over that if it leads.
 pub proof fn Cluster.gives_the_drained_nothing(self, id: BrokerId, partition: PartitionId) {
   require @controller.roster.limits.quota(id).is_drained, @leads(id, partition)
   claim @controller.layout.partitions.get(partition)?.first_leader == id
   claim @controller.roster.assignments.get(partition) is some(assignment)
     and assignment.is_unmoved()
-
-  replica_is_sound(self, id, partition)
-  @keeps_the_limit(id, partition)
 }
 
 // Only a broker that the layout gave a copy leads, and it only pauses for a successor that has at

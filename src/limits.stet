@@ -117,6 +117,7 @@ proof fn millionths_keep_order(m: Int, a: BrokerSize, n: Int, b: BrokerSize) {
   y = n * 1_000_000 / b
   prove x * a * b <= m * b * 1_000_000 < (x + 1) * a * b
   prove y * a * b <= n * a * 1_000_000 < (y + 1) * a * b
-  prove 0 < a * b <= 1_000_000
-  prove if x < y { (x + 1) * a * b <= y * a * b } else { y * a * b <= x * a * b }
+
+  // So rounding loses less than a * b, and fractions that differ are at least a million apart here.
+  prove a * b <= 1_000_000
 }

@@ -94,10 +94,7 @@ fn print_report(layout: Layout, outcome: Outcome, down: [BrokerId]) -> u8 {
   }
 
   unrelieved = stuck.find(layout, outcome.leaders, outcome.limits, outcome.failures)
-  prove if unrelieved.size > 0 { leaves_one_over(outcome) } by {
-    broker = unrelieved[0].broker
-    prove outcome.leaders.count_of(broker) > outcome.limits.of(broker)
-  }
+  prove if unrelieved.size > 0 { leaves_one_over(outcome) }
 
   unavailable = outages.find(layout, outcome.leaders, down)
   if_stopped = outages.find(layout, outcome.leaders, down + outcome.limits.drained())

@@ -6,18 +6,9 @@ proof fn one_more_word(start: [u8], word: [u8]) {
   decreases start.size
   claim (start + " " + word).word_list() == start.word_list() + [word]
 
-  whole = start + " " + word
   first = start.word_start(0)
-  if first == start.size {
-    prove whole.word_start(0) == start.size + 1
-    prove whole.word_end(start.size + 2) == whole.size
-    prove whole[start.size + 1..whole.size] == word
-  } else {
+  if first < start.size {
     end = start.word_end(first + 1)
-    prove whole.word_start(0) == first
-    prove whole.word_end(first + 1) == end
-    prove whole[end..] == start[end..] + " " + word
-    prove whole[first..end] == start[first..end]
     one_more_word(start[end..], word)
   }
 }
@@ -32,8 +23,6 @@ proof fn line_reads_back(words: [List<u8>]) {
   if words.size > 1 {
     line_reads_back(words[..words.size - 1])
     one_more_word(words[..words.size - 1].join(" "), words[words.size - 1])
-  } else {
-    prove words[0].word_start(0) == 0 and words[0].word_end(1) == words[0].size
   }
 }
 
@@ -48,9 +37,6 @@ proof fn lines_read_back(lines: [List<u8>]) {
   if lines.size > 0 {
     lines_read_back(lines[1..])
     prove ended(lines) == lines[0] + "\n" + ended(lines[1..])
-    prove ended(lines).find_or_end('\n') == lines[0].size
-    prove ended(lines)[lines[0].size + 1..] == ended(lines[1..])
-    prove ended(lines)[..lines[0].size] == lines[0]
   }
 }
 
@@ -70,7 +56,6 @@ proof fn saved_line_reads_back(original: Layout, partition: Partition, leader: B
   prove whole == partition.name.bytes + rest and rest[0] == ':'
   utf8_chars_join(partition.name.bytes, rest)
   prove utf8_chars(rest)[0] == ':'
-  prove utf8_chars(whole)[utf8_chars(partition.name.bytes).size] == ':'
 }
 
 proof fn entries_are_saved_lines(original: Layout, leaders: [BrokerId], text: Str) {
