@@ -177,10 +177,10 @@ broker's limit is as the rules above say. Busyness is compared just as the exact
   that was given up. That takes a count of six failures, and a handover that works starts its link's
   count again.
 
-**The reasons** (src/stuck.stet). Given the final leaders, just the brokers that are over their limit
-are listed. A group that's said to have no room has none, and can't pass a partition out. If links
-are named instead, there's at least one, and all were given up. Every chain that would relieve the
-broker uses one of them, and each is on such a chain that needs none of the others.
+**The reasons** (src/stuck.stet). Given the final leaders, just the brokers that are over their
+limit are listed. A group that's said to have no room has none, and can't pass a partition out. If
+links are named instead, there's at least one, and all were given up. Every chain that would relieve
+the broker uses one of them, and each is on such a chain that needs none of the others.
 
 **The outages** (src/outages.stet and src/main.stet). Given the final leaders and the brokers that
 are down, just the unavailable partitions are found, once each, under the right cause and in the
@@ -223,10 +223,10 @@ leader that's saved is checked to hold a copy.
 ## What's only tested
 
 - The search leaves as little over the limits as any choice of leaders could, and if that's nothing,
-  the spread is the most even one within them, for the brokers' sizes. Small clusters are compared with
-  every possible choice.
-- A chain is a shortest one, and ends at the receiver that near that would be least busy. Of equal
-  givers, the first in the table is helped.
+  the spread is the most even one within them, for the brokers' sizes. Small clusters are compared
+  with every possible choice.
+- A chain is a shortest one, and ends at the least busy afterwards of the nearest receivers. Of
+  equal givers, the first in the table is helped.
 - Writes get copied and acknowledged, handovers work, and chains get through despite interruptions.
 - Runs and pauses end, and the deadlines and rests are as long as NOTES.md says.
 - An answer that a client gets is true, and crashes hit the nodes that NOTES.md says.
