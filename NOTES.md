@@ -1,8 +1,9 @@
 # Notes
 
 ## Open questions
-- **Should a saved layout keep brokers that hold no copy?** A made-up cluster can have some, as with `--brokers 8 --partitions 1`. A layout's lines can't name them, so they're left out, and the next run has fewer brokers to share among.
-- **Is the same size given twice "two sizes for one broker"?** It's taken to be, so `--size a=2 --size a=2` is refused, though `--drain a --drain a` is fine.
+- **Should room be made for a preferred partition?** Rule 3 outranks a preference, so a broker that's at its limit isn't given the partition, and nothing is moved just to make room for it. If every broker is at its limit, as in an even cluster, it takes a higher `--limit` to meet a preference.
+- **Should a preference outrank a limit?** It's taken not to, because of rule 6. If a broker that's over its limit, or drained, can only be relieved by moving a partition off its preferred broker, that's done, and the preference is reported as unmet.
+- **Should a preference for a broker that has no copy be refused?** It isn't among the mistakes that exit with 2, so the run goes ahead, and by rule 4 the preference is unmet.
 
 ## Rules that must always hold
 1. No acknowledged write is lost: leadership passes only to a replica that holds them all.
@@ -15,13 +16,16 @@
 8. A layout that's accepted has just the partitions and brokers that its lines name, by the rules in README.md.
 9. The report says "Safe to stop" just when every partition would be available with the drained brokers stopped. If it says "Not safe to stop", the exit code is 1.
 10. A saved layout reads back with the same partitions and copies, led by the final leaders. A save that fails leaves any old file whole.
+11. A run never exits with 0 while a preference is unmet, and the report lists just the unmet ones.
+12. A partition that's on its preferred broker is never moved just to make the spread more even.
+13. A run without `--prefer` prints what it did before there were preferences.
 
 ## Other rules that a user would notice
 - Brokers that are down count when the partitions are shared out into limits, unless they're drained too.
 - Brokers that are over the limit never take from each other, so a limit that's too low leaves them uneven, such as 8 and 2.
 - A write is acknowledged once a majority of its partition's replicas hold it, so a replica can lag behind acknowledged writes.
 - One handover runs at a time. A broker's busyness is what it leads divided by its size, compared exactly. Of the brokers that a chain would help, drained ones go first, then others over their limit, then the rest. In each group the busiest goes first, and of equals the first in the table.
-- A chain is a shortest one. Of the receivers that near, it ends at the one that would be least busy afterwards, and of equals the first that the search met.
+- A chain is a shortest one of those that go round the partitions on their preferred brokers. Of the receivers that near, it ends at the one that would be least busy afterwards, and of equals the first that the search met.
 - A broker over its limit may be relieved by any that has room. One within its limit is helped only if the receiver has room and, with the extra partition, would be less busy than the giver is now.
 - No chain passes through a broker that's over its limit, even to empty a drained one. That broker is relieved first, and may use up the room.
 - A leader gives its successor 60 ms, and the controller gives the leader 200 ms. A `--delay` near those makes handovers fail.
@@ -37,5 +41,12 @@
 - For a broker that can't be relieved, the report names the nearest links that were given up and that still lead to a broker with room.
 - With `--drain` or `--size`, even `--size a=1`, the report has a `limit` column in place of the first line's limit. "With room for" is the sum of those brokers' limits.
 - The verdict on stopping covers all the drained brokers together, with the `--down` ones, and counts partitions that are unavailable already. It goes by the final leaders, even one that's still paused.
+- The same size given twice is refused, as is the same preference, though `--drain a --drain a` is fine.
+- While a preference's link rests, later preferences and all chains wait, so that none takes its room.
+- A preference that can't be met yet is passed over. It's tried, before any other chain, once its broker has room or its partition has a leader whose link to that broker isn't given up.
+- A partition is moved off its preferred broker only when no link is resting, and no broker can be relieved by going round. So a drained broker that needs such a move comes after others that don't. That chain spares each preference that it can, the earliest given first, even if it's longer for that.
+- After such a move, preferences and evening out wait until no more brokers can be relieved, so that an interrupted chain isn't undone.
+- An unmet preference gets the first of these reasons that's true: its broker has no copy; its handover failed until the link was given up; its broker is drained or has no room; the link from its leader was given up for other partitions' failures, and then the words are for the last of those.
+- A preference is met if the broker is the final leader, even one that's down or still paused. The list of unmet ones is never cut short.
 - The layout is saved before anything is printed, so a save that fails prints no report. A run that exits with 101 or 141 has saved it.
 - A soft hyphen, U+2060 and a U+FEFF past the file's start are refused in the same words as odd white space. U+200C and U+200D are allowed, and a line with only those counts as blank.
