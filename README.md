@@ -78,10 +78,11 @@ grows with the square of the brokers, up to 800 MB for 10,000.
   brokers that aren't drained, rounded up. With `--limit N`, it's N times its size.
 - `--save FILE` writes the final layout whenever the exit code is 0 or 1. Each line has the final
   leader, and then the other brokers in the order that they had. Comments aren't kept. FILE may be
-  the input, and is left whole if the save fails.
+  the input, and is left whole if the save fails. A made-up broker that holds no copy is left out,
+  so the next run has fewer brokers to share among.
 
-`--size` and `--drain` can be repeated. An unknown broker, a bad size, two sizes for one broker, or
-draining every broker is refused.
+`--size` and `--drain` can be repeated. An unknown broker, a bad size, two sizes for one broker (even
+equal ones), or draining every broker is refused.
 
 With `--drain`, the report ends with a verdict on stopping all the drained brokers together. That's
 safe if no partition would be unavailable with them and the `--down` brokers down.

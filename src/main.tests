@@ -602,6 +602,13 @@ test "a made-up layout is saved too, and saving changes nothing that's printed" 
   })
 }
 
+test "a saved layout leaves out brokers that hold no copy" with scenarios {
+  with_tool(() => {
+    expect run_command("--brokers 8 --partitions 1 --save out").stdout.starts_with("8 brokers, ")
+    expect run_command("out").stdout.starts_with("3 brokers, ")
+  })
+}
+
 test "a run that's refused saves nothing" with scenarios {
   with_tool(() => {
     expect run_command("pair --drain c --save {each("pair", "out")}").exit_code == 2
