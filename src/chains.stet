@@ -187,6 +187,12 @@ pub fn Graph.find_chain(self, cost: fn(Handover) -> Int?) -> List<Handover>? {
   none
 }
 
+// The chain that `find_chain` finds, if that's for a broker that's over its limit.
+pub fn Graph.find_relief(self, cost: fn(Handover) -> Int?) -> List<Handover>? {
+  chain = try @find_chain(cost)
+  if @is_over(chain[chain.size - 1].from) { chain } else { none }
+}
+
 // A breadth-first search, so a direct transfer is always preferred to a longer chain.
 fn Graph.chain_from(
   self,

@@ -8,6 +8,7 @@ import ./controller { Controller }
 import ./layout { BrokerId, Layout, PartitionId }
 import ./limits { Limits }
 import ./packets { Packet }
+import ./preferences { Preferences }
 import ./protocol { heard_about, is_prefix }
 import ./replica { Replica, max_tail }
 import ./roster { leaderships }
@@ -126,10 +127,14 @@ pub proof fn Cluster.forgets_no_pause(self, partition: PartitionId) {
     or (record.is_unanswered and leader.term < record.assignment.term)
 }
 
-pub fn Cluster.new(layout: read Layout, take limits: Limits) -> Cluster {
+pub fn Cluster.new(
+  layout: read Layout,
+  take limits: Limits,
+  take preferences: Preferences,
+) -> Cluster {
   claim identical(result.controller.layout, layout) and result.controller.roster.limits == limits
 
-  first_controller = Controller(layout, limits)
+  first_controller = Controller(layout, limits, preferences)
   brokers = broker.start_all(layout)
   proof start_is_sound(first_controller, brokers)
   Cluster { controller: first_controller, brokers }

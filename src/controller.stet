@@ -5,6 +5,7 @@ import ./failures { Failures }
 import ./layout { Layout, PartitionId }
 import ./limits { Limits }
 import ./packets { Packet }
+import ./preferences { Preferences }
 import ./protocol { Record, controller_may_send, heard_about, is_record_step }
 import ./replica { Obstacle, Status, Term }
 import ./roster { Roster }
@@ -42,6 +43,7 @@ pub spec fn packets_in(actions: [Action]) -> [Packet] {
 pub type Controller {
   pub readonly layout: read Layout,
   pub readonly roster: Roster,
+  pub readonly preferences: Preferences,
   pub readonly failures: Failures = Failures(),
   unanswered: Map<PartitionId, Duration> = Map(),  // New terms, and when each one began.
   chain: Deque<Handover> = Deque(),                // The handovers that haven't begun.
@@ -136,10 +138,14 @@ pub spec fn Controller.is_new(self) -> Bool {
     }
 }
 
-pub fn Controller.new(layout: read Layout, take limits: Limits) -> Controller {
+pub fn Controller.new(
+  layout: read Layout,
+  take limits: Limits,
+  take preferences: Preferences = Preferences {},
+) -> Controller {
   claim identical(result.layout, layout) and result.roster.limits == limits and result.is_new()
 
-  Controller { layout, roster: Roster(layout, limits) }
+  Controller { layout, roster: Roster(layout, limits), preferences }
 }
 
 pub fn Controller.is_done(self, now: Duration) -> Bool {
@@ -255,13 +261,23 @@ fn Controller.proceed(edit self, now: Duration) {
 fn Controller.search(edit self, now: Duration) {
   proved require @roster.handover is none and @chain.size == 0
 
-  graph = Graph(@layout, @roster.leaders(), @roster.limits)
-  if graph.find_chain(handover => @failures.cost(handover, now)) is some(chain) {
+  if @next_chain(now) is some(chain) {
     @actions.push(:log(:planned(chain)))
     @chain = Deque.of(chain)
   } else {
     @search_at = @failures.next_retry(now)
   }
+}
+
+fn Controller.next_chain(self, now: Duration) -> List<Handover>? {
+  graph = Graph(@layout, @roster.leaders(), @roster.limits)
+  if @preferences.chain_round(graph, handover => @failures.cost(handover, now)) is some(chain) {
+    return chain
+  }
+
+  // A limit outranks a preference, but a link that's resting may yet open a way round.
+  if @failures.next_retry(now) is not none { return none }
+  graph.find_relief(handover => @failures.cost(handover, now))
 }
 
 fn Controller.announce_term(edit self, partition: PartitionId, now: Duration) {

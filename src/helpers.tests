@@ -1,6 +1,7 @@
 // Small generated clusters, and a slow model of the best that can be done with one.
 import ./layout { BrokerId, Layout, Partition }
 import ./limits { Limits, Quota }
+import ./preferences { Preferences }
 
 pub type SmallBroker = Int where 0 <= it < 5
 pub data SmallPartition { leader: SmallBroker, second: SmallBroker, third: SmallBroker? }
@@ -31,6 +32,17 @@ pub fn small_layout(cluster: SmallCluster) -> Layout {
   }
 
   Layout { brokers: ["a", "b", "c", "d", "e"], partitions }
+}
+
+// Reads words such as `x=c`.
+pub fn preferring(layout: Layout, text: Str) -> Preferences {
+  Preferences {
+    brokers: Map.of(text.words().list(), word => {
+      (name, broker) = word.cut('=')
+      partition = layout.partitions.find_where(listed => listed.name == name) else panic("unknown")
+      (partition, layout.brokers.find_where(listed => broker == listed[..]) else panic("unknown"))
+    }),
+  }
 }
 
 // The leader counts of every way to choose a leader for each partition.

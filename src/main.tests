@@ -663,3 +663,65 @@ test "the verdict is what the next run finds with the drained brokers stopped" (
     }
   })
 }
+
+test "a bad preference is refused" with scenarios {
+  with_tool(() => {
+    expect run_command("- --prefer ordres=b", input: "orders: a b\n")
+      == refused("there's no partition named ordres")
+    for second in ["orders=b", "orders=c"] {
+      expect run_command("- --prefer orders=b --prefer {second}", input: "orders: a b c\n")
+        == refused("--prefer is given twice for orders")
+    }
+
+    expect run_command("pair --prefer x=c") == refused("there's no broker named c")
+    expect run_command("pair --prefer x=a=b") == refused("there's no partition named x=a")
+    expect run_command("pair --prefer x") == refused("--prefer x: expected PARTITION=BROKER")
+    expect run_command("pair --prefer {each("x=", "=a", "=")}").exit_code == 2
+  })
+}
+
+test "a partition isn't moved off its preferred broker to even out the spread" with scenarios {
+  expected = """
+    2 brokers, 2 partitions, leader limit 2
+
+    broker  copies  led before  leads now
+    a            2           2          2
+    b            1           0          0
+
+    Chains     0 direct, 0 longer, 0 interrupted
+    Handovers  0 completed, 0 failed
+    Pauses     0
+    Writes     0 acknowledged, 0 refused, 0 unanswered
+
+    Every broker is within the limit.
+
+    """
+  with_tool(() => {
+    expect run_command("- --writes 0 --delay 1us --limit 2 --prefer x=a", input: "x: a b\ny: a\n")
+      == CommandResult { stdout: expected }
+  })
+}
+
+test "a chain goes round a partition that's on its preferred broker" with scenarios {
+  expected = """
+    3 brokers, 3 partitions, leader limit 1
+
+    broker  copies  led before  leads now
+    a            2           2          1
+    b            2           0          1
+    c            2           1          1
+
+    Chains     0 direct, 1 longer (up to 2 handovers), 0 interrupted
+    Handovers  2 completed, 0 failed
+    Pauses     2, median 0.0 ms, longest 0.0 ms
+    Writes     0 acknowledged, 0 refused, 0 unanswered
+
+    Every broker is within the limit.
+
+    """
+  input = "x: a b\ny: a c\nz: c b\n"
+  with_tool(() => {
+    expect run_command("- --writes 0 --delay 1us --prefer x=a", input)
+      == CommandResult { stdout: expected }
+  })
+}

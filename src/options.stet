@@ -1,9 +1,10 @@
 // The command line, and the cluster that it describes.
 import cli
 import io
-import ./layout { BrokerId, Layout }
+import ./layout { BrokerId, Layout, PartitionId }
 import ./limits { BrokerSize, max_size, share_out }
 import ./network { Delay, Network, Percent }
+import ./preferences { Preferences }
 import ./simulation { Settings }
 
 type Count = u32 where it >= 1, "must be at least 1"
@@ -17,6 +18,7 @@ pub data Options {
   limit: u32?,            // the most that a broker of size 1 may lead (default: its share)
   drain: List<Text>,      // a broker to empty, so that it can be stopped
   size: List<Text>,       // a broker's size, from 1 to 1000 (default: 1)
+  prefer: List<Text>,     // the broker that should lead a partition
   writes: u32 = 1000,     // writes a second, across the cluster
   loss: Percent = 0,      // the percentage of packets that are lost
   delay: Delay = 5ms,     // the longest that a packet takes
@@ -32,6 +34,7 @@ pub Options is cli.Cli {
   file as "FILE",
   drain as "--drain BROKER",
   size as "--size BROKER=N",
+  prefer as "--prefer PARTITION=BROKER",
   loss as "--loss PERCENT",
   crashes as "--crashes PERCENT",
   slow as "--slow BROKER",
@@ -72,6 +75,7 @@ pub fn Options.settings(self, cluster: Layout) -> Settings {
 
   Settings {
     limits: share_out(cluster, @limit, read_sizes(cluster, @size), drained),
+    preferences: read_preferences(cluster, @prefer),
     seed: @seed,
     writes_per_second: @writes,
     network: Network { loss: @loss, max_delay: @delay, slow: find_brokers(cluster, @slow) },
@@ -102,6 +106,26 @@ fn read_sizes(cluster: Layout, entries: [Text]) -> Map<BrokerId, BrokerSize> {
 fn split_size(entry: Str) -> (Str, BrokerSize)? {
   (name, some(digits)) = entry.cut_last('=') else return none
   (name, try BrokerSize.of(try digits.to_int()))
+}
+
+fn read_preferences(cluster: Layout, entries: [Text]) -> Preferences {
+  if entries.is_empty() { return Preferences {} }
+  var ids = Map<Text, PartitionId>(), brokers = Map<PartitionId, BrokerId>()
+  for id, partition in cluster.partitions { ids[partition.name] = id }
+
+  for entry in entries {
+    (name, some(broker)) = entry.cut_last('=')
+      else fail BadInput { message: "--prefer {entry}: expected PARTITION=BROKER" }
+
+    partition = ids.get(name) else fail BadInput { message: "there's no partition named {name}" }
+    if brokers.has(partition) {
+      fail BadInput { message: "--prefer is given twice for {name}" }
+    }
+
+    brokers[partition] = find_broker(cluster, broker)
+  }
+
+  Preferences { brokers }
 }
 
 fn find_brokers(cluster: Layout, names: [Text]) -> List<BrokerId> {

@@ -6,6 +6,7 @@ const unset = Options {
   limit: none,
   drain: [],
   size: [],
+  prefer: [],
   slow: [],
   down: [],
   save: none,
@@ -16,6 +17,7 @@ test "each option reaches the run" {
   given = Options {
     ..unset,
     limit: 2,
+    prefer: ["x=c"],
     writes: 3,
     loss: 4,
     delay: 6ms,
@@ -27,6 +29,7 @@ test "each option reaches the run" {
 
   expect given.settings(layout.parse("x: a b c")) == Settings {
     limits: :uniform(2),
+    preferences: Preferences { brokers: Map.of_pairs([(0, 2)]) },
     seed: 8,
     writes_per_second: 3,
     network: Network { loss: 4, max_delay: 6ms, slow: [2, 0] },

@@ -10,6 +10,7 @@ import ./layout { BrokerId, Layout, PartitionId }
 import ./limits { Limits }
 import ./network { Network, Percent }
 import ./packets { Node, Packet }
+import ./preferences { Preferences }
 import ./replica { Obstacle }
 
 // Clients write for this long before the controller starts, so that there's a log to lag behind.
@@ -26,6 +27,7 @@ const max_downtime = 600ms
 
 pub data Settings {
   limits: Limits,
+  preferences: Preferences = Preferences {},
   seed: Int = 1,
   writes_per_second: u32 = 1000,
   network: Network = Network {},
@@ -106,7 +108,7 @@ fn World.new(layout: read Layout, take settings: Settings) -> World {
     layout,
     settings,
     rng: random.stream(settings.seed, 1),
-    cluster: Cluster(layout, settings.limits),
+    cluster: Cluster(layout, settings.limits, settings.preferences),
     audit: Audit(layout, settings.limits),
     down: Set.of(settings.down.map(id => Node.broker(id))),
   }

@@ -1,7 +1,9 @@
 // The audit watches every run here, so each test also checks all of its rules.
 import ./failures { Link, link_of }
 import ./replica { Order }
-import ./helpers { SmallBroker, SmallCluster, SmallLimits, is_best, small_layout, small_limits }
+import ./helpers {
+  SmallBroker, SmallCluster, SmallLimits, is_best, preferring, small_layout, small_limits,
+}
 
 test "with no faults, a run reaches the best spread, briefly pauses, and answers every write" (
   cluster: SmallCluster,
@@ -222,6 +224,31 @@ test "tasks that are due together run in the order that they were scheduled" {
   for node in nodes { world.schedule(1ms, :crash(node)) }
   world.advance(1ms)
   expect world.log == nodes.map(node => Entry { at: 1ms, event: :crashed(node) })
+}
+
+// The handovers that end in a run with preferences, as in "x a>c", or "x a>c fails".
+fn handovers_of(text: Str, preferred: Str, settings: Settings) -> List<Text> {
+  cluster = layout.parse(text)
+  outcome = run(cluster, Settings { ..settings, preferences: preferring(cluster, preferred) })
+  outcome.log.filter_map(entry => match entry.event {
+    :controller(:completed(handover, _)) => some(show(cluster, handover))
+    :controller(:failed(handover, _)) => some("{show(cluster, handover)} fails")
+    else => none
+  })
+}
+
+fn show(cluster: Layout, handover: Handover) -> Text {
+  name = cluster.partitions[handover.partition].name
+  "{name} {cluster.brokers[handover.from]}>{cluster.brokers[handover.to]}"
+}
+
+test "a partition leaves its preferred broker if nothing else can relieve that" {
+  expect handovers_of("x: a b\ny: a", "x=a", Settings { limits: :uniform(1) }) == ["x a>b"]
+}
+
+test "it only leaves once the way round has been given up" {
+  expect handovers_of("x: a b\ny: a c", "x=a", Settings { limits: :uniform(1), down: [2] })
+    == List<Text>.filled(6, "y a>c fails") + ["x a>b"]
 }
 
 // The tests from here on forge a packet that no real node would send, to see that the audit is
