@@ -1,5 +1,6 @@
 // The controller: it finds a chain, and runs its handovers one at a time from the receiving end.
 // If one fails, it drops the rest of that chain and searches again from where things stand.
+// A partition goes to its preferred broker by a chain of one handover.
 import ./chains { Graph, Handover, fits, helps, relieves }
 import ./failures { Failures }
 import ./layout { Layout, PartitionId }
@@ -50,6 +51,10 @@ pub type Controller {
   deadline: Duration = 0s,                         // For the handover that has.
   search_at: Duration? = 0s,                       // None once there's nothing left to try.
   actions: List<Action> = [],
+
+  // It has begun to take partitions from their preferred brokers, to relieve others. None is passed
+  // back until that's over, or each interruption would undo a chain, and a long one never finish.
+  is_overruling: Bool = false,
 }
   claim @may_take(@actions)
   claim every partition, assignment in @roster.assignments {
@@ -269,15 +274,32 @@ fn Controller.search(edit self, now: Duration) {
   }
 }
 
-fn Controller.next_chain(self, now: Duration) -> List<Handover>? {
-  graph = Graph(@layout, @roster.leaders(), @roster.limits)
-  if @preferences.chain_round(graph, handover => @failures.cost(handover, now)) is some(chain) {
-    return chain
-  }
+fn Controller.next_chain(edit self, now: Duration) -> List<Handover>? {
+  if not @is_overruling and @usual_chain(now) is some(chain) { return chain }
 
   // A limit outranks a preference, but a link that's resting may yet open a way round.
   if @failures.next_retry(now) is not none { return none }
-  graph.find_relief(handover => @failures.cost(handover, now))
+  graph = Graph(@layout, @roster.leaders(), @roster.limits)
+  if graph.find_relief(handover => @failures.cost(handover, now)) is some(chain) {
+    @is_overruling = true
+    return chain
+  }
+
+  if not @is_overruling { return none }
+  @is_overruling = false
+  @usual_chain(now)
+}
+
+// A preference comes first. While its link rests there's no chain, since one could take its room.
+fn Controller.usual_chain(self, now: Duration) -> List<Handover>? {
+  leaders = @roster.leaders()
+  graph = Graph(@layout, leaders, @roster.limits)
+  if @preferences.next_handover(graph, leaders, @failures) is some(handover) {
+    if @failures.cost(handover, now) is none { return none }
+    return [handover]
+  }
+
+  @preferences.chain_round(graph, handover => @failures.cost(handover, now))
 }
 
 fn Controller.announce_term(edit self, partition: PartitionId, now: Duration) {

@@ -725,3 +725,76 @@ test "a chain goes round a partition that's on its preferred broker" with scenar
       == CommandResult { stdout: expected }
   })
 }
+
+test "a partition passes to its preferred broker, and stays there in the next run" with scenarios {
+  passed = """
+    3 brokers, 3 partitions, leader limit 1
+
+    broker  copies  led before  leads now
+    a            3           3          1
+    b            3           0          1
+    c            3           0          1
+
+    Chains     2 direct, 0 longer, 0 interrupted
+    Handovers  2 completed, 0 failed
+    Pauses     2, median 0.0 ms, longest 0.0 ms
+    Writes     0 acknowledged, 0 refused, 0 unanswered
+
+    Every broker is within the limit.
+
+    """
+
+  stayed = """
+    3 brokers, 3 partitions, leader limit 1
+
+    broker  copies  led before  leads now
+    c            3           1          1
+    a            3           1          1
+    b            3           1          1
+
+    Chains     0 direct, 0 longer, 0 interrupted
+    Handovers  0 completed, 0 failed
+    Pauses     0
+    Writes     0 acknowledged, 0 refused, 0 unanswered
+
+    Every broker is within the limit.
+
+    Unavailable:
+      1 partition has a leader that's down: x
+
+    """
+
+  options = "--writes 0 --delay 1us --prefer x=c"
+  with_tool(() => {
+    write_file("cluster.txt", "x: a b c\ny: a b c\nz: a b c\n")
+    expect run_command("cluster.txt {options} --save next.txt") == CommandResult { stdout: passed }
+    expect read_file("next.txt") == "x: c a b\ny: b a c\nz: a b c\n"
+    expect run_command("next.txt {options} --down c")
+      == CommandResult { exit_code: 1, stdout: stayed }
+    expect run_command("cluster.txt {options} --timeline").stdout
+      .starts_with("  500.0 ms  plan: a -> c\n  500.0 ms  x: a -> c begins\n")
+  })
+}
+
+test "a preference is split at its last =, and the leaders are then evened out" with scenarios {
+  expected = """
+    2 brokers, 2 partitions, leader limit 2
+
+    broker  copies  led before  leads now
+    a            2           1          1
+    b            2           1          1
+
+    Chains     2 direct, 0 longer, 0 interrupted
+    Handovers  2 completed, 0 failed
+    Pauses     2, median 0.0 ms, longest 0.0 ms
+    Writes     0 acknowledged, 0 refused, 0 unanswered
+
+    Every broker is within the limit.
+
+    """
+  input = "k=1: a b\ny: b a\n"
+  with_tool(() => {
+    expect run_command("- --writes 0 --delay 1us --limit 2 --prefer k=1=b", input)
+      == CommandResult { stdout: expected }
+  })
+}

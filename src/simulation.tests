@@ -251,6 +251,49 @@ test "it only leaves once the way round has been given up" {
     == List<Text>.filled(6, "y a>c fails") + ["x a>b"]
 }
 
+test "preferences come first, in the order given, and the first takes the last room" {
+  text = "x: a b c\ny: a b c\nz: a b c"
+  expect handovers_of(text, "z=c y=b", Settings { limits: :uniform(1) }) == ["z a>c", "y a>b"]
+  expect handovers_of(text, "z=c y=c", Settings { limits: :uniform(1) }) == ["z a>c", "x a>b"]
+}
+
+test "a preference is passed over if its broker has no copy or no room" {
+  expect handovers_of("x: a b\ny: b a\nz: c", "x=b y=c", Settings { limits: :uniform(1) }) == []
+  expect handovers_of("x: a\ny: b", "x=b", Settings { limits: :uniform(2) }) == []
+}
+
+test "it's met as soon as its broker has room" {
+  expect handovers_of("x: a b\ny: b c", "x=b y=c", Settings { limits: :uniform(1) })
+    == ["y b>c", "x a>b"]
+  expect handovers_of("x: a b\ny: b c\nz: b", "x=b", Settings { limits: :uniform(2) })
+    == ["y b>c", "x a>b"]
+}
+
+test "nothing else is tried while a preference's link rests" {
+  settings = Settings { limits: :uniform(2), down: [1] }
+  expect handovers_of("x: a c\ny: a b\nz: a d", "x=c z=d", settings)
+    == List<Text>.filled(6, "x a>c fails") + ["z a>d", "y a>b"]
+}
+
+test "a preference that was given up is tried again from a new leader" {
+  settings = Settings { limits: :uniform(1), down: [2] }
+  expect handovers_of("x: a b c\ny: a", "x=c", settings)
+    == List<Text>.filled(6, "x a>c fails") + ["x a>b"] + List<Text>.filled(6, "x b>c fails")
+}
+
+test "a partition that left for a chain goes back once that's given up, and not before" {
+  settings = Settings { limits: :uniform(1), down: [0] }
+  expect handovers_of("w: a\nx: a b\ny: b c", "y=b", settings)
+    == ["y b>c"] + List<Text>.filled(6, "x a>b fails") + ["y c>b"]
+}
+
+test "interruptions don't undo a long chain of partitions that leave their preferred brokers" {
+  text = "extra: b0" + List.filled_by(20, i => "\np{i}: b{i} b{i + 1}").join("")
+  preferred = List.filled_by(20, i => "p{i}=b{i}").join(" ")
+  settings = Settings { limits: :uniform(1), seed: each(0..5), writes_per_second: 0, crashes: 50 }
+  expect handovers_of(text, preferred, settings).count(step => not step.ends_with("fails")) == 20
+}
+
 // The tests from here on forge a packet that no real node would send, to see that the audit is
 // watching the run. Broker 0 leads both partitions, and with a limit of 1 it passes on the first.
 const pair = layout.parse("x: a b\ny: a b")
