@@ -19,6 +19,7 @@ pub fn Streak.is_final(self) -> Bool { @attempts >= max_attempts }
 pub type Failures {
   pub readonly streaks: Map<Link, Streak> = Map(),
   by_partition: Map<PartitionId, Int> = Map(),
+  final_obstacles: Map<(PartitionId, BrokerId), Obstacle> = Map(),
 }
 
 // How many handovers on this link have failed since the last one that worked.
@@ -38,6 +39,9 @@ pub fn Failures.add(edit self, handover: Handover, obstacle: Obstacle, now: Dura
   retry_at = now + first_rest * (1 << earlier)
   @streaks[link_of(handover)] = Streak { attempts: earlier + 1, last_obstacle: obstacle, retry_at }
   @by_partition.increment(handover.partition)
+  if earlier + 1 >= max_attempts {
+    @final_obstacles[(handover.partition, handover.to)] = obstacle
+  }
 }
 
 pub fn Failures.note_success(edit self, handover: Handover) {
@@ -51,6 +55,13 @@ pub fn Failures.note_success(edit self, handover: Handover) {
   }
 
   _ = @streaks.swap_remove(link_of(handover))
+  _ = @final_obstacles.swap_remove((handover.partition, handover.to))
+}
+
+// The last failure to pass this partition to this broker that ended a link's attempts, from
+// whichever leader it had then. It's none if the partition has got there since.
+pub fn Failures.final_obstacle(self, partition: PartitionId, to: BrokerId) -> Obstacle? {
+  @final_obstacles.get((partition, to))
 }
 
 // None while a handover's link is resting or given up. Otherwise it's how often its partition has
@@ -68,6 +79,10 @@ pub fn Failures.is_given_up(self, link: Link) -> Bool {
   claim result == (@in_a_row(link) >= 6)
 
   @streaks.get(link) is some(streak) and streak.is_final()
+}
+
+pub fn Failures.last_obstacle(self, link: Link) -> Obstacle {
+  @streaks.get(link)?.last_obstacle else panic("a link that's given up has failed")
 }
 
 // One of the chain's links has been given up.

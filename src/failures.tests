@@ -27,3 +27,13 @@ test "a success starts the count again" {
   failures.add(first, :lag, 0s)
   expect failures.next_retry(0s) == 100ms
 }
+
+test "the failure that ends a link's attempts is kept until its partition gets through" {
+  var failures = Failures()
+  for _ in 0..5 { failures.add(same_link, :lag, 0s) }
+  failures.add(first, :silent_leader, 0s)
+  expect failures.final_obstacle(0, 1) == :silent_leader and failures.final_obstacle(1, 1) is none
+
+  failures.note_success(Handover { partition: 0, from: 2, to: 1 })
+  expect failures.final_obstacle(0, 1) is none
+}

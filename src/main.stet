@@ -1,8 +1,8 @@
 // leaders [FILE] [OPTIONS]
 //
-// Exits with 1 if a broker can't be relieved, a partition is unavailable or the drained brokers
-// aren't safe to stop, 2 for bad input or a layout that can't be saved, 3 if the simulated nodes
-// broke a rule, and otherwise 0.
+// Exits with 1 if a broker can't be relieved, a preference isn't met, a partition is unavailable or
+// the drained brokers aren't safe to stop, 2 for bad input or a layout that can't be saved, 3 if
+// the simulated nodes broke a rule, and otherwise 0.
 import cli
 import io
 import system
@@ -89,15 +89,19 @@ fn print_report(layout: Layout, outcome: Outcome, down: [BrokerId]) -> u8 {
   }
 
   // The report's verdict is "Safe to stop" just when that's so.
-  claim before report.summary(_, shown, _, _, found) {
+  claim before report.summary(_, shown, _, _, _, found) {
     identical(shown, outcome) and found.is_empty() == is_safe_to_stop(layout, outcome, down)
   }
 
   unrelieved = stuck.find(layout, outcome.leaders, outcome.limits, outcome.failures)
   prove if unrelieved.size > 0 { leaves_one_over(outcome) }
 
+  unmet = outcome.preferences.unmet(layout, outcome.leaders, outcome.limits, outcome.failures)
   unavailable = outages.find(layout, outcome.leaders, down)
   if_stopped = outages.find(layout, outcome.leaders, down + outcome.limits.drained())
-  Console.print(report.summary(layout, outcome, unrelieved, unavailable, if_stopped).trim_end())
-  if unrelieved.is_empty() and unavailable.is_empty() and if_stopped.is_empty() { 0 } else { 1 }
+  text = report.summary(layout, outcome, unrelieved, unmet, unavailable, if_stopped)
+  Console.print(text.trim_end())
+
+  is_available = unavailable.is_empty() and if_stopped.is_empty()
+  if unrelieved.is_empty() and unmet.is_empty() and is_available { 0 } else { 1 }
 }

@@ -1,9 +1,14 @@
 // The brokers that were chosen to lead some partitions, and what that means for the chains.
 import ./chains { Graph, Handover }
-import ./failures { Failures, link_of }
-import ./layout { BrokerId, PartitionId }
+import ./failures { Failures, Link, link_of }
+import ./layout { BrokerId, Layout, PartitionId }
+import ./limits { Limits }
+import ./replica { Obstacle }
 
 pub data Preferences { brokers: Map<PartitionId, BrokerId> = Map() }  // In the order given.
+
+pub type Reason = no_copy | kept_failing(Obstacle) | drained | no_room
+pub data Unmet { partition: PartitionId, preferred: BrokerId, reason: Reason }
 
 // The handover would take a partition from its preferred broker.
 pub fn Preferences.is_undone_by(self, handover: Handover) -> Bool {
@@ -33,4 +38,35 @@ pub fn Preferences.next_handover(
 // A chain that goes round the partitions that are on their preferred brokers.
 pub fn Preferences.chain_round(self, graph: Graph, cost: fn(Handover) -> Int?) -> List<Handover>? {
   graph.find_chain(handover => if @is_undone_by(handover) { none } else { cost(handover) })
+}
+
+// The preferences that aren't met when the controller is done, in the layout's order.
+pub fn Preferences.unmet(
+  self,
+  layout: Layout,
+  leaders: [BrokerId],
+  limits: Limits,
+  failures: Failures,
+) -> List<Unmet> {
+  counts = layout.tally(leaders)
+  var found = List<Unmet>()
+  for partition, leader in leaders {
+    preferred = @brokers.get(partition) else continue
+    if preferred == leader { continue }
+    reason: Reason = if not layout.partitions[partition].replicas.has(preferred) {
+      :no_copy
+    } else if failures.final_obstacle(partition, preferred) is some(obstacle) {
+      :kept_failing(obstacle)
+    } else if limits.quota(preferred).is_drained {
+      :drained
+    } else if counts[preferred] >= limits.of(preferred) {
+      :no_room
+    } else {
+      :kept_failing(failures.last_obstacle(Link { from: leader, to: preferred }))
+    }
+
+    found.push(Unmet { partition, preferred, reason })
+  }
+
+  found
 }

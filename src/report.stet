@@ -3,6 +3,7 @@ import unicode
 import ./failures { Link }
 import ./layout { BrokerId, Layout, PartitionId }
 import ./outages { Outages }
+import ./preferences { Unmet }
 import ./replica { Obstacle }
 import ./simulation { Outcome }
 import ./stuck { Stuck }
@@ -24,6 +25,7 @@ pub fn summary(
   layout: Layout,
   outcome: Outcome,
   unrelieved: [Stuck],
+  unmet: [Unmet],
   unavailable: Outages,
   if_stopped: Outages,  // With the drained brokers down too.
 ) -> Text {
@@ -41,6 +43,7 @@ pub fn summary(
     verdict(layout, outcome, unrelieved),
   ]
 
+  if not unmet.is_empty() { sections.push(not_as_preferred(layout, outcome, unmet)) }
   if not unavailable.is_empty() {
     sections.push("Unavailable:\n" + outage_lines(layout, unavailable, "has", "have"))
   }
@@ -150,8 +153,27 @@ fn verdict(layout: Layout, outcome: Outcome, unrelieved: [Stuck]) -> Text {
 }
 
 fn describe_link(layout: Layout, outcome: Outcome, link: Link) -> Text {
-  streak = outcome.failures.streaks.get(link) else panic("a link that's given up has failed")
-  "{layout.brokers[link.from]} -> {layout.brokers[link.to]}: {describe(streak.last_obstacle)}"
+  obstacle = outcome.failures.last_obstacle(link)
+  "{layout.brokers[link.from]} -> {layout.brokers[link.to]}: {describe(obstacle)}"
+}
+
+fn not_as_preferred(layout: Layout, outcome: Outcome, unmet: [Unmet]) -> Text {
+  var text = "Not as preferred:\n"
+  for entry in unmet {
+    name = layout.partitions[entry.partition].name
+    leader = layout.brokers[outcome.leaders[entry.partition]]
+    preferred = layout.brokers[entry.preferred]
+    why: Text = match entry.reason {
+      :no_copy => "{preferred} has no copy of it"
+      :kept_failing(obstacle) => describe(obstacle)
+      :drained => "{preferred} is drained"
+      :no_room => "{preferred} has no room within its limit of {outcome.limits.of(entry.preferred)}"
+    }
+
+    text.add("  {name} is led by {leader}, not {preferred}: {why}\n")
+  }
+
+  text
 }
 
 pub fn stop_verdict(layout: Layout, drained: [BrokerId], if_stopped: Outages) -> Text {

@@ -48,6 +48,7 @@ pub type Answer = acknowledged | refused | unanswered
 
 pub data Outcome {
   limits: Limits,
+  preferences: Preferences = Preferences {},
   leaders: List<BrokerId>,
   failures: Failures,
   still_paused: List<PartitionId>,
@@ -130,6 +131,7 @@ fn World.run(take self) -> Outcome {
 
   Outcome {
     limits: @settings.limits,
+    preferences: @settings.preferences,
     leaders: @cluster.controller.roster.leaders(),
     failures: @cluster.controller.failures,
     still_paused: @audit.still_paused(),
