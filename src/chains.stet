@@ -114,6 +114,9 @@ pub fn Graph.has_room(self, broker: BrokerId) -> Bool { @count(broker) < @limits
 
 pub fn Graph.is_over(self, broker: BrokerId) -> Bool { @count(broker) > @limits.of(broker) }
 
+// The chain is for a broker that's over its limit.
+pub fn Graph.is_relief(self, chain: [Handover]) -> Bool { @is_over(chain[chain.size - 1].from) }
+
 fn Graph.busyness(self, broker: BrokerId) -> Int { @limits.busyness(broker, @count(broker)) }
 
 // How busy it would be with one more partition.
@@ -185,12 +188,6 @@ pub fn Graph.find_chain(self, cost: fn(Handover) -> Int?) -> List<Handover>? {
   }
 
   none
-}
-
-// The chain that `find_chain` finds, if that's for a broker that's over its limit.
-pub fn Graph.find_relief(self, cost: fn(Handover) -> Int?) -> List<Handover>? {
-  chain = try @find_chain(cost)
-  if @is_over(chain[chain.size - 1].from) { chain } else { none }
 }
 
 // A breadth-first search, so a direct transfer is always preferred to a longer chain.

@@ -280,7 +280,7 @@ fn Controller.next_chain(edit self, now: Duration) -> List<Handover>? {
   // A limit outranks a preference, but a link that's resting may yet open a way round.
   if @failures.next_retry(now) is not none { return none }
   graph = Graph(@layout, @roster.leaders(), @roster.limits)
-  if graph.find_relief(handover => @failures.cost(handover, now)) is some(chain) {
+  if @preferences.relief(graph, handover => @failures.cost(handover, now)) is some(chain) {
     @is_overruling = true
     return chain
   }

@@ -40,6 +40,44 @@ pub fn Preferences.chain_round(self, graph: Graph, cost: fn(Handover) -> Int?) -
   graph.find_chain(handover => if @is_undone_by(handover) { none } else { cost(handover) })
 }
 
+// A chain for a broker that's over its limit. If none can go round, it takes partitions from their
+// preferred brokers, and spares each that it can, the earliest given first.
+pub fn Preferences.relief(self, graph: Graph, cost: fn(Handover) -> Int?) -> List<Handover>? {
+  if @chain_round(graph, cost) is some(chain) and graph.is_relief(chain) { return chain }
+
+  var spared = Set<PartitionId>()
+  var chain = try @chain_sparing(spared, graph, cost)
+  if not graph.is_relief(chain) { return none }
+
+  for partition, _ in @brokers {
+    spared.add(partition)
+    if not chain.any(step => step.partition == partition and @is_undone_by(step)) { continue }
+    if @chain_sparing(spared, graph, cost) is some(other)
+        and other.last()?.from == chain.last()?.from {
+      chain = other
+    } else {
+      _ = spared.swap_remove(partition)
+    }
+  }
+
+  chain
+}
+
+// An earlier preference costs more to undo, or `relief` might search once for each on a link.
+fn Preferences.chain_sparing(
+  self,
+  spared: Set<PartitionId>,
+  graph: Graph,
+  cost: fn(Handover) -> Int?,
+) -> List<Handover>? {
+  graph.find_chain(handover => {
+    price = try cost(handover)
+    if not @is_undone_by(handover) { return price }
+    if spared.has(handover.partition) { return none }
+    price + @brokers.size - (@brokers.position(handover.partition) else panic("it's preferred"))
+  })
+}
+
 // The preferences that aren't met when the controller is done, in the layout's order.
 pub fn Preferences.unmet(
   self,
