@@ -1,5 +1,5 @@
 // Small generated clusters, and a slow model of the best that can be done with one.
-import ./layout { BrokerId, Layout, Partition }
+import ./layout { BrokerId, Layout, Partition, PartitionId }
 import ./limits { Limits, Quota }
 import ./preferences { Preferences }
 
@@ -34,6 +34,18 @@ pub fn small_layout(cluster: SmallCluster) -> Layout {
   Layout { brokers: ["a", "b", "c", "d", "e"], partitions }
 }
 
+pub type SmallPartitionId = Int where 0 <= it < 9
+pub type SmallPreferences = List<(SmallPartitionId, SmallBroker)> where it.size <= 12
+
+pub fn small_preferences(layout: Layout, drawn: SmallPreferences) -> Preferences {
+  var brokers = Map<PartitionId, BrokerId>()
+  for (partition, broker) in drawn {
+    if not layout.partitions.is_empty() { brokers[partition % layout.partitions.size] = broker }
+  }
+
+  Preferences { brokers }
+}
+
 // Reads words such as `x=c`.
 pub fn preferring(layout: Layout, text: Str) -> Preferences {
   Preferences {
@@ -64,7 +76,7 @@ pub fn possible_counts(layout: Layout) -> List<List<Int>> {
   found
 }
 
-fn excess(counts: [Int], limits: Limits) -> Int {
+pub fn excess(counts: [Int], limits: Limits) -> Int {
   List.filled_by(counts.size, id => max(counts[id] - limits.of(id), 0)).sum()
 }
 
@@ -81,4 +93,8 @@ pub fn is_best(layout: Layout, counts: [Int], limits: Limits) -> Bool {
     excess(counts, limits) <= excess(other, limits)
       and (excess(other, limits) > 0 or unevenness(counts, limits) <= unevenness(other, limits))
   })
+}
+
+pub fn least_excess(layout: Layout, limits: Limits) -> Int {
+  possible_counts(layout).map(counts => excess(counts, limits)).min() else panic("there's a choice")
 }

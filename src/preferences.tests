@@ -1,4 +1,9 @@
-import ./helpers { preferring }
+import ./helpers {
+  SmallBroker, SmallCluster, SmallLimits, SmallPreferences, excess, is_best, least_excess,
+  preferring, small_layout, small_limits, small_preferences,
+}
+import ./network { Network, Percent }
+import ./simulation { Settings }
 
 // The partitions that move to relieve a broker, the receiving end first.
 fn relief_of(text: Str, limits: Limits, preferred: Str) -> Text? {
@@ -30,4 +35,103 @@ test "sparing a preference doesn't change which broker is relieved" {
 
 test "there's no relief for a broker that's within its limit" {
   expect relief_of("x: a b\ny: a", :uniform(2), each("", "x=a")) is none
+}
+
+// The layout, if each partition that's on its preferred broker had no other copy.
+fn pinned(cluster: Layout, leaders: [BrokerId], preferences: Preferences) -> Layout {
+  var narrowed = copy cluster
+  for id, first_leader in preferences.brokers {
+    if leaders[id] != first_leader { continue }
+    narrowed.partitions[id] = layout.Partition { name: "", replicas: [first_leader], first_leader }
+  }
+
+  narrowed
+}
+
+// The handovers that would meet a preference now, in the order given.
+fn within_reach(
+  cluster: Layout,
+  leaders: [BrokerId],
+  limits: Limits,
+  preferences: Preferences,
+) -> List<Handover> {
+  preferences.brokers
+    .map((partition, to) => Handover { partition, from: leaders[partition], to })
+    .filter(step => {
+      step.from != step.to
+        and cluster.partitions[step.partition].replicas.has(step.to)
+        and cluster.tally(leaders)[step.to] < limits.of(step.to)
+    })
+}
+
+test "with no faults, preferences come first, and are undone only if the limits need it" (
+  drawn_cluster: SmallCluster,
+  drawn_limits: SmallLimits,
+  drawn: SmallPreferences,
+) {
+  cluster = small_layout(drawn_cluster)
+  limits = small_limits(drawn_limits)
+  preferences = small_preferences(cluster, drawn)
+  outcome = simulation.run(cluster, Settings { limits, preferences, writes_per_second: 0 })
+  least = least_excess(cluster, limits)
+
+  var leaders = cluster.first_leaders(), has_undone = false
+  for entry in outcome.log {
+    :controller(:planned(chain)) = entry.event else continue
+    is_overruling = has_undone and excess(cluster.tally(leaders), limits) > least
+    if within_reach(cluster, leaders, limits, preferences).first() is some(first) {
+      expect is_overruling or chain == [first]
+    }
+
+    if chain.any(step => preferences.brokers.get(step.partition) == step.from) {
+      expect least_excess(pinned(cluster, leaders, preferences), limits) > least
+      has_undone = true
+    }
+
+    for step in chain { leaders[step.partition] = step.to }
+  }
+
+  counts = cluster.tally(leaders)
+  expect leaders == outcome.leaders and excess(counts, limits) == least
+  expect within_reach(cluster, leaders, limits, preferences) == []
+  expect is_best(pinned(cluster, leaders, preferences), counts, limits)
+}
+
+test "whatever fails, a run ends, breaks no rule and gives true reasons" (
+  drawn_cluster: SmallCluster,
+  drawn_limits: SmallLimits,
+  drawn: SmallPreferences,
+  seed: Int,
+  loss: Percent,
+  crashes: Percent,
+  down: SmallBroker?,
+) {
+  cluster = small_layout(drawn_cluster)
+  limits = small_limits(drawn_limits)
+  preferences = small_preferences(cluster, drawn)
+  outcome = simulation.run(cluster, Settings {
+    limits,
+    preferences,
+    seed,
+    writes_per_second: 10,
+    network: Network { loss },
+    crashes,
+    down: if down is some(id) { [id] } else { [] },
+  })
+
+  counts = cluster.tally(outcome.leaders)
+  expect outcome.failures.streaks.any((_, streak) => streak.is_final())
+    or excess(counts, limits) == least_excess(cluster, limits)
+
+  for unmet in preferences.unmet(cluster, outcome.leaders, limits, outcome.failures) {
+    to = unmet.preferred
+    match unmet.reason {
+      :no_copy => expect not cluster.partitions[unmet.partition].replicas.has(to)
+      :drained => expect limits.quota(to).is_drained
+      :no_room => expect counts[to] >= limits.of(to)
+      :kept_failing(obstacle) => expect outcome.failures.streaks.any((link, streak) => {
+        link.to == to and streak.is_final() and streak.last_obstacle == obstacle
+      })
+    }
+  }
 }
