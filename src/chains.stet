@@ -61,6 +61,16 @@ pub spec fn helps(layout: Layout, leaders: [BrokerId], limits: Limits, chain: [H
     and every handover in chain { leaders.count_of(handover.to) <= limits.of(handover.to) }
 }
 
+// It does both, so it's one that the search may find for a broker that's over its limit.
+pub spec fn helps_relieve(
+  layout: Layout,
+  leaders: [BrokerId],
+  limits: Limits,
+  chain: [Handover],
+) -> Bool {
+  helps(layout, leaders, limits, chain) and relieves(layout, leaders, limits, chain)
+}
+
 // The receiver has room. Unless the giver is over its limit, the receiver would also be less busy
 // with one more partition than the giver is now.
 spec fn can_help(leaders: [BrokerId], limits: Limits, giver: BrokerId, receiver: BrokerId) -> Bool {
@@ -81,13 +91,13 @@ spec fn group_of(leaders: [BrokerId], limits: Limits, broker: BrokerId) -> Int {
 }
 
 // Broker `a` is in an earlier group than `b`, or in the same one and at least as busy.
-spec fn is_as_urgent(leaders: [BrokerId], limits: Limits, a: BrokerId, b: BrokerId) -> Bool {
+pub spec fn is_as_urgent(leaders: [BrokerId], limits: Limits, a: BrokerId, b: BrokerId) -> Bool {
   group_of(leaders, limits, a) < group_of(leaders, limits, b)
     or (group_of(leaders, limits, a) == group_of(leaders, limits, b)
       and not limits.is_less_busy(a, leaders.count_of(a), b, leaders.count_of(b)))
 }
 
-spec fn is_usable(chain: [Handover], cost: fn(Handover) -> Int?) -> Bool {
+pub spec fn is_usable(chain: [Handover], cost: fn(Handover) -> Int?) -> Bool {
   every handover in chain { cost(handover) is not none }
 }
 
@@ -106,6 +116,13 @@ pub fn Graph.new(layout: read Layout, leaders: [BrokerId], limits: read Limits) 
   var led = List.filled(layout.brokers.size, List<PartitionId>())
   for partition, leader in leaders { led[leader].push(partition) }
   Graph { layout, limits, leaders: proof_only(leaders), led }
+}
+
+// The chain is worth running, and can be run now.
+pub spec fn Graph.offers(self, chain: [Handover], cost: fn(Handover) -> Int?) -> Bool {
+  helps(@layout, @leaders, @limits, chain)
+    and fits(@layout, @leaders, @limits, chain)
+    and is_usable(chain, cost)
 }
 
 pub fn Graph.count(self, broker: BrokerId) -> Size { @led[broker].size }

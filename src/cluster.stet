@@ -27,6 +27,7 @@ pub type Cluster {
   claim every method {
     identical(@controller.layout, old @controller.layout)
       and @controller.roster.limits == old @controller.roster.limits
+      and identical(@controller.preferences, old @controller.preferences)
       and every partition, was in old @controller.roster.assignments {
         @controller.roster.assignments.get(partition) is some(now)
           and is_prefix(was.history, now.history)
@@ -133,6 +134,7 @@ pub fn Cluster.new(
   take preferences: Preferences,
 ) -> Cluster {
   claim identical(result.controller.layout, layout) and result.controller.roster.limits == limits
+  claim identical(result.controller.preferences, preferences)
 
   first_controller = Controller(layout, limits, preferences)
   brokers = broker.start_all(layout)

@@ -1,7 +1,7 @@
 // The controller: it finds a chain, and runs its handovers one at a time from the receiving end.
 // If one fails, it drops the rest of that chain and searches again from where things stand.
 // A partition goes to its preferred broker by a chain of one handover.
-import ./chains { Graph, Handover, fits, helps, relieves }
+import ./chains { Graph, Handover, fits, helps, helps_relieve, relieves }
 import ./failures { Failures }
 import ./layout { Layout, PartitionId }
 import ./limits { Limits }
@@ -64,7 +64,9 @@ pub type Controller {
   // Each handover of a chain fits when its turn comes, so the roster never refuses one.
   claim fits(@layout, @roster.expected(), @roster.limits, @chain.items())
   claim every method {
-    identical(@layout, old @layout) and @roster.limits == old @roster.limits
+    identical(@layout, old @layout)
+      and @roster.limits == old @roster.limits
+      and identical(@preferences, old @preferences)
   }
   claim every method { Roster.begin never returned false }
 
@@ -116,10 +118,25 @@ pub spec fn Controller.follows(self, before: Controller, heard: Packet?) -> Bool
     }
 }
 
-// No handover is under way or planned, and each chain that would help has a link that's given up.
+// No handover is under way or planned, and no more preferences can be met. Each chain that would
+// help has a link that's given up, unless it would undo a preference just to even out the spread.
 pub spec fn Controller.is_settled(self) -> Bool {
-  @roster.handover is none and @chain.size == 0 and every chain: List<Handover> {
-    if helps(@layout, @roster.named(), @roster.limits, chain) { @failures.blocks(chain) }
+  @roster.handover is none and @chain.size == 0 and @has_no_usual_chain() and @has_no_relief()
+}
+
+spec fn Controller.has_no_usual_chain(self) -> Bool {
+  @preferences.are_settled(@layout, @roster.named(), @roster.limits, @failures)
+    and every chain: List<Handover> {
+      if helps(@layout, @roster.named(), @roster.limits, chain)
+          and @preferences.are_kept_by(chain) {
+        @failures.blocks(chain)
+      }
+    }
+}
+
+spec fn Controller.has_no_relief(self) -> Bool {
+  every chain: List<Handover> {
+    if helps_relieve(@layout, @roster.named(), @roster.limits, chain) { @failures.blocks(chain) }
   }
 }
 
@@ -149,6 +166,7 @@ pub fn Controller.new(
   take preferences: Preferences = Preferences {},
 ) -> Controller {
   claim identical(result.layout, layout) and result.roster.limits == limits and result.is_new()
+  claim identical(result.preferences, preferences)
 
   Controller { layout, roster: Roster(layout, limits), preferences }
 }
@@ -275,6 +293,24 @@ fn Controller.search(edit self, now: Duration) {
 }
 
 fn Controller.next_chain(edit self, now: Duration) -> List<Handover>? {
+  claim identical(self, Controller { ..old self, is_overruling: @is_overruling })
+  claim if result is some(chain) { fits(@layout, @roster.named(), @roster.limits, chain) }
+  claim if @has_no_usual_chain() and @has_no_relief() { result is none }
+  claim if result is none and @failures.next_retry(now) is none {
+    @has_no_usual_chain() and @has_no_relief()
+  }
+
+  // A partition only leaves its preferred broker to relieve one that's over its limit, and only if
+  // each such chain that goes round has a link that's given up.
+  claim if result is some(chain) and not @preferences.are_kept_by(chain) {
+    relieves(@layout, @roster.named(), @roster.limits, chain) and every other: List<Handover> {
+      if helps_relieve(@layout, @roster.named(), @roster.limits, other)
+          and @preferences.are_kept_by(other) {
+        @failures.blocks(other)
+      }
+    }
+  }
+
   if not @is_overruling and @usual_chain(now) is some(chain) { return chain }
 
   // A limit outranks a preference, but a link that's resting may yet open a way round.
@@ -292,6 +328,14 @@ fn Controller.next_chain(edit self, now: Duration) -> List<Handover>? {
 
 // A preference comes first. While its link rests there's no chain, since one could take its room.
 fn Controller.usual_chain(self, now: Duration) -> List<Handover>? {
+  claim if result is some(chain) {
+    fits(@layout, @roster.named(), @roster.limits, chain)
+      and @preferences.are_kept_by(chain)
+      and not @has_no_usual_chain()
+  } else {
+    @failures.next_retry(now) is not none or @has_no_usual_chain()
+  }
+
   leaders = @roster.leaders()
   graph = Graph(@layout, leaders, @roster.limits)
   if @preferences.next_handover(graph, leaders, @failures) is some(handover) {

@@ -187,6 +187,8 @@ pub fn Layout.copy_counts(self) -> List<Int> {
 
 // How many times each broker is in `brokers`.
 pub fn Layout.tally(self, brokers: [BrokerId]) -> List<Int> {
+  claim every broker, count in result { count == brokers.count_of(broker) }
+
   var counts = List.filled(@brokers.size, 0)
   for broker in brokers { counts[broker] += 1 }
   counts

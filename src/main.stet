@@ -42,10 +42,18 @@ fn main() -> u8 {
     if result == 0 { is_safe_to_stop(layout, outcome, settings.down) }
   }
 
-  // A run exits with 0 if it has neither kind of outage, leaves no broker over its limit and can
-  // save.
+  // Nor is a preference that isn't met.
+  claim every simulation.run(_, settings) returned outcome {
+    if result == 0 { settings.preferences.are_met(outcome.leaders) }
+  }
+
+  // A run exits with 0 if it has neither kind of outage, leaves no broker over its limit, meets
+  // every preference and can save.
   claim save failed _ or every simulation.run(layout, settings) returned outcome {
-    result == 0 or not is_safe_to_stop(layout, outcome, settings.down) or leaves_one_over(outcome)
+    result == 0
+      or not is_safe_to_stop(layout, outcome, settings.down)
+      or leaves_one_over(outcome)
+      or not settings.preferences.are_met(outcome.leaders)
   }
 
   claim if save failed _ { result == 2 }
@@ -83,9 +91,18 @@ fn main() -> u8 {
 fn print_report(layout: Layout, outcome: Outcome, down: [BrokerId]) -> u8 {
   proved require outcome.is_final(layout)
   claim if result == 0 {
-    can_all_take_writes(layout, outcome.leaders, down) and is_safe_to_stop(layout, outcome, down)
+    can_all_take_writes(layout, outcome.leaders, down)
+      and is_safe_to_stop(layout, outcome, down)
+      and outcome.preferences.are_met(outcome.leaders)
   } else {
-    not is_safe_to_stop(layout, outcome, down) or leaves_one_over(outcome)
+    not is_safe_to_stop(layout, outcome, down)
+      or leaves_one_over(outcome)
+      or not outcome.preferences.are_met(outcome.leaders)
+  }
+
+  // The report is given just the unmet preferences.
+  claim before report.summary(_, _, _, listed, _, _) {
+    outcome.preferences.are_listed(outcome.leaders, listed)
   }
 
   // The report's verdict is "Safe to stop" just when that's so.

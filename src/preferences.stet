@@ -1,5 +1,7 @@
 // The brokers that were chosen to lead some partitions, and what that means for the chains.
-import ./chains { Graph, Handover }
+import ./chains {
+  Graph, Handover, giver_of, helps, helps_relieve, is_as_urgent, is_possible, is_usable,
+}
 import ./failures { Failures, Link, link_of }
 import ./layout { BrokerId, Layout, PartitionId }
 import ./limits { Limits }
@@ -10,9 +12,53 @@ pub data Preferences { brokers: Map<PartitionId, BrokerId> = Map() }  // In the 
 pub type Reason = no_copy | kept_failing(Obstacle) | drained | no_room
 pub data Unmet { partition: PartitionId, preferred: BrokerId, reason: Reason }
 
+pub spec fn Preferences.are_met(self, leaders: [BrokerId]) -> Bool {
+  every partition, leader in leaders { not @is_unmet(partition, leader) }
+}
+
+spec fn Preferences.is_unmet(self, partition: Int, leader: BrokerId) -> Bool {
+  @brokers.get(partition) is some(preferred) and preferred != leader
+}
+
+// None of the chain's partitions is on its preferred broker.
+pub spec fn Preferences.are_kept_by(self, chain: [Handover]) -> Bool {
+  every handover in chain { @brokers.get(handover.partition) != handover.from }
+}
+
+// The handover is to the partition's preferred broker, which has room, by a link that isn't given
+// up.
+pub spec fn Preferences.call_for(
+  self,
+  layout: Layout,
+  leaders: [BrokerId],
+  limits: Limits,
+  failures: Failures,
+  handover: Handover,
+) -> Bool {
+  @brokers.get(handover.partition) == handover.to
+    and is_possible(layout, leaders, handover)
+    and leaders.count_of(handover.to) < limits.of(handover.to)
+    and not failures.is_given_up(link_of(handover))
+}
+
+// No more of them can be met.
+pub spec fn Preferences.are_settled(
+  self,
+  layout: Layout,
+  leaders: [BrokerId],
+  limits: Limits,
+  failures: Failures,
+) -> Bool {
+  every handover: Handover { not @call_for(layout, leaders, limits, failures, handover) }
+}
+
 // The handover would take a partition from its preferred broker.
 pub fn Preferences.is_undone_by(self, handover: Handover) -> Bool {
   @brokers.get(handover.partition) == handover.from
+}
+
+spec fn Preferences.rank(self, partition: PartitionId) -> Int {
+  @brokers.position(partition) else @brokers.size
 }
 
 // The handover for the first preference that one could meet, though its link may be resting.
@@ -22,7 +68,24 @@ pub fn Preferences.next_handover(
   leaders: [BrokerId],
   failures: Failures,
 ) -> Handover? {
+  proved require graph.leaders == leaders
+  claim if result is some(handover) {
+    @call_for(graph.layout, leaders, graph.limits, failures, handover)
+  }
+
+  claim every other: Handover {
+    if @call_for(graph.layout, leaders, graph.limits, failures, other) {
+      result is some(handover) and @rank(handover.partition) <= @rank(other.partition)
+    }
+  }
+
   for partition, to in @brokers {
+    invariant every other: Handover {
+      if @call_for(graph.layout, leaders, graph.limits, failures, other) {
+        _rest.has(other.partition)
+      }
+    }
+
     handover = Handover { partition, from: leaders[partition], to }
     if handover.from != to
         and graph.has_room(to)
@@ -37,12 +100,33 @@ pub fn Preferences.next_handover(
 
 // A chain that goes round the partitions that are on their preferred brokers.
 pub fn Preferences.chain_round(self, graph: Graph, cost: fn(Handover) -> Int?) -> List<Handover>? {
+  claim if result is some(chain) { graph.offers(chain, cost) and @are_kept_by(chain) }
+  claim every other: List<Handover> {
+    if helps(graph.layout, graph.leaders, graph.limits, other)
+        and is_usable(other, cost)
+        and @are_kept_by(other) {
+      result is some(chain)
+        and is_as_urgent(graph.leaders, graph.limits, giver_of(chain), giver_of(other))
+    }
+  }
+
   graph.find_chain(handover => if @is_undone_by(handover) { none } else { cost(handover) })
 }
 
 // A chain for a broker that's over its limit. If none can go round, it takes partitions from their
 // preferred brokers, and spares each that it can, the earliest given first.
 pub fn Preferences.relief(self, graph: Graph, cost: fn(Handover) -> Int?) -> List<Handover>? {
+  claim if result is some(chain) {
+    graph.offers(chain, cost) and helps_relieve(graph.layout, graph.leaders, graph.limits, chain)
+  }
+
+  // It finds one if there is one, and goes round if any does.
+  claim every other: List<Handover> {
+    if helps_relieve(graph.layout, graph.leaders, graph.limits, other) and is_usable(other, cost) {
+      result is some(chain) and (@are_kept_by(chain) or not @are_kept_by(other))
+    }
+  }
+
   if @chain_round(graph, cost) is some(chain) and graph.is_relief(chain) { return chain }
 
   var spared = Set<PartitionId>()
@@ -50,6 +134,9 @@ pub fn Preferences.relief(self, graph: Graph, cost: fn(Handover) -> Int?) -> Lis
   if not graph.is_relief(chain) { return none }
 
   for partition, _ in @brokers {
+    invariant graph.offers(chain, cost)
+      and helps_relieve(graph.layout, graph.leaders, graph.limits, chain)
+
     spared.add(partition)
     if not chain.any(step => step.partition == partition and @is_undone_by(step)) { continue }
     if @chain_sparing(spared, graph, cost) is some(other)
@@ -70,12 +157,48 @@ fn Preferences.chain_sparing(
   graph: Graph,
   cost: fn(Handover) -> Int?,
 ) -> List<Handover>? {
+  claim if result is some(chain) { graph.offers(chain, cost) }
+  claim every other: List<Handover> {
+    if helps(graph.layout, graph.leaders, graph.limits, other)
+        and is_usable(other, cost)
+        and spared.size == 0 {
+      result is some(chain)
+        and is_as_urgent(graph.leaders, graph.limits, giver_of(chain), giver_of(other))
+    }
+  }
+
   graph.find_chain(handover => {
     price = try cost(handover)
-    if not @is_undone_by(handover) { return price }
-    if spared.has(handover.partition) { return none }
-    price + @brokers.size - (@brokers.position(handover.partition) else panic("it's preferred"))
+    rank = @brokers.position(handover.partition) else return price
+    if @brokers.value_at(rank) != handover.from { return price }
+    if spared.has(handover.partition) { none } else { @brokers.size - rank }
   })
+}
+
+spec fn Unmet.is_true(
+  self,
+  layout: Layout,
+  leaders: [BrokerId],
+  limits: Limits,
+  failures: Failures,
+) -> Bool {
+  leaders.get(@partition) is some(leader) and match @reason {
+    :no_copy =>
+      layout.partitions.get(@partition) is some(listed) and not listed.replicas.has(@preferred)
+    :kept_failing(obstacle) => failures.final_obstacle(@partition, @preferred) == obstacle
+      or (failures.streaks.get(Link { from: leader, to: @preferred }) is some(streak)
+        and streak.is_final()
+        and streak.last_obstacle == obstacle)
+    :drained => limits.quota(@preferred).is_drained
+    :no_room => leaders.count_of(@preferred) >= limits.of(@preferred)
+  }
+}
+
+// `found` has just the unmet preferences, once each and in the layout's order.
+pub spec fn Preferences.are_listed(self, leaders: [BrokerId], found: [Unmet]) -> Bool {
+  found.map(unmet => unmet.partition)
+      == range_list(0, leaders.size).filter(partition => @is_unmet(partition, leaders[partition]))
+    and every unmet in found { @brokers.get(unmet.partition) == unmet.preferred }
 }
 
 // The preferences that aren't met when the controller is done, in the layout's order.
@@ -86,9 +209,15 @@ pub fn Preferences.unmet(
   limits: Limits,
   failures: Failures,
 ) -> List<Unmet> {
+  proved require @are_settled(layout, leaders, limits, failures)
+  claim @are_listed(leaders, result) and result.is_empty() == @are_met(leaders)
+  claim every unmet in result { unmet.is_true(layout, leaders, limits, failures) }
+
   counts = layout.tally(leaders)
   var found = List<Unmet>()
   for partition, leader in leaders {
+    invariant every unmet in found { unmet.is_true(layout, leaders, limits, failures) }
+
     preferred = @brokers.get(partition) else continue
     if preferred == leader { continue }
     reason: Reason = if not layout.partitions[partition].replicas.has(preferred) {
@@ -103,6 +232,13 @@ pub fn Preferences.unmet(
       :kept_failing(failures.last_obstacle(Link { from: leader, to: preferred }))
     }
 
+    prove not @call_for(layout, leaders, limits, failures, Handover {
+      partition,
+      from: leader,
+      to: preferred,
+    })
+
+    prove Unmet { partition, preferred, reason }.is_true(layout, leaders, limits, failures)
     found.push(Unmet { partition, preferred, reason })
   }
 

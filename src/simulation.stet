@@ -83,9 +83,10 @@ type World {
 
   claim identical(@cluster.controller.layout, @layout)
     and @cluster.controller.roster.limits == @settings.limits
+    and identical(@cluster.controller.preferences, @settings.preferences)
   claim every method {
     identical(@layout, old @layout)
-      and @settings == old @settings
+      and identical(@settings, old @settings)
       and if (old @cluster.controller).is_settled() { @cluster.controller.is_settled() }
   }
 
@@ -96,12 +97,14 @@ spec fn is_genuine(cluster: Cluster, task: Task) -> Bool {
 // Fails with an audit.Violation if the nodes break a rule.
 pub fn run(layout: Layout, settings: Settings) -> Outcome {
   claim if succeeds { result.limits == settings.limits and result.is_final(layout) }
+  claim if succeeds { identical(result.preferences, settings.preferences) }
 
   World(layout, settings).run()
 }
 
 pub spec fn Outcome.is_final(self, layout: Layout) -> Bool {
   @failures.blocks_all_relief(layout, @leaders, @limits)
+    and @preferences.are_settled(layout, @leaders, @limits, @failures)
 }
 
 fn World.new(layout: read Layout, take settings: Settings) -> World {
@@ -117,7 +120,9 @@ fn World.new(layout: read Layout, take settings: Settings) -> World {
 
 fn World.run(take self) -> Outcome {
   claim if succeeds {
-    result.limits == @settings.limits and result.is_final(@layout)
+    result.limits == @settings.limits
+      and identical(result.preferences, @settings.preferences)
+      and result.is_final(@layout)
   }
 
   @schedule(warm_up, :tick)

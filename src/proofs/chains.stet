@@ -242,5 +242,5 @@ pub proof fn start_of_relief_helps(
   require relieves(layout, leaders, limits, chain)
 
   spec size = helpful_size(leaders, limits, chain)
-  claim 0 < size <= chain.size and helps(layout, leaders, limits, chain[..size])
+  claim 0 < size <= chain.size and helps_relieve(layout, leaders, limits, chain[..size])
 }
