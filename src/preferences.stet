@@ -110,6 +110,7 @@ pub fn Preferences.chain_round(self, graph: Graph, cost: fn(Handover) -> Int?) -
     }
   }
 
+  if @brokers.is_empty() { return graph.find_chain(cost) }  // It saves a lookup for each copy.
   graph.find_chain(handover => if @is_undone_by(handover) { none } else { cost(handover) })
 }
 
