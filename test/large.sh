@@ -35,3 +35,19 @@ grep -qxF 'Safe to stop: b0, b10, b20, b30, b40, b50, and 4 more' out
 test "$(wc -l < ring)" -eq 10000
 test "$(awk '$2 ~ /0$/' ring | wc -l)" -eq 0
 test "$(awk '$2 ~ /5$/' ring | wc -l)" -ge 2700
+
+# Each partition of a fresh ring prefers its second broker, under loss and crashes.
+awk 'BEGIN { for (i = 0; i < 10000; i++) print "p" i ": b" i % 100 " b" (i + 1) % 100 \
+  " b" (i + 2) % 100 }' > ring
+"$PROGRAM" ring $(awk '{ sub(":", "", $1); print "--prefer", $1 "=" $3 }' ring) --limit 101 \
+  --loss 10 --crashes 10 --save moved > out
+test "$(awk '{ print $1, $3 }' ring)" = "$(awk '{ print $1, $2 }' moved)"
+
+# The row's one chain has to undo every preference, and gets through though it's often interrupted.
+code=0
+"$PROGRAM" row $(seq 0 999 | awk '{ print "--prefer p" $1 "=b" $1 }') --writes 10 \
+  --loss 10 --crashes 10 > out || code=$?
+test "$code" -eq 1
+grep -qxF 'Every broker is within the limit.' out
+grep -qF 'Handovers  1000 completed' out
+test "$(grep -c 'has no room within its limit of 1$' out)" -eq 1000
