@@ -4,7 +4,8 @@ Simulates a message cluster in which a few brokers lead most of the partitions. 
 that out by passing leadership to brokers that already have a copy. If no direct transfer helps a
 broker, it finds a chain in which each broker passes one leadership on. The command reports leader
 counts, pauses in writes, brokers that can't be relieved, and partitions that can't take writes. It
-can also empty a broker, and say whether that's safe to stop.
+can also empty a broker, and say whether that's safe to stop, or give a partition the leader that
+you choose.
 
 ## Running it
 
@@ -60,14 +61,15 @@ If there are any, the report ends with them. With `--down a`, the lines `x: a b`
       1 partition has a leader that's down: x
       1 partition has too few copies up for a majority: y
 
-The exit code is 1 if a broker can't be relieved, a partition is unavailable or the drained brokers
-aren't safe to stop. It's 2 for bad input or a layout that can't be saved, 3 if the nodes broke a
-rule, which would be a bug, and otherwise 0. It's 101 if the output can't be written, and 141 if its
-pipe is closed. Times are simulated, and the same options give the same run.
+The exit code is 1 if a broker can't be relieved, a preference isn't met, a partition is unavailable
+or the drained brokers aren't safe to stop. It's 2 for bad input or a layout that can't be saved, 3
+if the nodes broke a rule, which would be a bug, and otherwise 0. It's 101 if the output can't be
+written, and 141 if its pipe is closed. Times are simulated, and the same options give the same run.
 
 A run's time grows with the square of the partitions: 10,000 take about a second, and 100,000 about
 half a minute. Heavy loss takes much longer. Explaining a limit that's too low can take memory that
-grows with the square of the brokers, up to 800 MB for 10,000.
+grows with the square of the brokers, up to 800 MB for 10,000. Undoing preferences is slow too: if
+10,000 partitions all prefer one broker that has room for 100, that takes about half a minute.
 
 ## Limits, draining and saving
 
@@ -128,6 +130,38 @@ The two can't be stopped together:
     Not safe to stop: b1, b0
       6 partitions would have too few copies up for a majority: p0, p1, p2, p9, p10, p11
 
+## Choosing a leader
+
+`--prefer PARTITION=BROKER` passes a partition straight to that broker, by an ordinary handover that
+counts as a direct chain. It's split at the last `=`, and can be repeated. An unknown partition or
+broker, a missing `=`, or naming one partition twice is refused.
+
+Preferences are seen to first, in the order given, and then the leaders are evened out. Chains go
+round a partition that's on its preferred broker, and never move it just for a more even spread.
+
+    $ printf 'orders: a b c\nclicks: a b c\naudit: a b c\n' > cluster.txt
+    $ tmp/main cluster.txt --prefer orders=c --save cluster.txt | tail -1
+    Every broker is within the limit.
+    $ cat cluster.txt
+    orders: c a b
+    clicks: b a c
+    audit: a b c
+
+`--save` doesn't record preferences, so give them again in each run. If one isn't met in the end,
+the report says why, and the exit code is 1:
+
+    $ tmp/main cluster.txt --prefer orders=c --prefer clicks=c | tail -4
+    Every broker is within the limit.
+
+    Not as preferred:
+      clicks is led by b, not c: c has no room within its limit of 1
+
+Limits outrank preferences:
+- A broker is only given a partition if it has a copy and room, and nothing is moved just to make
+  room. If the broker is full, raise `--limit`. The other leaders are still evened out afterwards.
+- A partition does leave its preferred broker if no other chain can relieve a broker that's over its
+  limit or drained. The preferences that were given last are the first to be undone.
+
 ## How a handover works
 
 1. The controller orders the leader to pass a partition to a successor.
@@ -141,7 +175,7 @@ voids any release that's still on its way. It drops the rest of the chain, and s
 | In src/ | |
 |-|-|
 | replica, broker | the rules that a broker follows |
-| limits, roster, chains, failures, controller | the rules that the controller follows |
+| limits, roster, chains, preferences, failures, controller | the rules that the controller follows |
 | packets, network, cluster, simulation, audit | the simulated world, and what watches it |
 | layout, saving, options, stuck, outages, report, timeline, main | the command |
 | protocol, safety, proofs/ | what a node's step may do, and why that's safe |
@@ -171,12 +205,21 @@ broker's limit is as the rules above say. Busyness is compared just as the exact
 **The chains** (src/chains.stet, src/controller.stet and `run` in src/simulation.stet):
 - A chain that's found begins at its receiving end, and each handover that the controller takes from
   it finds room when its turn comes.
-- If a chain over the links that it may use would help, the search finds one, and any that it finds
+- If a chain over the handovers it may use would help, the search finds one, and any that it finds
   does help. Of the brokers that have such a chain, it's for a drained one if there is one, or else
   one that's over its limit, and for the busiest in that group.
 - In a run's outcome, a broker is over its limit only if each chain that would relieve it has a link
   that was given up. That takes a count of six failures, and a handover that works starts its link's
   count again.
+
+**The preferences** (src/preferences.stet, src/controller.stet and src/main.stet):
+- A chain that the controller plans takes a partition from its preferred broker only to relieve a
+  broker that's over its limit, and only if no chain that goes round could relieve one, without a
+  link that was given up.
+- In a run's outcome, a preference is unmet only if its broker has no copy or no room, or the link
+  from the partition's leader was given up. A run never exits with 0 while one is unmet.
+- The report is given just the unmet ones, once each and in the layout's order. A broker that's said
+  to have no copy or no room, or to be drained, is so. A failure that's named is one on record.
 
 **The reasons** (src/stuck.stet). Given the final leaders, just the brokers that are over their
 limit are listed. A group that's said to have no room has none, and can't pass a partition out. If
@@ -186,8 +229,8 @@ the broker uses one of them, and each is on such a chain that needs none of the 
 **The outages** (src/outages.stet and src/main.stet). Given the final leaders and the brokers that
 are down, just the unavailable partitions are found, once each, under the right cause and in the
 layout's order. A run that has an outcome exits with 0 only if no partition is unavailable, or would
-be with the drained brokers stopped. It does exit with 0 if there's also no broker over its limit,
-and no save fails. A save that fails exits with 2.
+be with the drained brokers stopped. It does exit with 0 if there's also no broker over its limit, no
+preference is unmet, and no save fails. A save that fails exits with 2.
 
 **The verdict** (src/main.stet and src/report.stet). If a broker is drained, the report's text ends
 with a verdict. That begins "Safe to stop" if every partition would be available with the drained
@@ -224,10 +267,12 @@ leader that's saved is checked to hold a copy.
 ## What's only tested
 
 - The search leaves as little over the limits as any choice of leaders could, and if that's nothing,
-  the spread is the most even one within them, for the brokers' sizes. Small clusters are compared
-  with every possible choice.
-- A chain is a shortest one, and ends at the least busy afterwards of the nearest receivers. Of
-  equal givers, the first in the table is helped.
+  the spread is the most even one within them, for the brokers' sizes and with the preferences that
+  are met. Small clusters are compared with every possible choice.
+- Preferences are seen to first and in order, and a chain that has to undo some spares the earliest.
+  The failure on record for one is its handover's last.
+- A chain is a shortest one over the handovers that it may use, and ends at the least busy
+  afterwards of the nearest receivers. Of equal givers, the first in the table is helped.
 - Writes get copied and acknowledged, handovers work, and chains get through despite interruptions.
 - Runs and pauses end, and the deadlines and rests are as long as NOTES.md says.
 - An answer that a client gets is true, and crashes hit the nodes that NOTES.md says.
@@ -239,4 +284,5 @@ leader that's saved is checked to hold a copy.
   codes 0 and 1. A kill, a power loss or a failing disk leaves the old file or the new one.
 - The verdict's lists are those that the next run reports with the drained brokers down.
 - Reading the options, the report, the timeline, and which code a failure exits with.
-  The report's list of unavailable partitions is compared with a model, on drawn clusters.
+  The report's lists of unavailable partitions and unmet preferences are compared with models, on
+  drawn clusters.
