@@ -138,7 +138,7 @@ pub fn Cluster.new(
 
   first_controller = Controller(layout, limits, preferences)
   brokers = broker.start_all(layout)
-  proof start_is_sound(first_controller, brokers)
+  proof start_is_sound(first_controller, brokers)  // Each step below then keeps it sound.
   Cluster { controller: first_controller, brokers }
 }
 

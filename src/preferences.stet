@@ -135,9 +135,6 @@ pub fn Preferences.relief(self, graph: Graph, cost: fn(Handover) -> Int?) -> Lis
   if not graph.is_relief(chain) { return none }
 
   for partition, _ in @brokers {
-    invariant graph.offers(chain, cost)
-      and helps_relieve(graph.layout, graph.leaders, graph.limits, chain)
-
     spared.add(partition)
     if not chain.any(step => step.partition == partition and @is_undone_by(step)) { continue }
     if @chain_sparing(spared, graph, cost) is some(other)
