@@ -83,8 +83,8 @@ grows with the square of the brokers, up to 800 MB for 10,000. Undoing preferenc
   the input, and is left whole if the save fails. A made-up broker that holds no copy is left out,
   so the next run has fewer brokers to share among.
 
-`--size` and `--drain` can be repeated. An unknown broker, a bad size, two sizes for one broker (even
-equal ones), or draining every broker is refused.
+`--size` and `--drain` can be repeated. An unknown broker, a bad size, two sizes for one broker
+(even equal ones), or draining every broker is refused.
 
 With `--drain`, the report ends with a verdict on stopping all the drained brokers together. That's
 safe if no partition would be unavailable with them and the `--down` brokers down.
@@ -175,7 +175,7 @@ voids any release that's still on its way. It drops the rest of the chain, and s
 | In src/ | |
 |-|-|
 | replica, broker | the rules that a broker follows |
-| limits, roster, chains, preferences, failures, controller | the rules that the controller follows |
+| limits, roster, chains, preferences, failures, controller | the controller's rules |
 | packets, network, cluster, simulation, audit | the simulated world, and what watches it |
 | layout, saving, options, stuck, outages, report, timeline, main | the command |
 | protocol, safety, proofs/ | what a node's step may do, and why that's safe |
@@ -214,8 +214,8 @@ broker's limit is as the rules above say. Busyness is compared just as the exact
 
 **The preferences** (src/preferences.stet, src/controller.stet and src/main.stet):
 - A chain that the controller plans takes a partition from its preferred broker only to relieve a
-  broker that's over its limit, and only if no chain that goes round could relieve one, without a
-  link that was given up.
+  broker that's over its limit, and only if each such chain that goes round has a link that was
+  given up.
 - In a run's outcome, a preference is unmet only if its broker has no copy or no room, or the link
   from the partition's leader was given up. A run never exits with 0 while one is unmet.
 - The report is given just the unmet ones, once each and in the layout's order. A broker that's said
@@ -229,8 +229,8 @@ the broker uses one of them, and each is on such a chain that needs none of the 
 **The outages** (src/outages.stet and src/main.stet). Given the final leaders and the brokers that
 are down, just the unavailable partitions are found, once each, under the right cause and in the
 layout's order. A run that has an outcome exits with 0 only if no partition is unavailable, or would
-be with the drained brokers stopped. It does exit with 0 if there's also no broker over its limit, no
-preference is unmet, and no save fails. A save that fails exits with 2.
+be with the drained brokers stopped. It does exit with 0 if there's also no broker over its limit,
+no preference is unmet, and no save fails. A save that fails exits with 2.
 
 **The verdict** (src/main.stet and src/report.stet). If a broker is drained, the report's text ends
 with a verdict. That begins "Safe to stop" if every partition would be available with the drained
