@@ -194,10 +194,9 @@ has sent.
   given to another. It can get back one that it has released, if that handover is called off.
 - Only a broker that has had a copy from the start ever leads. A leader waits in a pause only for a
   successor that's at most 32 writes behind, which is one message.
-- No pause is forgotten. If a partition's leader would refuse a write, the partition is being handed
-  over, or the leader hasn't heard of a new term. Each tick of the controller repeats the order for
-  such a partition, and ends an overdue handover with a new term. A leader takes writes as soon as
-  an order tells it of one.
+- No pause is forgotten. A leader refuses writes only during a handover, or until it hears of its
+  new term. The controller keeps repeating its order to such a leader, and ends an overdue handover
+  with a new term. A leader takes writes as soon as it hears of that term.
 
 **The limits** (src/limits.stet). Given the sizes, the drained brokers and any `--limit`, each
 broker's limit is as the rules above say. Busyness is compared just as the exact fractions would be.
@@ -205,32 +204,38 @@ broker's limit is as the rules above say. Busyness is compared just as the exact
 **The chains** (src/chains.stet, src/controller.stet and `run` in src/simulation.stet):
 - A chain that's found begins at its receiving end, and each handover that the controller takes from
   it finds room when its turn comes.
-- If a chain over the handovers it may use would help, the search finds one, and any that it finds
-  does help. Of the brokers that have such a chain, it's for a drained one if there is one, or else
-  one that's over its limit, and for the busiest in that group.
-- In a run's outcome, a broker is over its limit only if each chain that would relieve it has a link
-  that was given up. That takes a count of six failures, and a handover that works starts its link's
-  count again.
+- The search finds a chain whenever one would help, and any that it finds does help. It helps
+  drained brokers first, then others that are over their limit, and the busiest in each group. This
+  is among the handovers that it's allowed at the time, so a preference, or a rest after a failure,
+  can let another broker take the room that a drained one needs.
+- When a run ends, a broker is over its limit only if each chain that would relieve it has a link
+  that was given up. A link is the way from one broker to another. It's given up once six failures
+  are counted, and a handover that works starts its count again.
 
 **The preferences** (src/preferences.stet, src/controller.stet and src/main.stet):
-- A chain that the controller plans takes a partition from its preferred broker only to relieve a
-  broker that's over its limit, and only if each such chain that goes round has a link that was
-  given up.
-- In a run's outcome, a preference is unmet only if its broker has no copy or no room, or the link
-  from the partition's leader was given up. A run never exits with 0 while one is unmet.
+- A chain takes a partition from its preferred broker only to relieve a broker that's over its
+  limit. It does so only if, at that moment, every way round needs a link that was given up.
+- When a run ends, a preference is unmet only if its broker has no copy or no room, or the link from
+  the partition's leader was given up. A run never exits with 0 while one is unmet.
 - The report is given just the unmet ones, once each and in the layout's order. A broker that's said
-  to have no copy or no room, or to be drained, is so. A failure that's named is one on record.
+  to have no copy or no room, or to be drained, is so. A failure that's named is on record for that
+  partition, or for another on the same link.
+
+This doesn't say that a run meets as many preferences as it could, or keeps the earliest. A broker
+may have no room because the run itself gave it other partitions.
 
 **The reasons** (src/stuck.stet). Given the final leaders, just the brokers that are over their
 limit are listed. A group that's said to have no room has none, and can't pass a partition out. If
 links are named instead, there's at least one, and all were given up. Every chain that would relieve
 the broker uses one of them, and each is on such a chain that needs none of the others.
 
-**The outages** (src/outages.stet and src/main.stet). Given the final leaders and the brokers that
-are down, just the unavailable partitions are found, once each, under the right cause and in the
-layout's order. A run that has an outcome exits with 0 only if no partition is unavailable, or would
-be with the drained brokers stopped. It does exit with 0 if there's also no broker over its limit,
-no preference is unmet, and no save fails. A save that fails exits with 2.
+**The outages** (src/outages.stet). Given the final leaders and the brokers that are down, just the
+unavailable partitions are found, once each, under the right cause and in the layout's order.
+
+**The exit code** (src/main.stet). A run never exits with 0 if a partition is unavailable, or would
+be with the drained brokers stopped. A run that finishes does exit with 0 if neither is so, every
+broker is within its limit, every preference is met, and no save fails. A save that fails exits with
+2. That a broker left over its limit makes it exit with 1 is only tested.
 
 **The verdict** (src/main.stet and src/report.stet). If a broker is drained, the report's text ends
 with a verdict. That begins "Safe to stop" if every partition would be available with the drained
