@@ -65,3 +65,53 @@ These follow NOTES.md or README.md, but could hurt.
 - **A layout with no partitions is accepted, and saved.** So if a command that's piped in fails,
   `--save` empties the old file, and the exit code is 0. A file whose lines end with a lone CR, and
   that begins with a comment, is read as one comment, and is emptied if it's saved over itself.
+
+## 2027-01-09, at 3d0a253
+
+A second look, where the first didn't go. One new bug, which costs time and gives no wrong answer.
+The code hasn't changed, so bugs 1 and 2 are still open.
+
+**Tried.** Clusters of 10,000 partitions whose copies are scattered, not on a ring, with brokers
+down, slow or drained, long delays and loss. Up to a million writes a second. 40,000 small drawn
+clusters, half with faults, for the report's statistics against the timeline, the terms and the
+rests. Those without faults were also rerun from their final leaders, and none moved again. Those
+with neither faults nor preferences were checked for the shortest chain and the right receiver.
+Saving through hard, dangling and looping links, to standard output, and from 20 runs at once.
+1,800 runs with heavy loss or delay left no partition still paused.
+
+### Bug 3: with a zone down, a run takes minutes
+
+150 brokers are in three zones, and 10,000 partitions have a copy in each. Zone z is down:
+
+    seq 0 9999 |
+      awk '{ print "p" $1 ": x" $1 % 50, "y" int($1 / 50) % 50, "z" $1 * $1 % 10007 % 50 }' > zones
+    tmp/main zones $(seq -f '--down z%g' 0 49)
+
+- **Right answer:** the report within seconds. README.md says that 10,000 partitions "take about a
+  second", and doesn't name `--down` among the things that are slow. Losing a zone is an ordinary
+  thing to ask about. With every broker up, this file takes 0.8 s.
+- **What it did:** printed nothing for 158 s, and then reported 3,350 completed handovers and 25,908
+  failed ones. With `--writes 0` it took 108 s.
+
+With the copies and leaders drawn at random in the same zones, it took 199 s, against 0.1 s with all
+up. On 100 brokers with random copies, it took 14 s with 10 down, and 92 s with 34 down.
+
+### For the owner to decide
+
+These follow NOTES.md or README.md, but could hurt.
+- **A preference can be lost for a relief that never happens.** Give `w: b`, `x: e d`, `y: b e` and
+  `z: d c` with `--down b --prefer z=d`. The chain b -> e -> d -> c moves `z` off d and `x` onto it,
+  and then fails at b. So b is no better off, e leads nothing, and the report says that d "has no
+  room" for `z`, which it led at the start. Should such a chain be put back?
+- **The order of the lines can decide whether a broker is safe to stop,** with no fault or
+  preference. Give `y: d c`, `z: d c`, `v: a b e`, `w: b c`, `x: b c` and `s: e` with `--drain a
+  --limit 1 --size c=2`. It's "Not safe to stop", since d, which isn't in a's way, takes the room
+  that a needs. With the lines for `y` and `z` moved to the end, it's "Safe to stop".
+- **One failed handover can cost a drain its room.** Give `x: a c d`, `y: b c d`, `z: b` and `w: d`
+  with `--limit 1 --drain a --crashes 30 --seed 16`. While a's link rests, b takes the last room, and
+  the report blames a lack of room. A preference keeps its room during a rest, but a drain doesn't.
+- **A broker that's down is still given a share.** After `--replicas 5 --drain b1 --save five`, the
+  run `five --drain b0 --down b1` can't move any of b0's partitions, and says "Not safe to stop".
+  With `--drain b1` as well, it's safe to stop both.
+- **A `#` inside a word begins a comment.** `x: kafka#1 kafka#2 kafka#3` is read as one copy on a
+  broker named `kafka`, with exit code 0. Saving over the input then leaves just `x: kafka`.
