@@ -616,6 +616,36 @@ test "a run that's refused saves nothing" with scenarios {
   })
 }
 
+const commented = "#rack#1\r\nx: a b #was#2\r\ny: a b\t#\r\n"
+
+test "a layout with no partitions is refused, and the old file is left" with scenarios {
+  (source, input) = each(("-", ""), ("-", "# x: a\n\n"), ("-", "\u{feff}"), ("--partitions 0", ""))
+  with_tool(() => {
+    write_file("cluster.txt", commented)
+    expect run_command("{source} --save cluster.txt", input)
+      == refused("a layout needs at least one partition")
+    expect read_file("cluster.txt") == commented
+    expect run_command("cluster.txt") == run_command("pair")
+  })
+}
+
+test "a CR that no LF follows is refused, even in a comment" with scenarios {
+  (input, line) = each(
+    ("x: a b\n# next\ry: b a\n", 2),
+    ("# old\rx: a b\ry: b a\r", 1),
+    ("x: a b\r\ny: b a # last\r", 2),
+    ("x: a b #\r\r\n", 1),
+    ("x: a b\ry: b a\n", 1),
+  )
+
+  with_tool(() => {
+    write_file("cluster.txt", input)
+    expect run_command("cluster.txt --save cluster.txt")
+      == refused("line {line}: a CR has to be followed by an LF")
+    expect read_file("cluster.txt") == input
+  })
+}
+
 test "a save that fails exits with 2, prints no report, and leaves the old file" with scenarios {
   with_tool(() => {
     expect run_command("pair --timeline --save missing/out")
