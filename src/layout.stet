@@ -49,12 +49,21 @@ spec fn Partition.is_written_as(self, words: [List<u8>], brokers: [Text]) -> Boo
 
 spec fn is_name(name: Str) -> Bool { name.size > 0 and name[name.size - 1] != ':' }
 
+spec fn has_no_lone_cr(text: [u8]) -> Bool {
+  every at, c in text {
+    if c == '\r' { text.get(at + 1) == '\n' }
+  }
+}
+
 // Reads lines such as `orders: a b c`, where the first broker leads. A # begins a comment.
 // `lines` drops a byte-order mark at the start.
 pub fn parse(text: Str) -> Layout {
   claim if succeeds {
     are_written_as(result.partitions, entries(text.lines()), result.brokers)
   }
+
+  // No comment hides another line, since each CR is part of a line's ending.
+  claim if succeeds { has_no_lone_cr(text.bytes) }
 
   // No broker is made up, or listed twice.
   claim if succeeds {

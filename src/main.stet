@@ -58,6 +58,10 @@ fn main() -> u8 {
 
   claim if save failed _ { result == 2 }
 
+  // No run has an empty layout, and no file is ever emptied.
+  claim before simulation.run(layout, _) { layout.partitions.size > 0 }
+  claim before save(_, text) { text.size > 0 }
+
   // What's saved is the run's layout, with its final leaders.
   claim before save(_, text) {
     any simulation.run(layout, _) returned outcome {
