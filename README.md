@@ -24,9 +24,12 @@ brokers that hold it, leader first, and `#` begins a comment.
   comma or a control character.
 - Outside a comment, any Unicode white space but spaces and tabs is refused. So are a zero-width
   space (U+200B), a soft hyphen (U+00AD), a word joiner (U+2060) and a U+FEFF past the file's start.
-  The joiners U+200C and U+200D are allowed. A line ends with LF or CR LF.
+  The joiners U+200C and U+200D are allowed.
+- A line ends with LF or CR LF. Any other CR is refused, even in a comment.
+- A layout with no partitions is refused, and so is `--partitions 0`.
 
-A refusal prints only the line's number and what's wrong, on standard error, and exits with 2.
+A refusal prints only what's wrong and any line's number, on standard error, and exits with 2. It
+leaves the `--save` file as it was.
 
 Here a can only pass to b, which is full, so b passes to c first:
 

@@ -1,4 +1,6 @@
 // Which brokers hold a copy of each partition, and which of them leads it when a run begins.
+part proofs/layout
+
 import random
 
 // Positions in a Layout's lists.
@@ -16,6 +18,7 @@ pub table Mistake | message: Str {
   no_colon        | "expected a colon and then a space after the partition's name"
   stray_colon     | "a name can't end with a colon"
   odd_space       | "white space can only be ordinary spaces and tabs"
+  lone_cr         | "a CR has to be followed by an LF"
   unprintable     | "a name has a control character in it"
   same_partition  | "this partition is already listed"
   same_broker     | "a broker can hold only one copy of a partition"
@@ -81,6 +84,13 @@ pub fn parse(text: Str) -> Layout {
       any partition in partitions { partition.replicas.has(id) }
     }
 
+    invariant every earlier in text.lines()[..index] { not earlier.has('\r') }
+
+    // It may have been meant to end the line, and then a comment would swallow the next.
+    if line.has('\r') {
+      fail InvalidLayout { line_number: index + 1, mistake: :lone_cr }
+    }
+
     (content, _) = line.cut('#')
     prove entries(text.lines()[..index + 1])
       == entries(text.lines()[..index]) + if content.is_blank() { [] } else { [content.bytes] }
@@ -103,6 +113,7 @@ pub fn parse(text: Str) -> Layout {
     partitions.push(partition)
   }
 
+  proof lines_show_lone_crs(text.bytes)
   Layout { brokers: ids.keys(), partitions }
 }
 

@@ -117,9 +117,10 @@ test "a layout is read back with just the names that were written" (lines: List<
   expect parse(text) == Layout { brokers, partitions }
 }
 
-// Unicode's White_Space property without the space, the tab and LF, and then four invisible ones.
+// Unicode's White_Space property without the space, the tab, LF and CR, and then four invisible
+// ones.
 table is_refused_space(code: u32) -> Bool {
-  0x0b..=0x0d or 0x85 or 0xa0 or 0x1680 or 0x2000..=0x200a => true
+  0x0b or 0x0c or 0x85 or 0xa0 or 0x1680 or 0x2000..=0x200a => true
   0x2028 or 0x2029 or 0x202f or 0x205f or 0x3000 => true
   0xad or 0x200b or 0x2060 or 0xfeff => true
   else                               => false
@@ -135,6 +136,11 @@ test "other white space is refused wherever it is, except in a comment" {
 
     expect parse("x: a # b{c}c\n#{c}\n") == parse("x: a")
   }
+}
+
+test "a CR is refused wherever it is, except before an LF" {
+  line = each("\rx: a", "x\r: a", "x:\ra", "x: a\rb", "x: a \r ", "\r ", " \r# note", "x: a # b\rc")
+  expect parse("w: a\r\n{line}\n") fails InvalidLayout { line_number: 2, mistake: :lone_cr }
 }
 
 test "any other character that can be printed may be inside a name" {

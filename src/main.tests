@@ -114,13 +114,6 @@ test "a limit that's too low is explained" with scenarios {
   })
 }
 
-test "an empty cluster needs no relief" with scenarios {
-  with_tool(() => {
-    expect run_command(each("-", "--partitions 0"), input: "").stdout
-      .ends_with("Every broker is within the limit.\n")
-  })
-}
-
 test "the timeline comes before the same report" with scenarios {
   with_tool(() => {
     output = run_command("pair --timeline").stdout
@@ -271,6 +264,11 @@ test "the report lists each unavailable partition once, and no other" (
   options = down.map(name => " --down {name}").join("")
   with_tool(() => {
     run = run_command("- --writes 0 --limit {limit}{options}", input)
+    if cluster.is_empty() {
+      expect run == refused("a layout needs at least one partition")
+      return
+    }
+
     var leaderless = List<Text>(), outnumbered = List<Text>()
     for partition in small.partitions {
       copies = partition.replicas.map(id => small.brokers[id])
@@ -538,7 +536,7 @@ test "an emptied broker may still be needed for a majority, and the exit code is
 test "a long list of drained brokers is cut short" with scenarios {
   options = List.filled_by(8, i => " --drain b{8 - i}").join("")
   with_tool(() => {
-    expect run_command("--brokers 9 --partitions 0{options}").stdout
+    expect run_command("--brokers 9 --partitions 1 --replicas 1{options}").stdout
       .ends_with("\n\nSafe to stop: b1, b2, b3, b4, b5, b6, and 2 more\n")
   })
 }

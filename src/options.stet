@@ -45,7 +45,15 @@ pub Options is cli.Cli {
 pub data BadInput { message: Text }
 
 pub fn Options.layout(self) -> Layout {
-  file = @file else return @generated_layout()
+  cluster = if @file is some(file) { @read_layout(file) } else { @generated_layout() }
+  if cluster.partitions.is_empty() {
+    fail BadInput { message: "a layout needs at least one partition" }
+  }
+
+  cluster
+}
+
+fn Options.read_layout(self, file: cli.FileOrDash) -> Layout {
   if [@brokers, @partitions, @replicas].any(option => option is not none) {
     fail BadInput { message: "--brokers, --partitions and --replicas can't be used with a file" }
   }
