@@ -644,6 +644,16 @@ test "a CR that no LF follows is refused, even in a comment" with scenarios {
   })
 }
 
+test "a # inside a word is refused, and the old file is left" with scenarios {
+  input = "# hosts\nw: a b\n{each("x: kafka#1 kafka#2 kafka#3", "x#1: a", "x:# a", "x: a b# c")}\n"
+  with_tool(() => {
+    write_file("cluster.txt", input)
+    expect run_command("cluster.txt --save cluster.txt")
+      == refused("line 3: a # can only begin a comment, after a space or a tab")
+    expect read_file("cluster.txt") == input
+  })
+}
+
 test "a save that fails exits with 2, prints no report, and leaves the old file" with scenarios {
   with_tool(() => {
     expect run_command("pair --timeline --save missing/out")
