@@ -58,6 +58,10 @@ spec fn has_no_lone_cr(text: [u8]) -> Bool {
   }
 }
 
+spec fn keeps_words_whole(line: [u8]) -> Bool {
+  line.cut('#').0.word_list().is_prefix_of(line.word_list())
+}
+
 // Reads lines such as `orders: a b c`, where the first broker leads. A # begins a comment.
 // `lines` drops a byte-order mark at the start.
 pub fn parse(text: Str) -> Layout {
@@ -67,6 +71,11 @@ pub fn parse(text: Str) -> Layout {
 
   // No comment hides another line, since each CR is part of a line's ending.
   claim if succeeds { has_no_lone_cr(text.bytes) }
+
+  // Nor does one hide part of a name: the words before it are whole words of the line.
+  claim if succeeds {
+    every line in text.lines() { keeps_words_whole(line.bytes) }
+  }
 
   // No broker is made up, or listed twice.
   claim if succeeds {

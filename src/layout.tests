@@ -32,7 +32,9 @@ test "a mistake is reported with its line" {
 // A slow model of one line, a character at a time: its partition and then its brokers, or none if
 // it's refused. It only knows the characters that the test below uses.
 fn names_in(line: Str) -> List<Text>? {
-  content = line.cut('#').0
+  starts = List.filled_by(line.size, at => at).filter(at => at == 0 or line[at - 1] is ' ' | '\t')
+  content = line[..starts.first_where(at => line[at] == '#') else line.size]
+  if content.has('#') { return none }
   if content.bytes.all(c => c is ' ' | '\t') { return some([]) }
   if content.contains("\u{a0}") { return none }
   end = try List
