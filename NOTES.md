@@ -13,7 +13,7 @@
 5. Writes that were paused start again, whether the handover works or fails, once the leader can hear from the controller.
 6. A broker is left over its limit only if each chain that would relieve it has a link that was given up, and the report says why.
 7. A run never exits with 0 while a partition is unavailable, and the report counts every such partition once, and no other.
-8. A layout that's accepted has just the partitions and brokers that its lines name, by the rules in README.md. It has at least one partition, and no comment in it hides another line. A refusal leaves the `--save` file as it was.
+8. A layout that's accepted has just the partitions and brokers that its lines name, by the rules in README.md. It has at least one partition, and no comment in it hides part of a name or another line. A refusal leaves the `--save` file as it was.
 9. The report says "Safe to stop" just when every partition would be available with the drained brokers stopped. If it says "Not safe to stop", the exit code is 1.
 10. A saved layout reads back with the same partitions and copies, led by the final leaders. A save that fails leaves any old file whole.
 11. A run never exits with 0 while a preference is unmet, and the report lists just the unmet ones.

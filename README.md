@@ -16,7 +16,9 @@ you choose.
     tmp/main --help
 
 For a cluster of your own, name a file, or `-` for standard input. Each line has a partition and the
-brokers that hold it, leader first, and `#` begins a comment.
+brokers that hold it, leader first.
+- A `#` begins a comment at the start of a line, or after a space or a tab. Any other `#` outside a
+  comment is refused, as in `kafka#1`.
 - A partition's name ends at the first colon that's followed by a space or a tab. So
   `orders:0: h1:9092 h2:9092` is the partition `orders:0` on two brokers. `orders : a b` works too.
 - A line with no such colon is refused, even `x:a b`. Blank lines are skipped.

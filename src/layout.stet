@@ -17,6 +17,7 @@ pub table Mistake | message: Str {
   bad_line        | "expected a partition and its brokers, as in `orders: a b c`"
   no_colon        | "expected a colon and then a space after the partition's name"
   stray_colon     | "a name can't end with a colon"
+  stray_hash      | "a # can only begin a comment, after a space or a tab"
   odd_space       | "white space can only be ordinary spaces and tabs"
   lone_cr         | "a CR has to be followed by an LF"
   unprintable     | "a name has a control character in it"
@@ -62,8 +63,8 @@ spec fn keeps_words_whole(line: [u8]) -> Bool {
   line.cut('#').0.word_list().is_prefix_of(line.word_list())
 }
 
-// Reads lines such as `orders: a b c`, where the first broker leads. A # begins a comment.
-// `lines` drops a byte-order mark at the start.
+// Reads lines such as `orders: a b c`, where the first broker leads. A word that begins with #
+// begins a comment. `lines` drops a byte-order mark at the start.
 pub fn parse(text: Str) -> Layout {
   claim if succeeds {
     are_written_as(result.partitions, entries(text.lines()), result.brokers)
@@ -93,20 +94,30 @@ pub fn parse(text: Str) -> Layout {
       any partition in partitions { partition.replicas.has(id) }
     }
 
-    invariant every earlier in text.lines()[..index] { not earlier.has('\r') }
+    invariant every earlier in text.lines()[..index] {
+      not earlier.has('\r') and keeps_words_whole(earlier.bytes)
+    }
 
     // It may have been meant to end the line, and then a comment would swallow the next.
     if line.has('\r') {
       fail InvalidLayout { line_number: index + 1, mistake: :lone_cr }
     }
 
-    (content, _) = line.cut('#')
+    (content, comment) = line.cut('#')
     prove entries(text.lines()[..index + 1])
       == entries(text.lines()[..index]) + if content.is_blank() { [] } else { [content.bytes] }
 
     // This comes first, since a line that has nothing else would count as blank.
     if content.chars.any(is_odd_space) {
       fail InvalidLayout { line_number: index + 1, mistake: :odd_space }
+    }
+
+    if comment is not none and content.bytes.last() is some(last) and last is not ' ' | '\t' {
+      fail InvalidLayout { line_number: index + 1, mistake: :stray_hash }
+    }
+
+    prove keeps_words_whole(line.bytes) by {
+      if comment is not none { cut_keeps_words(line.bytes, content.size) }
     }
 
     if content.is_blank() { continue }

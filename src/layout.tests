@@ -85,7 +85,7 @@ table Gap | written: Str {
 table Ending | written: Str {
   lf         | "\n"
   cr_lf      | " \r\n"
-  comment    | "#\u{a0}b: c:\n"
+  comment    | "\t#\u{a0}b#1: c:\n"
   spaced     | "\n \t\n# d: e\n"
 }
 

@@ -9,3 +9,17 @@ proof fn lines_show_lone_crs(text: [u8]) {
   end = text.find_or_end('\n')
   if end < text.size { lines_show_lone_crs(text[end + 1..]) }
 }
+
+proof fn cut_keeps_words(line: [u8], at: Int) {
+  require 0 <= at <= line.size, at == 0 or line[at - 1].is_space()
+  decreases at
+  claim line[..at].word_list().is_prefix_of(line.word_list())
+
+  start = line[..at].word_start(0)
+  if start < at {
+    end = line[..at].word_end(start + 1)
+    prove line.word_start(0) == start and line.word_end(start + 1) == end
+    prove line[..at][end..] == line[end..][..at - end]
+    cut_keeps_words(line[end..], at - end)
+  }
+}
