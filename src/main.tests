@@ -940,3 +940,54 @@ test "the report lists just the preferences that the saved layout doesn't meet" 
     expect run.exit_code == if is_bad or not expected.is_empty() { 1 } else { 0 }
   })
 }
+
+test "a chain passes a broker the partition that prefers it" with scenarios {
+  expected = """
+    3 brokers, 3 partitions, leader limit 1
+
+    broker  copies  led before  leads now
+    a            2           2          1
+    c            3           1          1
+    b            1           0          1
+
+    Chains     0 direct, 1 longer (up to 2 handovers), 0 interrupted
+    Handovers  2 completed, 0 failed
+    Pauses     2, median 0.0 ms, longest 0.0 ms
+    Writes     0 acknowledged, 0 refused, 0 unanswered
+
+    Every broker is within the limit.
+
+    """
+  input = "clicks: a c\norders: a c\naudit: c b\n"
+  with_tool(() => {
+    expect run_command("- --writes 0 --delay 1us --prefer orders=c", input)
+      == CommandResult { stdout: expected }
+  })
+}
+
+test "of several that prefer it, a chain passes the one that was given first" with scenarios {
+  expected = """
+    3 brokers, 5 partitions, leader limit 2
+
+    broker  copies  led before  leads now
+    a            3           3          2
+    c            5           2          2
+    b            1           0          1
+
+    Chains     0 direct, 1 longer (up to 2 handovers), 0 interrupted
+    Handovers  2 completed, 0 failed
+    Pauses     2, median 0.0 ms, longest 0.0 ms
+    Writes     0 acknowledged, 0 refused, 0 unanswered
+
+    Every broker is within the limit.
+
+    Not as preferred:
+      q is led by a, not c: c has no room within its limit of 2
+
+    """
+  input = "p: a c\nq: a c\nr: a c\ns: c b\nt: c\n"
+  with_tool(() => {
+    expect run_command("- --writes 0 --delay 1us --prefer r=c --prefer q=c", input)
+      == CommandResult { exit_code: 1, stdout: expected }
+  })
+}
