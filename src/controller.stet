@@ -295,6 +295,7 @@ fn Controller.search(edit self, now: Duration) {
 fn Controller.next_chain(edit self, now: Duration) -> List<Handover>? {
   claim identical(self, Controller { ..old self, is_overruling: @is_overruling })
   claim if result is some(chain) { fits(@layout, @roster.named(), @roster.limits, chain) }
+  claim if result is some(chain) { @preferences.are_favored_by(@layout, @roster.named(), chain) }
   claim if @has_no_usual_chain() and @has_no_relief() { result is none }
   claim if result is none and @failures.next_retry(now) is none {
     @has_no_usual_chain() and @has_no_relief()

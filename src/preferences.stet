@@ -25,6 +25,32 @@ pub spec fn Preferences.are_kept_by(self, chain: [Handover]) -> Bool {
   every handover in chain { @brokers.get(handover.partition) != handover.from }
 }
 
+// Wherever the chain could pass a partition that prefers the receiver, it passes the first of
+// those.
+pub spec fn Preferences.are_favored_by(
+  self,
+  layout: Layout,
+  leaders: [BrokerId],
+  chain: [Handover],
+) -> Bool {
+  every handover in chain { @is_first_choice(layout, leaders, handover) }
+}
+
+spec fn Preferences.is_first_choice(
+  self,
+  layout: Layout,
+  leaders: [BrokerId],
+  handover: Handover,
+) -> Bool {
+  every partition: PartitionId {
+    if @brokers.get(partition) == handover.to
+        and is_possible(layout, leaders, Handover { ..handover, partition }) {
+      @brokers.get(handover.partition) == handover.to
+        and @rank(handover.partition) <= @rank(partition)
+    }
+  }
+}
+
 // The handover is to the partition's preferred broker, which has room, by a link that isn't given
 // up.
 pub spec fn Preferences.call_for(

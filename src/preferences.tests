@@ -135,3 +135,35 @@ test "whatever fails, a run ends, breaks no rule and gives true reasons" (
     }
   }
 }
+
+test "whatever fails, each step of a chain passes the first partition that prefers its receiver" (
+  drawn_cluster: SmallCluster,
+  drawn_limits: SmallLimits,
+  is_preferred: [Bool; 9],
+  seed: Int,
+  loss: Percent,
+) {
+  cluster = small_layout(drawn_cluster)
+  limits = small_limits(drawn_limits)
+  var preferences = Preferences {}
+  for id, drawn in reverse drawn_cluster {
+    if is_preferred[id] { preferences.brokers[id] = drawn.second }
+  }
+
+  network = Network { loss }
+  settings = Settings { limits, preferences, seed, writes_per_second: 0, network }
+  var leaders = cluster.first_leaders()
+  for entry in simulation.run(cluster, settings).log {
+    match entry.event {
+      :controller(:planned(chain)) => for step in chain {
+        first = preferences.brokers.keys().first_where(id => {
+          leaders[id] == step.from and drawn_cluster[id].second == step.to
+        })
+
+        expect first is none or first == step.partition
+      }
+      :controller(:completed(step, _)) => leaders[step.partition] = step.to
+      else => {}
+    }
+  }
+}
