@@ -18,7 +18,8 @@
 10. A saved layout reads back with the same partitions and copies, led by the final leaders. A save that fails leaves any old file whole.
 11. A run never exits with 0 while a preference is unmet, and the report lists just the unmet ones.
 12. A partition that's on its preferred broker is never moved just to make the spread more even.
-13. A run without `--prefer` prints what it did before there were preferences.
+13. Whenever a chain has one broker pass a partition to another, and some that it could pass prefer the receiver, it passes the one of those whose preference was given first.
+14. A run without `--prefer` prints what it did before there were preferences.
 
 ## Other rules that a user would notice
 - Brokers that are down count when the partitions are shared out into limits, unless they're drained too.
@@ -43,6 +44,7 @@
 - The verdict on stopping covers all the drained brokers together, with the `--down` ones, and counts partitions that are unavailable already. It goes by the final leaders, even one that's still paused.
 - The same size given twice is refused, as is the same preference, though `--drain a --drain a` is fine.
 - While a preference's link rests, later preferences and all chains wait, so that none takes its room.
+- A chain's brokers are chosen without regard to which partitions would like to reach them. One that prefers its receiver is then passed even if its handovers have failed before.
 - A preference that can't be met yet is passed over. It's tried, before any other chain, once its broker has room or its partition has a leader whose link to that broker isn't given up.
 - A partition is moved off its preferred broker only when no link is resting, and no broker can be relieved by going round. So a drained broker that needs such a move comes after others that don't. That chain spares each preference that it can, the earliest given first, even if it's longer for that.
 - After such a move, preferences and evening out wait until no more brokers can be relieved, so that an interrupted chain isn't undone.

@@ -142,7 +142,9 @@ counts as a direct chain. It's split at the last `=`, and can be repeated. An un
 broker, a missing `=`, or naming one partition twice is refused.
 
 Preferences are seen to first, in the order given, and then the leaders are evened out. Chains go
-round a partition that's on its preferred broker, and never move it just for a more even spread.
+round a partition that's on its preferred broker, and never move it just for a more even spread. When
+a chain has one broker pass a partition to another, and some that it could pass prefer the receiver,
+it passes the one whose preference was given first.
 
     $ printf 'orders: a b c\nclicks: a b c\naudit: a b c\n' > cluster.txt
     $ tmp/main cluster.txt --prefer orders=c --save cluster.txt | tail -1

@@ -35,6 +35,18 @@ pub spec fn is_chain(layout: Layout, leaders: [BrokerId], chain: [Handover]) -> 
   starts_at_receiver(chain) and every handover in chain { is_possible(layout, leaders, handover) }
 }
 
+// No broker gives twice, or receives twice.
+pub spec fn is_simple(chain: [Handover]) -> Bool {
+  chain.all_distinct(handover => handover.from) and chain.all_distinct(handover => handover.to)
+}
+
+// The chains go through the same brokers, though they may pass different partitions.
+pub spec fn is_same_way(chain: [Handover], other: [Handover]) -> Bool {
+  chain.size == other.size and every i, handover in chain {
+    handover.from == other[i].from and handover.to == other[i].to
+  }
+}
+
 // The broker that ends up with one partition fewer.
 pub spec fn giver_of(chain: [Handover]) -> BrokerId {
   require chain.size > 0
@@ -122,7 +134,18 @@ pub fn Graph.new(layout: read Layout, leaders: [BrokerId], limits: read Limits) 
 pub spec fn Graph.offers(self, chain: [Handover], cost: fn(Handover) -> Int?) -> Bool {
   helps(@layout, @leaders, @limits, chain)
     and fits(@layout, @leaders, @limits, chain)
+    and is_simple(chain)
     and is_usable(chain, cost)
+}
+
+// The partitions that this broker could pass to that one.
+pub fn Graph.passable(self, from: BrokerId, to: BrokerId) -> List<PartitionId> {
+  require from != to
+  claim every partition: PartitionId {
+    result.has(partition) == is_possible(@layout, @leaders, Handover { partition, from, to })
+  }
+
+  @led[from].filter(partition => @layout.partitions[partition].replicas.has(to))
 }
 
 pub fn Graph.count(self, broker: BrokerId) -> Size { @led[broker].size }
@@ -171,11 +194,7 @@ fn Graph.can_pass_through(self, broker: BrokerId) -> Bool { not @is_over(broker)
 // run it: the receiving end first. `cost` is none for a handover that can't be used, and otherwise
 // chooses among those between the same two brokers.
 pub fn Graph.find_chain(self, cost: fn(Handover) -> Int?) -> List<Handover>? {
-  claim if result is some(chain) {
-    helps(@layout, @leaders, @limits, chain)
-      and fits(@layout, @leaders, @limits, chain)
-      and is_usable(chain, cost)
-  }
+  claim if result is some(chain) { @offers(chain, cost) }
 
   // If any chain would help, it finds one, for a broker that's at least as urgent.
   claim every other: List<Handover> {
@@ -216,10 +235,7 @@ fn Graph.chain_from(
 ) -> List<Handover>? {
   proved require @is_explored(is_seen, [], cost) and @has_no_receiver(is_seen, source)
   claim if result is some(chain) {
-    helps(@layout, @leaders, @limits, chain)
-      and fits(@layout, @leaders, @limits, chain)
-      and is_usable(chain, cost)
-      and giver_of(chain) == source
+    @offers(chain, cost) and giver_of(chain) == source
   } else {
     is_seen.get(source) == true
       and @is_explored(is_seen, [], cost)

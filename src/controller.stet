@@ -319,7 +319,7 @@ fn Controller.next_chain(edit self, now: Duration) -> List<Handover>? {
   graph = Graph(@layout, @roster.leaders(), @roster.limits)
   if @preferences.relief(graph, handover => @failures.cost(handover, now)) is some(chain) {
     @is_overruling = true
-    return chain
+    return @preferences.favor(graph, chain)
   }
 
   if not @is_overruling { return none }
@@ -332,6 +332,7 @@ fn Controller.usual_chain(self, now: Duration) -> List<Handover>? {
   claim if result is some(chain) {
     fits(@layout, @roster.named(), @roster.limits, chain)
       and @preferences.are_kept_by(chain)
+      and @preferences.are_favored_by(@layout, @roster.named(), chain)
       and not @has_no_usual_chain()
   } else {
     @failures.next_retry(now) is not none or @has_no_usual_chain()
@@ -344,7 +345,8 @@ fn Controller.usual_chain(self, now: Duration) -> List<Handover>? {
     return [handover]
   }
 
-  @preferences.chain_round(graph, handover => @failures.cost(handover, now))
+  chain = try @preferences.chain_round(graph, handover => @failures.cost(handover, now))
+  @preferences.favor(graph, chain)
 }
 
 fn Controller.announce_term(edit self, partition: PartitionId, now: Duration) {

@@ -1,6 +1,7 @@
 // The brokers that were chosen to lead some partitions, and what that means for the chains.
 import ./chains {
-  Graph, Handover, giver_of, helps, helps_relieve, is_as_urgent, is_possible, is_usable,
+  Graph, Handover, fits, giver_of, helps, helps_relieve, is_as_urgent, is_chain, is_possible,
+  is_same_way, is_simple, is_usable,
 }
 import ./failures { Failures, Link, link_of }
 import ./layout { BrokerId, Layout, PartitionId }
@@ -83,7 +84,7 @@ pub fn Preferences.is_undone_by(self, handover: Handover) -> Bool {
   @brokers.get(handover.partition) == handover.from
 }
 
-spec fn Preferences.rank(self, partition: PartitionId) -> Int {
+fn Preferences.rank(self, partition: PartitionId) -> Int {
   @brokers.position(partition) else @brokers.size
 }
 
@@ -122,6 +123,31 @@ pub fn Preferences.next_handover(
   }
 
   none
+}
+
+// A chain through the same brokers, which gives each a partition that prefers it if it can.
+pub fn Preferences.favor(self, graph: Graph, chain: [Handover]) -> List<Handover> {
+  proved require helps(graph.layout, graph.leaders, graph.limits, chain) and is_simple(chain)
+  claim is_same_way(result, chain) and is_chain(graph.layout, graph.leaders, result)
+  claim fits(graph.layout, graph.leaders, graph.limits, result)
+  claim @are_favored_by(graph.layout, graph.leaders, result)
+  claim if @are_kept_by(chain) { @are_kept_by(result) }
+
+  favored = chain.map(handover => @first_choice(graph, handover))
+  proof chains.same_way_fits(graph, chain, favored)
+  favored
+}
+
+fn Preferences.first_choice(self, graph: Graph, handover: Handover) -> Handover {
+  proved require is_possible(graph.layout, graph.leaders, handover)
+  claim result.from == handover.from and result.to == handover.to
+  claim is_possible(graph.layout, graph.leaders, result)
+  claim @is_first_choice(graph.layout, graph.leaders, result)
+  claim result == handover or not @is_undone_by(result)
+
+  if @brokers.is_empty() { return handover }  // It saves a look at each of the giver's partitions.
+  wanted = graph.passable(handover.from, handover.to).filter(id => @brokers.get(id) == handover.to)
+  Handover { ..handover, partition: wanted.min_by(id => @rank(id)) else handover.partition }
 }
 
 // A chain that goes round the partitions that are on their preferred brokers.

@@ -182,7 +182,7 @@ proof fn simple_chain_fits(layout: Layout, leaders: [BrokerId], limits: Limits, 
       and leaders.count_of(handover.to) <= limits.of(handover.to)
   }
 
-  require chain.all_distinct(handover => handover.from), chain.all_distinct(handover => handover.to)
+  require is_simple(chain)
   decreases chain.size
   claim fits(layout, leaders, limits, chain)
 
@@ -191,6 +191,16 @@ proof fn simple_chain_fits(layout: Layout, leaders: [BrokerId], limits: Limits, 
 
     simple_chain_fits(layout, after, limits, chain[1..])
   }
+}
+
+// It doesn't matter which partitions a chain passes.
+pub proof fn same_way_fits(graph: Graph, chain: [Handover], other: [Handover]) {
+  require helps(graph.layout, graph.leaders, graph.limits, chain), is_simple(chain)
+  require is_same_way(other, chain)
+  require every handover in other { is_possible(graph.layout, graph.leaders, handover) }
+  claim fits(graph.layout, graph.leaders, graph.limits, other)
+
+  simple_chain_fits(graph.layout, graph.leaders, graph.limits, other)
 }
 
 proof fn traced_chain_fits(
@@ -205,8 +215,7 @@ proof fn traced_chain_fits(
   require arrivals.has(receiver)
   require can_help(graph.leaders, graph.limits, source, receiver)
   require is_traced(receiver, arrivals, chain), not arrivals.has(end_of(receiver, chain))
-  claim helps(graph.layout, graph.leaders, graph.limits, chain) and giver_of(chain) == source
-  claim fits(graph.layout, graph.leaders, graph.limits, chain) and is_usable(chain, cost)
+  claim graph.offers(chain, cost) and giver_of(chain) == source
 
   prove every i in 0..chain.size { arrivals.get(chain[i].to) == chain[i] }
   prove every j in 0..chain.size {
