@@ -991,3 +991,61 @@ test "of several that prefer it, a chain passes the one that was given first" wi
       == CommandResult { exit_code: 1, stdout: expected }
   })
 }
+
+test "a preference isn't undone if the limits can be met without that" with scenarios {
+  expected = """
+    4 brokers, 4 partitions, leader limit 1
+
+    broker  copies  led before  leads now
+    d            3           2          1
+    a            3           2          1
+    c            2           0          1
+    b            1           0          1
+
+    Chains     2 direct, 0 longer, 0 interrupted
+    Handovers  2 completed, 0 failed
+    Pauses     2, median 0.0 ms, longest 0.0 ms
+    Writes     0 acknowledged, 0 refused, 0 unanswered
+
+    Every broker is within the limit.
+
+    Not as preferred:
+      y is led by b, not d: d has no room within its limit of 1
+      z is led by c, not a: a has no room within its limit of 1
+
+    """
+  input = "w: d a c\nx: a\ny: d b\nz: a d c\n"
+  with_tool(() => {
+    expect run_command("- --writes 0 --delay 1us --prefer y=d --prefer w=d --prefer z=a", input)
+      == CommandResult { exit_code: 1, stdout: expected }
+  })
+}
+
+test "an earlier preference is kept in place of a later one" with scenarios {
+  expected = """
+    4 brokers, 4 partitions, leader limit 1
+
+    broker  copies  led before  leads now
+    c            4           2          1
+    d            2           0          1
+    a            2           2          1
+    b            1           0          1
+
+    Chains     2 direct, 0 longer, 0 interrupted
+    Handovers  2 completed, 0 failed
+    Pauses     2, median 0.0 ms, longest 0.0 ms
+    Writes     0 acknowledged, 0 refused, 0 unanswered
+
+    Every broker is within the limit.
+
+    Not as preferred:
+      x is led by d, not a: a has no room within its limit of 1
+      y is led by b, not c: c has no room within its limit of 1
+
+    """
+  input = "w: c d\nx: a d c\ny: c b\nz: a c\n"
+  with_tool(() => {
+    expect run_command("- --writes 0 --delay 1us --prefer y=c --prefer w=c --prefer x=a", input)
+      == CommandResult { exit_code: 1, stdout: expected }
+  })
+}
