@@ -1,7 +1,9 @@
+import random
 import ./helpers {
   SmallBroker, SmallCluster, SmallLimits, SmallPreferences, excess, is_best, least_excess,
   preferring, small_layout, small_limits, small_preferences,
 }
+import ./limits { Quota }
 import ./network { Network, Percent }
 import ./simulation { Settings }
 
@@ -164,6 +166,57 @@ test "whatever fails, each step of a chain passes the first partition that prefe
       }
       :controller(:completed(step, _)) => leaders[step.partition] = step.to
       else => {}
+    }
+  }
+}
+
+// A cluster whose limits can be met, though only just, and in which most partitions prefer the
+// broker that leads them.
+fn tight_cluster(edit rng: random.Rng) -> (Layout, Limits, Preferences) {
+  var cluster = small_layout([]), quotas = List.filled(5, Quota { limit: 0 })
+  for id in 0..rng.between(3, 8) {
+    replicas = rng.sample(List.filled_by(5, broker => BrokerId(broker)), rng.between(1, 3))
+    first_leader = replicas.min() else panic("there's a copy")
+    cluster.partitions.push(layout.Partition { name: "p{id}", replicas, first_leader })
+    quotas[replicas[0]].limit += 1
+  }
+
+  quotas[rng.below(5)].limit += rng.below(2)
+  for edit quota in quotas { quota.is_drained = quota.limit == 0 and rng.below(2) == 0 }
+
+  ids = List.filled_by(cluster.partitions.size, id => PartitionId(id))
+  chosen = rng.sample(ids, ids.size - rng.below(3))
+  brokers = Map.of(chosen, id => (id, cluster.partitions[id].first_leader))
+  (cluster, :by_broker(quotas), Preferences { brokers })
+}
+
+// A slow model, from every choice of leaders: the preferences to keep, in the order given.
+fn best_to_keep(cluster: Layout, limits: Limits, preferences: Preferences) -> List<PartitionId> {
+  var kept = Preferences {}
+  for id, broker in preferences.brokers {
+    kept.brokers[id] = broker
+    if least_excess(pinned(cluster, cluster.first_leaders(), kept), limits) > 0 {
+      _ = kept.brokers.swap_remove(id)
+    }
+  }
+
+  kept.brokers.keys()
+}
+
+// Few clusters can go wrong, so each seed draws many.
+test "a preference is kept just if the limits and the earlier ones allow it" (seed: Int) {
+  var rng = random.new(seed)
+  for _ in 0..20 {
+    (cluster, limits, preferences) = tight_cluster(edit rng)
+    outcome = simulation.run(cluster, Settings { limits, preferences, writes_per_second: 0 })
+    kept =
+      preferences.brokers.keys().filter(id => preferences.brokers.get(id) == outcome.leaders[id])
+    expect excess(cluster.tally(outcome.leaders), limits) == 0
+    expect kept == best_to_keep(cluster, limits, preferences)
+
+    // Nor do those leave for a while.
+    for entry in outcome.log {
+      if entry.event is :controller(:began(step)) { expect not kept.has(step.partition) }
     }
   }
 }
