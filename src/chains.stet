@@ -154,6 +154,14 @@ pub fn Graph.has_room(self, broker: BrokerId) -> Bool { @count(broker) < @limits
 
 pub fn Graph.is_over(self, broker: BrokerId) -> Bool { @count(broker) > @limits.of(broker) }
 
+pub fn Graph.has_one_over(self) -> Bool {
+  for broker in 0..@led.size {
+    if @is_over(broker) { return true }
+  }
+
+  false
+}
+
 // The chain is for a broker that's over its limit.
 pub fn Graph.is_relief(self, chain: [Handover]) -> Bool { @is_over(chain[chain.size - 1].from) }
 

@@ -3,6 +3,7 @@
 // A partition goes to its preferred broker by a chain of one handover.
 import ./chains { Graph, Handover, fits, helps, helps_relieve, relieves }
 import ./failures { Failures }
+import ./keeping
 import ./layout { Layout, PartitionId }
 import ./limits { Limits }
 import ./packets { Packet }
@@ -55,6 +56,7 @@ pub type Controller {
   // It has begun to take partitions from their preferred brokers, to relieve others. None is passed
   // back until that's over, or each interruption would undo a chain, and a long one never finish.
   is_overruling: Bool = false,
+  kept: Set<PartitionId> = Set(),  // The preferences that it chose to keep, when that began.
 }
   claim @may_take(@actions)
   claim every partition, assignment in @roster.assignments {
@@ -293,7 +295,7 @@ fn Controller.search(edit self, now: Duration) {
 }
 
 fn Controller.next_chain(edit self, now: Duration) -> List<Handover>? {
-  claim identical(self, Controller { ..old self, is_overruling: @is_overruling })
+  claim identical(self, Controller { ..old self, is_overruling: @is_overruling, kept: @kept })
   claim if result is some(chain) { fits(@layout, @roster.named(), @roster.limits, chain) }
   claim if result is some(chain) { @preferences.are_favored_by(@layout, @roster.named(), chain) }
   claim if @has_no_usual_chain() and @has_no_relief() { result is none }
@@ -316,8 +318,19 @@ fn Controller.next_chain(edit self, now: Duration) -> List<Handover>? {
 
   // A limit outranks a preference, but a link that's resting may yet open a way round.
   if @failures.next_retry(now) is not none { return none }
-  graph = Graph(@layout, @roster.leaders(), @roster.limits)
-  if @preferences.relief(graph, handover => @failures.cost(handover, now)) is some(chain) {
+  leaders = @roster.leaders()
+  if not @is_overruling {
+    @kept = keeping.choose(
+      @preferences,
+      @layout,
+      leaders,
+      @roster.limits,
+      handover => @failures.cost(handover, now),
+    )
+  }
+
+  graph = Graph(@layout, leaders, @roster.limits)
+  if @preferences.relief(@kept, graph, handover => @failures.cost(handover, now)) is some(chain) {
     @is_overruling = true
     return @preferences.favor(graph, chain)
   }

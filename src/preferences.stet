@@ -26,6 +26,13 @@ pub spec fn Preferences.are_kept_by(self, chain: [Handover]) -> Bool {
   every handover in chain { @brokers.get(handover.partition) != handover.from }
 }
 
+// The same, of just these partitions.
+pub spec fn Preferences.are_spared_by(self, spared: Set<PartitionId>, chain: [Handover]) -> Bool {
+  every handover in chain {
+    not spared.has(handover.partition) or @brokers.get(handover.partition) != handover.from
+  }
+}
+
 // Wherever the chain could pass a partition that prefers the receiver, it passes the first of
 // those.
 pub spec fn Preferences.are_favored_by(
@@ -167,8 +174,14 @@ pub fn Preferences.chain_round(self, graph: Graph, cost: fn(Handover) -> Int?) -
 }
 
 // A chain for a broker that's over its limit. If none can go round, it takes partitions from their
-// preferred brokers, and spares each that it can, the earliest given first.
-pub fn Preferences.relief(self, graph: Graph, cost: fn(Handover) -> Int?) -> List<Handover>? {
+// preferred brokers, but not those in `kept`. Failing that, it spares each that it can, the
+// earliest given first.
+pub fn Preferences.relief(
+  self,
+  kept: Set<PartitionId>,
+  graph: Graph,
+  cost: fn(Handover) -> Int?,
+) -> List<Handover>? {
   claim if result is some(chain) {
     graph.offers(chain, cost) and helps_relieve(graph.layout, graph.leaders, graph.limits, chain)
   }
@@ -181,15 +194,14 @@ pub fn Preferences.relief(self, graph: Graph, cost: fn(Handover) -> Int?) -> Lis
   }
 
   if @chain_round(graph, cost) is some(chain) and graph.is_relief(chain) { return chain }
+  if not kept.is_empty() and @relief_sparing(kept, graph, cost) is some(chain) { return chain }
 
   var spared = Set<PartitionId>()
-  var chain = try @chain_sparing(spared, graph, cost)
-  if not graph.is_relief(chain) { return none }
-
+  var chain = try @relief_sparing(spared, graph, cost)
   for partition, _ in @brokers {
     spared.add(partition)
     if not chain.any(step => step.partition == partition and @is_undone_by(step)) { continue }
-    if @chain_sparing(spared, graph, cost) is some(other)
+    if @relief_sparing(spared, graph, cost) is some(other)
         and other.last()?.from == chain.last()?.from {
       chain = other
     } else {
@@ -201,28 +213,34 @@ pub fn Preferences.relief(self, graph: Graph, cost: fn(Handover) -> Int?) -> Lis
 }
 
 // An earlier preference costs more to undo, or `relief` might search once for each on a link.
-fn Preferences.chain_sparing(
+pub fn Preferences.relief_sparing(
   self,
   spared: Set<PartitionId>,
   graph: Graph,
   cost: fn(Handover) -> Int?,
 ) -> List<Handover>? {
-  claim if result is some(chain) { graph.offers(chain, cost) }
+  claim if result is some(chain) {
+    graph.offers(chain, cost)
+      and helps_relieve(graph.layout, graph.leaders, graph.limits, chain)
+      and @are_spared_by(spared, chain)
+  }
+
   claim every other: List<Handover> {
-    if helps(graph.layout, graph.leaders, graph.limits, other)
+    if helps_relieve(graph.layout, graph.leaders, graph.limits, other)
         and is_usable(other, cost)
-        and spared.size == 0 {
-      result is some(chain)
-        and is_as_urgent(graph.leaders, graph.limits, giver_of(chain), giver_of(other))
+        and @are_spared_by(spared, other) {
+      result is not none
     }
   }
 
-  graph.find_chain(handover => {
+  chain = try graph.find_chain(handover => {
     price = try cost(handover)
     rank = @brokers.position(handover.partition) else return price
     if @brokers.value_at(rank) != handover.from { return price }
     if spared.has(handover.partition) { none } else { @brokers.size - rank }
   })
+
+  if graph.is_relief(chain) { chain } else { none }
 }
 
 spec fn Unmet.is_true(

@@ -11,7 +11,7 @@ import ./simulation { Settings }
 fn relief_of(text: Str, limits: Limits, preferred: Str) -> Text? {
   cluster = layout.parse(text)
   graph = Graph(cluster, cluster.first_leaders(), limits)
-  chain = try preferring(cluster, preferred).relief(graph, _ => 0)
+  chain = try preferring(cluster, preferred).relief(Set(), graph, _ => 0)
   chain.map(handover => cluster.partitions[handover.partition].name).join(" ")
 }
 
