@@ -66,6 +66,10 @@ pub spec fn relieves(
     and leaders.count_of(giver_of(chain)) > limits.of(giver_of(chain))
 }
 
+pub spec fn is_one_over(leaders: [BrokerId], limits: Limits) -> Bool {
+  any broker: BrokerId { leaders.count_of(broker) > limits.of(broker) }
+}
+
 // The chain does its giver good, and hands nothing to a broker that has no room for it.
 pub spec fn helps(layout: Layout, leaders: [BrokerId], limits: Limits, chain: [Handover]) -> Bool {
   is_chain(layout, leaders, chain)
@@ -155,6 +159,8 @@ pub fn Graph.has_room(self, broker: BrokerId) -> Bool { @count(broker) < @limits
 pub fn Graph.is_over(self, broker: BrokerId) -> Bool { @count(broker) > @limits.of(broker) }
 
 pub fn Graph.has_one_over(self) -> Bool {
+  claim result == is_one_over(@leaders, @limits)
+
   for broker in 0..@led.size {
     if @is_over(broker) { return true }
   }

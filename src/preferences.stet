@@ -91,7 +91,7 @@ pub fn Preferences.is_undone_by(self, handover: Handover) -> Bool {
   @brokers.get(handover.partition) == handover.from
 }
 
-fn Preferences.rank(self, partition: PartitionId) -> Int {
+pub fn Preferences.rank(self, partition: PartitionId) -> Int {
   @brokers.position(partition) else @brokers.size
 }
 
@@ -190,6 +190,15 @@ pub fn Preferences.relief(
   claim every other: List<Handover> {
     if helps_relieve(graph.layout, graph.leaders, graph.limits, other) and is_usable(other, cost) {
       result is some(chain) and (@are_kept_by(chain) or not @are_kept_by(other))
+    }
+  }
+
+  // It spares `kept` if any does.
+  claim every other: List<Handover> {
+    if helps_relieve(graph.layout, graph.leaders, graph.limits, other)
+        and is_usable(other, cost)
+        and @are_spared_by(kept, other) {
+      result is some(chain) and @are_spared_by(kept, chain)
     }
   }
 
