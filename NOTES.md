@@ -1,9 +1,7 @@
 # Notes
 
 ## Open questions
-- **Should room be made for a preferred partition?** Rule 3 outranks a preference, so a broker that's at its limit isn't given the partition, and nothing is moved just to make room for it. If every broker is at its limit, as in an even cluster, it takes a higher `--limit` to meet a preference.
-- **Should a preference outrank a limit?** It's taken not to, because of rule 6. If a broker that's over its limit, or drained, can only be relieved by moving a partition off its preferred broker, that's done, and the preference is reported as unmet.
-- **Should a preference for a broker that has no copy be refused?** It isn't among the mistakes that exit with 2, so the run goes ahead, and by rule 4 the preference is unmet.
+None.
 
 ## Rules that must always hold
 1. No acknowledged write is lost: leadership passes only to a replica that holds them all.
@@ -19,7 +17,8 @@
 11. A run never exits with 0 while a preference is unmet, and the report lists just the unmet ones.
 12. A partition that's on its preferred broker is never moved just to make the spread more even.
 13. Whenever a chain has one broker pass a partition to another, and some that it could pass prefer the receiver, it passes the one of those whose preference was given first.
-14. A run without `--prefer` prints what it did before there were preferences.
+14. If every preference is met at the start, no handover fails, and all brokers can be brought within their limits, a preference is undone only if the limits and the earlier ones that are kept leave no other way.
+15. A run without `--prefer` that's accepted prints what it did before there were preferences.
 
 ## Other rules that a user would notice
 - Brokers that are down count when the partitions are shared out into limits, unless they're drained too.
@@ -43,10 +42,12 @@
 - With `--drain` or `--size`, even `--size a=1`, the report has a `limit` column in place of the first line's limit. "With room for" is the sum of those brokers' limits.
 - The verdict on stopping covers all the drained brokers together, with the `--down` ones, and counts partitions that are unavailable already. It goes by the final leaders, even one that's still paused.
 - The same size given twice is refused, as is the same preference, though `--drain a --drain a` is fine.
+- A preference for a broker that has no copy is reported as unmet, and isn't refused.
 - While a preference's link rests, later preferences and all chains wait, so that none takes its room.
 - A chain's brokers are chosen without regard to which partitions would like to reach them. One that prefers its receiver is then passed even if its handovers have failed before.
 - A preference that can't be met yet is passed over. It's tried, before any other chain, once its broker has room or its partition has a leader whose link to that broker isn't given up.
-- A partition is moved off its preferred broker only when no link is resting, and no broker can be relieved by going round. So a drained broker that needs such a move comes after others that don't. That chain spares each preference that it can, the earliest given first, even if it's longer for that.
+- A partition is moved off its preferred broker only when no link is resting, and no broker can be relieved by going round. So a drained broker that needs such a move comes after others that don't.
+- Before the first such move, the controller chooses which of the preferences that are met to keep, as in rule 14, without the links that are given up. If the limits can't all be met, or no chain can spare those, each chain spares each preference that it can, the earliest given first, even if it's longer for that.
 - After such a move, preferences and evening out wait until no more brokers can be relieved, so that an interrupted chain isn't undone.
 - An unmet preference gets the first of these reasons that's true: its broker has no copy; its handover failed until the link was given up; its broker is drained or has no room; the link from its leader was given up for other partitions' failures, and then the words are for the last of those.
 - A preference is met if the broker is the final leader, even one that's down or still paused. The list of unmet ones is never cut short.

@@ -167,7 +167,12 @@ Limits outrank preferences:
 - A broker is only given a partition if it has a copy and room, and nothing is moved just to make
   room. If the broker is full, raise `--limit`. The other leaders are still evened out afterwards.
 - A partition does leave its preferred broker if no other chain can relieve a broker that's over its
-  limit or drained. The preferences that were given last are the first to be undone.
+  limit or drained.
+
+Suppose that every preference is met at the start, no handover fails, and all brokers can be brought
+within their limits. Then, in the order given, a preference is kept just if some choice of leaders
+within the limits keeps it and the earlier ones that are kept. Other runs favor the earlier ones
+too, but may undo more than they need to, or keep a later one in place of an earlier.
 
 ## How a handover works
 
@@ -182,7 +187,7 @@ voids any release that's still on its way. It drops the rest of the chain, and s
 | In src/ | |
 |-|-|
 | replica, broker | the rules that a broker follows |
-| limits, roster, chains, preferences, failures, controller | the controller's rules |
+| limits, roster, chains, preferences, keeping, failures, controller | the controller's rules |
 | packets, network, cluster, simulation, audit | the simulated world, and what watches it |
 | layout, saving, options, stuck, outages, report, timeline, main | the command |
 | protocol, safety, proofs/ | what a node's step may do, and why that's safe |
@@ -219,17 +224,23 @@ broker's limit is as the rules above say. Busyness is compared just as the exact
   that was given up. A link is the way from one broker to another. It's given up once six failures
   are counted, and a handover that works starts its count again.
 
-**The preferences** (src/preferences.stet, src/controller.stet and src/main.stet):
+**The preferences** (src/preferences.stet, src/keeping.stet, src/controller.stet and src/main.stet):
+- Wherever a chain that the controller plans could pass a partition that prefers the receiver, it
+  passes the one of those that was given first.
 - A chain takes a partition from its preferred broker only to relieve a broker that's over its
   limit. It does so only if, at that moment, every way round needs a link that was given up.
+- Given leaders that hold copies, the preferences that are chosen to stay are met now, and if there
+  are any, some choice of leaders within the limits keeps them all. If every link can be used, one
+  that's met is left out only if no such choice keeps it and the earlier ones that were chosen. A
+  chain spares the chosen ones if any can. That they're the ones kept in the end is only tested.
 - When a run ends, a preference is unmet only if its broker has no copy or no room, or the link from
   the partition's leader was given up. A run never exits with 0 while one is unmet.
 - The report is given just the unmet ones, once each and in the layout's order. A broker that's said
   to have no copy or no room, or to be drained, is so. A failure that's named is on record for that
   partition, or for another on the same link.
 
-This doesn't say that a run meets as many preferences as it could, or keeps the earliest. A broker
-may have no room because the run itself gave it other partitions.
+This doesn't say that a run meets as many preferences as it could. A broker may have no room because
+the run itself gave it other partitions.
 
 **The reasons** (src/stuck.stet). Given the final leaders, just the brokers that are over their
 limit are listed. A group that's said to have no room has none, and can't pass a partition out. If
@@ -281,8 +292,9 @@ leader that's saved is checked to hold a copy.
 - The search leaves as little over the limits as any choice of leaders could, and if that's nothing,
   the spread is the most even one within them, for the brokers' sizes and with the preferences that
   are met. Small clusters are compared with every possible choice.
-- Preferences are seen to first and in order, and a chain that has to undo some spares the earliest.
-  The failure on record for one is its handover's last.
+- Preferences are seen to first and in order. The failure on record for one is its handover's last.
+- In the runs that "Choosing a leader" describes, the preferences that are kept are as it says.
+  Small clusters are compared with every possible choice.
 - A chain is a shortest one over the handovers that it may use, and ends at the least busy
   afterwards of the nearest receivers. Of equal givers, the first in the table is helped.
 - Writes get copied and acknowledged, handovers work, and chains get through despite interruptions.

@@ -251,6 +251,11 @@ test "it only leaves once the way round has been given up" {
     == List<Text>.filled(6, "y a>c fails") + ["x a>b"]
 }
 
+test "a preference that was chosen to stay leaves, if the one that was to go can't" {
+  expect handovers_of("x: a b\ny: a c", "x=a y=a", Settings { limits: :uniform(1), down: [2] })
+    == List<Text>.filled(6, "y a>c fails") + ["x a>b"]
+}
+
 test "preferences come first, in the order given, and the first takes the last room" {
   text = "x: a b c\ny: a b c\nz: a b c"
   expect handovers_of(text, "z=c y=b", Settings { limits: :uniform(1) }) == ["z a>c", "y a>b"]

@@ -51,3 +51,10 @@ test "$code" -eq 1
 grep -qxF 'Every broker is within the limit.' out
 grep -qF 'Handovers  1000 completed' out
 test "$(grep -c 'has no room within its limit of 1$' out)" -eq 1000
+
+# Each of 3,000 partitions prefers the hub that leads it, which has room for the 30 given first.
+awk 'BEGIN { for (i = 0; i < 3000; i++) print "p" i ": hub b" i % 99 " b" (i + 1) % 99 }' > hub
+code=0
+"$PROGRAM" hub $(seq -f '--prefer p%g=hub' 2999 -1 0) --save moved > out || code=$?
+test "$code" -eq 1
+test "$(awk '$2 == "hub" { print $1 }' moved)" = "$(seq -f 'p%g:' 2970 2999)"
