@@ -103,6 +103,46 @@ test "the outcome's leaders and failures are what the timeline adds up to" (
   expect in_a_row.all((link, count) => outcome.failures.streaks.get(link)?.attempts == count)
 }
 
+// A run lasts longer with each link that has to be given up. So its time would grow with the links
+// times the partitions, if each partition that waits for a broker kept the agenda busy.
+test "waiting for brokers that are down takes no tasks" (
+  cluster: SmallCluster,
+  drawn: SmallLimits,
+  down: List<SmallBroker>,
+) {
+  layout = small_layout(cluster)
+  var world = World(layout, Settings { limits: small_limits(drawn), down: down.map(id => id) })
+  for partition, leader in layout.first_leaders() {
+    world.answers.push(:unanswered)
+    world.send(Packet { from: :client, to: :broker(leader), partition, message: :write(partition) })
+  }
+
+  world.schedule(0s, :tick)
+  while not world.cluster.controller.is_done(world.now) { world.advance(1s) }
+  world.advance(1s)
+  expect world.agenda.unordered().all(due => due.task is :tick)
+}
+
+// A broker that has crashed for good gets no shortcuts, so it serves as a slow model.
+test "a broker that's down gives the same run as one that crashed at the start" (
+  cluster: SmallCluster,
+  drawn: SmallLimits,
+  down: List<SmallBroker>,
+  seed: Int,
+  faults: (Percent, Percent, SmallBroker?)?,
+  is_instant: Bool,
+) {
+  layout = small_layout(cluster)
+  (loss, crashes, slow) = faults else (0, 0, none)
+
+  // With the shortest delay, many tasks are due together.
+  network = Network { loss, max_delay: if is_instant { 1us } else { 5ms }, slow: listed(slow) }
+  settings = Settings { limits: small_limits(drawn), seed, writes_per_second: 10, network, crashes }
+  var model = World(layout, settings)
+  for id in down { model.down.add(:broker(id)) }
+  expect run(layout, Settings { ..settings, down: down.map(id => id) }) == model.run()
+}
+
 test "a client is only told that a write is acknowledged if it's kept, or refused if it isn't" {
   cluster = layout.after_restarts(3, 6, 3, 1)
   settings = Settings {
