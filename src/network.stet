@@ -13,9 +13,19 @@ pub data Network { loss: Percent = 0, max_delay: Delay = 5ms, slow: List<BrokerI
 
 // How long a packet takes to arrive, or none if it's lost.
 pub fn Network.transit(self, packet: Packet, edit rng: random.Rng) -> Duration? {
-  if rng.below(100) < @loss { return none }
-  delay = rng.between(1, @max_delay.micros()) * 1us
+  delay = try @draw_delay(edit rng)
   if @is_slow_copy(packet) { delay + slow_copy_time } else { delay }
+}
+
+// Packets that nobody will get still use up their random numbers, so a run is the same whether or
+// not the simulation takes a shortcut past them.
+pub fn Network.lose(self, packets: Int, edit rng: random.Rng) {
+  for _ in 0..packets { _ = @draw_delay(edit rng) }
+}
+
+fn Network.draw_delay(self, edit rng: random.Rng) -> Duration? {
+  if rng.below(100) < @loss { return none }
+  rng.between(1, @max_delay.micros()) * 1us
 }
 
 fn Network.is_slow_copy(self, packet: Packet) -> Bool {

@@ -6,6 +6,7 @@ import ./chains { Handover }
 import ./cluster { Cluster }
 import ./controller
 import ./failures { Failures }
+import ./idle { IdleTimer, IdleTimers, Turn }
 import ./layout { BrokerId, Layout, PartitionId }
 import ./limits { Limits }
 import ./network { Network, Percent }
@@ -58,10 +59,9 @@ pub data Outcome {
 
 type Task = deliver(Packet) | wake(BrokerId, Timer) | tick | write | crash(Node) | restart(Node)
 
-// The sequence number keeps tasks that are due together in the order that they were scheduled.
-data Scheduled { at: Duration, sequence: Int, task: Task }
+data Scheduled { turn: Turn, task: Task }
 
-fn is_earlier(a: Scheduled, b: Scheduled) -> Bool { (a.at, a.sequence) < (b.at, b.sequence) }
+fn is_earlier(a: Scheduled, b: Scheduled) -> Bool { a.turn.is_before(b.turn) }
 
 type World {
   layout: read Layout,
@@ -70,6 +70,8 @@ type World {
   cluster: Cluster,
   audit: Audit,
   down: Set<Node>,
+  never_starts: List<Bool>,  // For each broker.
+  idle: IdleTimers,          // These are kept out of the agenda.
   now: Duration = 0s,
   agenda: Heap<Scheduled> = Heap(),
   scheduled: Int = 0,
@@ -115,6 +117,8 @@ fn World.new(layout: read Layout, take settings: Settings) -> World {
     cluster: Cluster(layout, settings.limits, settings.preferences),
     audit: Audit(layout, settings.limits),
     down: Set.of(settings.down.map(id => Node.broker(id))),
+    never_starts: List.filled_by(layout.brokers.size, id => settings.down.has(id)),
+    idle: IdleTimers(layout.partitions.size),
   }
 }
 
@@ -148,19 +152,39 @@ fn World.run(take self) -> Outcome {
 fn World.schedule(edit self, delay: Duration, take task: Task) {
   proved require is_genuine(@cluster, task)
 
-  @agenda.push(Scheduled { at: @now + delay, sequence: @scheduled, task }, is_earlier)
+  @agenda.push(Scheduled { turn: @take_turn(delay), task }, is_earlier)
+}
+
+fn World.take_turn(edit self, delay: Duration) -> Turn {
   @scheduled += 1
+  Turn { at: @now + delay, sequence: @scheduled - 1 }
 }
 
 fn World.advance(edit self, time: Duration) {
   end = @now + time
-  while @agenda.peek() is some(first) and first.at <= end {
-    next = @agenda.pop(is_earlier) else panic("it was just seen")
-    @now = next.at
+  while @next_task(end) is some(next) {
+    @now = next.turn.at
     @perform(next.task)
   }
 
   @now = end
+}
+
+// The next one that's due by `end`, once the idle timers before it have gone off.
+fn World.next_task(edit self, end: Duration) -> Scheduled? {
+  claim if result is some(next) { is_genuine(@cluster, next.task) }
+
+  due = if @agenda.peek() is some(first) and first.turn.at <= end { some(first.turn) } else { none }
+  until = due else Turn { at: end, sequence: Int.max_value() }
+  (packets, woken) = @idle.skip(until, edit @scheduled)
+  @settings.network.lose(packets, edit @rng)
+
+  if woken is some(timer) {
+    task = Task.wake(timer.broker, Timer { partition: timer.partition, alarm: :repair })
+    return Scheduled { turn: timer.turn, task }
+  }
+
+  if due is none { none } else { @agenda.pop(is_earlier) }
 }
 
 fn World.perform(edit self, task: Task) {
@@ -168,10 +192,7 @@ fn World.perform(edit self, task: Task) {
 
   match task {
     :deliver(packet) => if not @down.has(packet.to) { @deliver(packet) }
-    :wake(id, timer) => {
-      @act_for_broker(id, @cluster.wake_broker(id, timer))
-      @observe(id, timer.partition)
-    }
+    :wake(id, timer) => @wake(id, timer)
     :tick => {
       if not @down.has(:controller) { @act_for_controller(@cluster.tick_controller(@now)) }
       @schedule(controller.tick_interval, :tick)
@@ -181,6 +202,24 @@ fn World.perform(edit self, task: Task) {
     :restart(node) => @restart(node)
   }
 }
+
+fn World.wake(edit self, id: BrokerId, timer: Timer) {
+  actions = @cluster.wake_broker(id, timer)
+  is_idle = actions.last() == :set_timer(broker.repair_interval, timer)
+    and actions[..actions.size - 1].all(action => action is :send(packet) and @is_in_vain(packet))
+  if not is_idle {
+    @act_for_broker(id, actions)
+    @observe(id, timer.partition)
+    return
+  }
+
+  packets = actions.size - 1
+  @settings.network.lose(packets, edit @rng)
+  turn = @take_turn(broker.repair_interval)
+  @idle.add(IdleTimer { turn, broker: id, partition: timer.partition, packets })
+}
+
+fn World.is_in_vain(self, packet: Packet) -> Bool { packet.to is :broker(id) and @never_starts[id] }
 
 fn World.deliver(edit self, packet: Packet) {
   proved require @cluster.may_arrive(packet)
@@ -214,7 +253,7 @@ fn World.send(edit self, take packet: Packet) {
   proved require @cluster.may_arrive(packet)
 
   if packet.message is :acknowledged(write) { @audit.note_acknowledged(packet.partition, write) }
-  if @settings.network.transit(packet, edit @rng) is some(delay) {
+  if @settings.network.transit(packet, edit @rng) is some(delay) and not @is_in_vain(packet) {
     @schedule(delay, :deliver(packet))
   }
 }
@@ -255,6 +294,7 @@ fn World.maybe_plan_crash(edit self, handover: Handover) {
 fn World.crash(edit self, node: Node) {
   @down.add(node)
   @agenda.retain(due => not (due.task is :wake(id, _) and node == :broker(id)), is_earlier)
+  if node is :broker(id) { @idle.cancel(id) }
   @record(:crashed(node))
   @schedule(@random_time(min_downtime, max_downtime), :restart(node))
 }
@@ -276,7 +316,9 @@ fn World.random_time(edit self, low: Duration, high: Duration) -> Duration {
   @rng.between(low.micros(), high.micros()) * 1us
 }
 
+// Follows each step of a replica.
 fn World.observe(edit self, id: BrokerId, partition: PartitionId) {
+  @idle.note_step(partition)
   if @audit.observe(@cluster.brokers, id, partition, @now) is some(pause) {
     @record(:resumed(partition, id, pause))
   }
