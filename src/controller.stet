@@ -27,7 +27,10 @@ pub type Event =
   | completed(Handover, Term)
   | failed(Handover, Obstacle)
 
-pub type Action = send(Packet) | log(Event)
+pub type Action =
+  | send(Packet)
+  | send_in_vain(Size)  // It stands for this many orders, to brokers that will never get them.
+  | log(Event)
 
 pub spec fn packets_in(actions: [Action]) -> [Packet] {
   claim every packet in result {
@@ -179,12 +182,16 @@ pub fn Controller.is_done(self, now: Duration) -> Bool {
   @search_at is none and @unanswered.all((_, since) => now - since >= patience)
 }
 
-pub fn Controller.tick(edit self, now: Duration) -> List<Action> {
+// `never_starts` changes nothing that the controller does. It only saves writing out each of the
+// orders to those brokers, which can be thousands in every tick.
+pub fn Controller.tick(edit self, now: Duration, never_starts: [Bool] = []) -> List<Action> {
   claim @follows(old self, none) and @may_take(result)
 
   // It repeats each order that's unanswered or has a handover, and ends a handover that's overdue.
   claim every partition in 0..@roster.assignments.size {
-    if @is_waiting_on(partition) { @has_order_for(partition, result) }
+    if @is_waiting_on(partition) {
+      @has_order_for(partition, result) or @is_unheard(partition, never_starts)
+    }
   }
 
   claim if old @roster.handover is some(handover) and now >= old @deadline {
@@ -192,12 +199,23 @@ pub fn Controller.tick(edit self, now: Duration) -> List<Action> {
       > (old @roster.assignments)[handover.partition].term
   }
 
-  waiting = @unanswered.keys()
-  for done, partition in waiting {
-    invariant every earlier in waiting[..done] { @has_order_for(earlier, @actions) }
+  var in_vain = 0
+  for partition, _ in @unanswered {
+    invariant every earlier, _ in @unanswered {
+      _rest.has(earlier) or @has_order_for(earlier, @actions) or @is_unheard(earlier, never_starts)
+    }
 
-    @send_order(partition)
+    if @is_unheard(partition, never_starts) {
+      in_vain += 1
+      continue
+    }
+
+    if in_vain > 0 { @actions.push(:send_in_vain(in_vain)) }
+    in_vain = 0
+    @actions.push(:send(@order_packet(partition)))
   }
+
+  if in_vain > 0 { @actions.push(:send_in_vain(in_vain)) }
 
   if @roster.handover is some(handover) {
     if now >= @deadline {
@@ -208,11 +226,17 @@ pub fn Controller.tick(edit self, now: Duration) -> List<Action> {
   }
 
   prove every partition in 0..@roster.assignments.size {
-    if @is_waiting_on(partition) { @has_order_for(partition, @actions) }
+    if @is_waiting_on(partition) {
+      @has_order_for(partition, @actions) or @is_unheard(partition, never_starts)
+    }
   }
 
   @proceed(now)
   replace(edit @actions, [])
+}
+
+fn Controller.is_unheard(self, partition: PartitionId, never_starts: [Bool]) -> Bool {
+  never_starts.get(@roster.assignments[partition].leader) == true
 }
 
 pub fn Controller.receive(edit self, packet: Packet, now: Duration) -> List<Action> {
@@ -368,7 +392,11 @@ fn Controller.announce_term(edit self, partition: PartitionId, now: Duration) {
 }
 
 fn Controller.send_order(edit self, partition: PartitionId) {
+  @actions.push(:send(@order_packet(partition)))
+}
+
+fn Controller.order_packet(self, partition: PartitionId) -> Packet {
   leader = @roster.assignments[partition].leader
   message = packets.Message.order(@roster.order(partition))
-  @actions.push(:send(Packet { from: :controller, to: :broker(leader), partition, message }))
+  Packet { from: :controller, to: :broker(leader), partition, message }
 }

@@ -60,6 +60,14 @@ test "a leader that says nothing gets its partition back, and its late release i
   expect controller.roster.leaders() == [0, 1, 0]
 }
 
+test "repeated orders to a broker that never starts are only counted" {
+  var controller = Controller(cluster, :uniform(1))
+  _ = controller.tick(0s)
+  _ = controller.tick(200ms)
+  expect controller.tick(210ms, never_starts: [false, true, false]) == [:send_in_vain(1)]
+  expect show(controller.tick(220ms, never_starts: [true, false, true])) == ["b y 2"]
+}
+
 test "after a restart, it finishes the handover that it had begun, and finds the rest again" {
   var controller = Controller(cluster, :uniform(1))
   _ = controller.tick(0s)

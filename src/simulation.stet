@@ -194,7 +194,10 @@ fn World.perform(edit self, task: Task) {
     :deliver(packet) => if not @down.has(packet.to) { @deliver(packet) }
     :wake(id, timer) => @wake(id, timer)
     :tick => {
-      if not @down.has(:controller) { @act_for_controller(@cluster.tick_controller(@now)) }
+      if not @down.has(:controller) {
+        @act_for_controller(@cluster.tick_controller(@now, @never_starts))
+      }
+
       @schedule(controller.tick_interval, :tick)
     }
     :write => if @is_writing { @start_write() }
@@ -275,6 +278,7 @@ fn World.act_for_controller(edit self, take actions: List<controller.Action>) {
   for action in take actions {
     match take action {
       :send(packet) => @send(packet)
+      :send_in_vain(packets) => @settings.network.lose(packets, edit @rng)
       :log(event) => {
         if event is :began(handover) { @maybe_plan_crash(handover) }
         @record(:controller(event))
