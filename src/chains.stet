@@ -120,13 +120,13 @@ pub spec fn is_usable(chain: [Handover], cost: fn(Handover) -> Int?) -> Bool {
 // Who leads what, at one moment.
 pub type Graph {
   pub readonly layout: read Layout,
-  pub readonly limits: read Limits,
+  pub readonly limits: Limits,
   pub readonly leaders: ProofOnly<List<BrokerId>>,  // For each partition.
   led: List<List<PartitionId>>,                     // For each broker.
 }
   claim @led.size == @layout.brokers.size and is_grouped(@leaders, @led)
 
-pub fn Graph.new(layout: read Layout, leaders: [BrokerId], limits: read Limits) -> Graph {
+pub fn Graph.new(layout: read Layout, leaders: [BrokerId], take limits: Limits) -> Graph {
   claim identical(result.layout, layout) and result.leaders == leaders and result.limits == limits
 
   var led = List.filled(layout.brokers.size, List<PartitionId>())

@@ -55,6 +55,7 @@ pub type Controller {
   deadline: Duration = 0s,                         // For the handover that has.
   search_at: Duration? = 0s,                       // None once there's nothing left to try.
   actions: List<Action> = [],
+  graph: Graph? = none,  // The last search's, until a leader changes. Failures change none.
 
   // It has begun to take partitions from their preferred brokers, to relieve others. None is passed
   // back until that's over, or each interruption would undo a chain, and a long one never finish.
@@ -65,6 +66,8 @@ pub type Controller {
   claim every partition, assignment in @roster.assignments {
     @layout.partitions.get(partition)?.first_leader == assignment.history[0]
   }
+
+  claim if @graph is some(graph) { @is_current(graph) }
 
   // Each handover of a chain fits when its turn comes, so the roster never refuses one.
   claim fits(@layout, @roster.expected(), @roster.limits, @chain.items())
@@ -80,6 +83,12 @@ pub type Controller {
   claim every method {
     if (old self).is_settled() { @is_settled() }
   }
+
+spec fn Controller.is_current(self, graph: Graph) -> Bool {
+  identical(graph.layout, @layout)
+    and graph.leaders == @roster.named()
+    and graph.limits == @roster.limits
+}
 
 pub spec fn Controller.record(self, partition: PartitionId) -> Record {
   Record {
@@ -280,6 +289,7 @@ fn Controller.hear_about(edit self, handover: Handover, status: Status, now: Dur
   if status.role is :declined(obstacle) {
     @call_off(handover, obstacle, now)
   } else if @roster.complete(handover.partition, status) {
+    @graph = none
     @failures.note_success(handover)
     @actions.push(:log(:completed(handover, @roster.assignments[handover.partition].term)))
     @announce_term(handover.partition, now)
@@ -310,15 +320,19 @@ fn Controller.proceed(edit self, now: Duration) {
 fn Controller.search(edit self, now: Duration) {
   proved require @roster.handover is none and @chain.size == 0
 
-  if @next_chain(now) is some(chain) {
+  graph = @graph.take() else Graph(@layout, @roster.leaders(), @roster.limits)
+  if @next_chain(graph, now) is some(chain) {
     @actions.push(:log(:planned(chain)))
     @chain = Deque.of(chain)
   } else {
     @search_at = @failures.next_retry(now)
   }
+
+  @graph = graph
 }
 
-fn Controller.next_chain(edit self, now: Duration) -> List<Handover>? {
+fn Controller.next_chain(edit self, graph: Graph, now: Duration) -> List<Handover>? {
+  proved require @is_current(graph)
   claim identical(self, Controller { ..old self, is_overruling: @is_overruling, kept: @kept })
   claim if result is some(chain) { fits(@layout, @roster.named(), @roster.limits, chain) }
   claim if result is some(chain) { @preferences.are_favored_by(@layout, @roster.named(), chain) }
@@ -338,22 +352,20 @@ fn Controller.next_chain(edit self, now: Duration) -> List<Handover>? {
     }
   }
 
-  if not @is_overruling and @usual_chain(now) is some(chain) { return chain }
+  if not @is_overruling and @usual_chain(graph, now) is some(chain) { return chain }
 
   // A limit outranks a preference, but a link that's resting may yet open a way round.
   if @failures.next_retry(now) is not none { return none }
-  leaders = @roster.leaders()
   if not @is_overruling {
     @kept = keeping.choose(
       @preferences,
       @layout,
-      leaders,
+      @roster.leaders(),
       @roster.limits,
       handover => @failures.cost(handover, now),
     )
   }
 
-  graph = Graph(@layout, leaders, @roster.limits)
   if @preferences.relief(@kept, graph, handover => @failures.cost(handover, now)) is some(chain) {
     @is_overruling = true
     return @preferences.favor(graph, chain)
@@ -361,11 +373,12 @@ fn Controller.next_chain(edit self, now: Duration) -> List<Handover>? {
 
   if not @is_overruling { return none }
   @is_overruling = false
-  @usual_chain(now)
+  @usual_chain(graph, now)
 }
 
 // A preference comes first. While its link rests there's no chain, since one could take its room.
-fn Controller.usual_chain(self, now: Duration) -> List<Handover>? {
+fn Controller.usual_chain(self, graph: Graph, now: Duration) -> List<Handover>? {
+  proved require @is_current(graph)
   claim if result is some(chain) {
     fits(@layout, @roster.named(), @roster.limits, chain)
       and @preferences.are_kept_by(chain)
@@ -375,9 +388,7 @@ fn Controller.usual_chain(self, now: Duration) -> List<Handover>? {
     @failures.next_retry(now) is not none or @has_no_usual_chain()
   }
 
-  leaders = @roster.leaders()
-  graph = Graph(@layout, leaders, @roster.limits)
-  if @preferences.next_handover(graph, leaders, @failures) is some(handover) {
+  if @preferences.next_handover(graph, @roster.leaders(), @failures) is some(handover) {
     if @failures.cost(handover, now) is none { return none }
     return [handover]
   }

@@ -18,7 +18,7 @@ pub fn Streak.is_final(self) -> Bool { @attempts >= max_attempts }
 
 pub type Failures {
   pub readonly streaks: Map<Link, Streak> = Map(),
-  by_partition: Map<PartitionId, Int> = Map(),
+  by_partition: List<Int> = [],  // How often each has failed, up to the last that ever has.
   final_obstacles: Map<(PartitionId, BrokerId), Obstacle> = Map(),
 }
 
@@ -38,7 +38,8 @@ pub fn Failures.add(edit self, handover: Handover, obstacle: Obstacle, now: Dura
   earlier = @streaks.get(link_of(handover))?.attempts else 0
   retry_at = now + first_rest * (1 << earlier)
   @streaks[link_of(handover)] = Streak { attempts: earlier + 1, last_obstacle: obstacle, retry_at }
-  @by_partition.increment(handover.partition)
+  @by_partition.grow_to(handover.partition + 1, 0)
+  @by_partition[handover.partition] += 1
   if earlier + 1 >= max_attempts {
     @final_obstacles[(handover.partition, handover.to)] = obstacle
   }

@@ -139,7 +139,7 @@ fn within_limits(
     invariant keeps(preferences, kept, leaders)
     invariant if is_choice(layout, old leaders) { is_choice(layout, leaders) }
 
-    graph = Graph(layout, leaders, limits)
+    graph = Graph(layout, leaders, copy limits)
     if not graph.has_one_over() { return leaders }
     proof choice_needs_a_chain(preferences, kept, layout, leaders, limits)
     chain = try preferences.relief_sparing(kept, graph, cost)
