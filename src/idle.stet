@@ -8,7 +8,9 @@ import ./layout { BrokerId, PartitionId }
 // were scheduled.
 pub data Turn { at: Duration, sequence: Int }
 
-pub fn Turn.is_before(self, other: Turn) -> Bool { (@at, @sequence) < (other.at, other.sequence) }
+pub inline fn Turn.is_before(self, other: Turn) -> Bool {
+  @at < other.at or (@at == other.at and @sequence < other.sequence)
+}
 
 pub data IdleTimer {
   turn: Turn,
@@ -26,6 +28,8 @@ pub type IdleTimers {
 pub fn IdleTimers.new(partitions: Size) -> IdleTimers {
   IdleTimers { steps: List.filled(partitions, 0) }
 }
+
+pub fn IdleTimers.is_empty(self) -> Bool { @queue.is_empty() }
 
 pub fn IdleTimers.note_step(edit self, partition: PartitionId) { @steps[partition] += 1 }
 

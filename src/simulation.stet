@@ -162,7 +162,10 @@ fn World.take_turn(edit self, delay: Duration) -> Turn {
 
 fn World.advance(edit self, time: Duration) {
   end = @now + time
-  while @next_task(end) is some(next) {
+  loop {
+    if not @idle.is_empty() { @skip_idle_timers(end) }
+    if not (@agenda.peek() is some(first) and first.turn.at <= end) { break }
+    next = @agenda.pop(is_earlier) else panic("it was just seen")
     @now = next.turn.at
     @perform(next.task)
   }
@@ -170,21 +173,17 @@ fn World.advance(edit self, time: Duration) {
   @now = end
 }
 
-// The next one that's due by `end`, once the idle timers before it have gone off.
-fn World.next_task(edit self, end: Duration) -> Scheduled? {
-  claim if result is some(next) { is_genuine(@cluster, next.task) }
-
-  due = if @agenda.peek() is some(first) and first.turn.at <= end { some(first.turn) } else { none }
-  until = due else Turn { at: end, sequence: Int.max_value() }
+// As far as the next task, or `end`. One that's no longer idle goes back on the agenda.
+fn World.skip_idle_timers(edit self, end: Duration) {
+  var until = Turn { at: end, sequence: Int.max_value() }
+  if @agenda.peek() is some(first) and first.turn.is_before(until) { until = first.turn }
   (packets, woken) = @idle.skip(until, edit @scheduled)
   @settings.network.lose(packets, edit @rng)
 
   if woken is some(timer) {
     task = Task.wake(timer.broker, Timer { partition: timer.partition, alarm: :repair })
-    return Scheduled { turn: timer.turn, task }
+    @agenda.push(Scheduled { turn: timer.turn, task }, is_earlier)
   }
-
-  if due is none { none } else { @agenda.pop(is_earlier) }
 }
 
 fn World.perform(edit self, task: Task) {
