@@ -72,9 +72,14 @@ if the nodes broke a rule, which would be a bug, and otherwise 0. It's 101 if th
 written, and 141 if its pipe is closed. Times are simulated, and the same options give the same run.
 
 A run's time grows with the square of the partitions: 10,000 take about a second, and 100,000 about
-half a minute. Heavy loss takes much longer. Explaining a limit that's too low can take memory that
-grows with the square of the brokers, up to 800 MB for 10,000. Undoing preferences is slow too: if
-10,000 partitions all prefer one broker that has room for 100, that takes about half a minute.
+half a minute. Heavy loss takes much longer. So do brokers that are down, since each link to or from
+one is tried six times. With 10,000 partitions on 150 brokers and a zone of 50 down, a run takes
+about 7 seconds, or 20 if that zone led every partition. Other layouts of that size take 5 to 20.
+
+Undoing preferences is slow too. If 10,000 partitions all prefer one broker that has room for 100,
+that takes about 7 seconds, and undoing thousands with a zone down takes about a minute. Explaining
+a limit that's too low can take memory that grows with the square of the brokers, up to 800 MB for
+10,000.
 
 ## Limits, draining and saving
 
@@ -188,7 +193,7 @@ voids any release that's still on its way. It drops the rest of the chain, and s
 |-|-|
 | replica, broker | the rules that a broker follows |
 | limits, roster, chains, preferences, keeping, failures, controller | the controller's rules |
-| packets, network, cluster, simulation, audit | the simulated world, and what watches it |
+| packets, network, cluster, simulation, idle, audit | the simulated world, and what watches it |
 | layout, saving, options, stuck, outages, report, timeline, main | the command |
 | protocol, safety, proofs/ | what a node's step may do, and why that's safe |
 
@@ -207,8 +212,8 @@ has sent.
 - Only a broker that has had a copy from the start ever leads. A leader waits in a pause only for a
   successor that's at most 32 writes behind, which is one message.
 - No pause is forgotten. A leader refuses writes only during a handover, or until it hears of its
-  new term. The controller keeps repeating its order to such a leader, and ends an overdue handover
-  with a new term. A leader takes writes as soon as it hears of that term.
+  new term. The controller keeps repeating its order to such a leader, unless that's `--down`, and
+  ends an overdue handover with a new term. A leader takes writes as soon as it hears of that term.
 
 **The limits** (src/limits.stet). Given the sizes, the drained brokers and any `--limit`, each
 broker's limit is as the rules above say. Busyness is compared just as the exact fractions would be.
@@ -266,7 +271,9 @@ space or `#`, not to end with a colon, and not to begin with U+FEFF.
 
 **The layout** (src/layout.stet). If a text is accepted, it has a partition for each line that isn't
 blank or a comment, in order. That line's words are just the partition's name, a colon and its
-brokers, leader first. No name ends with a colon, and no broker is made up or listed twice.
+brokers, leader first. No name ends with a colon, and no broker is made up or listed twice. Each CR
+in the text has an LF after it, and no comment begins inside a word. No run has a layout without
+partitions, and no empty file is saved (src/main.stet).
 
 **Where the proofs stop.**
 - They don't say that a call ends or can't panic, nor that an order gets through. So they give the
@@ -300,6 +307,8 @@ leader that's saved is checked to hold a copy.
 - Writes get copied and acknowledged, handovers work, and chains get through despite interruptions.
 - Runs and pauses end, and the deadlines and rests are as long as NOTES.md says.
 - An answer that a client gets is true, and crashes hit the nodes that NOTES.md says.
+- The simulation's shortcuts for `--down` brokers change nothing. Small runs are compared with ones
+  that take none, and two large reports with those from before there were shortcuts.
 - Each failure is counted once, and the outcome has the leaders that are on the controller's record.
 - Of the links that are in a broker's way, the nearest are the ones named.
 - Good layouts are accepted, and odd white space, commas, control characters and a partition that's
