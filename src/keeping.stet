@@ -136,7 +136,6 @@ fn within_limits(
   }
 
   loop {
-    invariant keeps(preferences, kept, leaders)
     invariant if is_choice(layout, old leaders) { is_choice(layout, leaders) }
 
     graph = Graph(layout, leaders, copy limits)

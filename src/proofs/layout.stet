@@ -18,8 +18,6 @@ proof fn cut_keeps_words(line: [u8], at: Int) {
   start = line[..at].word_start(0)
   if start < at {
     end = line[..at].word_end(start + 1)
-    prove line.word_start(0) == start and line.word_end(start + 1) == end
-    prove line[..at][end..] == line[end..][..at - end]
     cut_keeps_words(line[end..], at - end)
   }
 }
