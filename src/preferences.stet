@@ -221,6 +221,7 @@ pub fn Preferences.relief(
   chain
 }
 
+// A chain for a broker that's over its limit, which leaves `spared` on their preferred brokers.
 // An earlier preference costs more to undo, or `relief` might search once for each on a link.
 pub fn Preferences.relief_sparing(
   self,
@@ -238,7 +239,8 @@ pub fn Preferences.relief_sparing(
     if helps_relieve(graph.layout, graph.leaders, graph.limits, other)
         and is_usable(other, cost)
         and @are_spared_by(spared, other) {
-      result is not none
+      result is some(chain)
+        and is_as_urgent(graph.leaders, graph.limits, giver_of(chain), giver_of(other))
     }
   }
 
