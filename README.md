@@ -147,9 +147,9 @@ counts as a direct chain. It's split at the last `=`, and can be repeated. An un
 broker, a missing `=`, or naming one partition twice is refused.
 
 Preferences are seen to first, in the order given, and then the leaders are evened out. Chains go
-round a partition that's on its preferred broker, and never move it just for a more even spread. When
-a chain has one broker pass a partition to another, and some that it could pass prefer the receiver,
-it passes the one whose preference was given first.
+round a partition that's on its preferred broker, and never move it just for a more even spread.
+When a chain has one broker pass a partition to another, and some that it could pass prefer the
+receiver, it passes the one whose preference was given first.
 
     $ printf 'orders: a b c\nclicks: a b c\naudit: a b c\n' > cluster.txt
     $ tmp/main cluster.txt --prefer orders=c --save cluster.txt | tail -1
@@ -236,8 +236,9 @@ broker's limit is as the rules above say. Busyness is compared just as the exact
   limit. It does so only if, at that moment, every way round needs a link that was given up.
 - Given leaders that hold copies, the preferences that are chosen to stay are met now, and if there
   are any, some choice of leaders within the limits keeps them all. If every link can be used, one
-  that's met is left out only if no such choice keeps it and the earlier ones that were chosen. A
-  chain spares the chosen ones if any can. That they're the ones kept in the end is only tested.
+  that's met is left out only if no such choice keeps it and the earlier ones that were chosen. The
+  search for a relief spares the chosen ones if any chain can. That they're the ones that are kept
+  in the end is only tested.
 - When a run ends, a preference is unmet only if its broker has no copy or no room, or the link from
   the partition's leader was given up. A run never exits with 0 while one is unmet.
 - The report is given just the unmet ones, once each and in the layout's order. A broker that's said
