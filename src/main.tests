@@ -1,8 +1,6 @@
 // These tests run the real main on a simulated machine. So do those in command/, which has a file
 // for each subject.
-import server/scenarios {
-  CommandResult, check_all_or_nothing, read_file, run_command, set_disk_fault, write_file,
-}
+import server/scenarios { CommandResult, read_file, run_command, write_file }
 import ./helpers { SmallBroker, SmallCluster, SmallLimit, small_layout }
 
 pub fn with_tool(scene: fn()) {
@@ -84,98 +82,11 @@ test "a broker that can't be relieved is reported, and the exit code is 1" with 
   })
 }
 
-test "a limit that's too low is explained" with scenarios {
-  with_tool(() => {
-    expect run_command("pair --limit 0").stdout
-      .ends_with("  a leads 2: 2 partitions have copies only on a, b, with room for 0\n")
-    expect run_command("--limit 5").stdout.ends_with(
-      "48 partitions have copies only on b0, b1, b2, b3, b4, b5, and 2 more, with room for 40\n"
-    )
-  })
-}
-
 test "the timeline comes before the same report" with scenarios {
   with_tool(() => {
     output = run_command("pair --timeline").stdout
     expect output.starts_with("  500.0 ms  plan: a -> b\n")
     expect output.ends_with("\n\n" + run_command("pair").stdout)
-  })
-}
-
-test "a bigger broker may lead more" with scenarios {
-  expected = """
-    3 brokers, 8 partitions
-
-    broker  copies  led before  leads now  limit
-    a            6           6          5      5
-    b            7           1          2      2
-    c            1           1          1      2
-
-    Chains     1 direct, 0 longer, 0 interrupted
-    Handovers  1 completed, 0 failed
-    Pauses     1, median 0.0 ms, longest 0.0 ms
-    Writes     0 acknowledged, 0 refused, 0 unanswered
-
-    Every broker is within the limit.
-
-    """
-  input = "p1: a b\np2: a b\np3: a b\np4: a b\np5: a b\np6: a b\nq: b\nr: c\n"
-  with_tool(() => {
-    expect run_command("- --writes 0 --delay 1us --size a=3", input)
-      == CommandResult { stdout: expected }
-  })
-}
-
-test "--limit is multiplied by a size, which follows the last =" with scenarios {
-  expected = """
-    2 brokers, 7 partitions
-
-    broker  copies  led before  leads now  limit
-    rack=1       7           7          2     10
-    rack=2       7           0          5     30
-
-    Chains     5 direct, 0 longer, 0 interrupted
-    Handovers  5 completed, 0 failed
-    Pauses     5, median 0.0 ms, longest 0.0 ms
-    Writes     0 acknowledged, 0 refused, 0 unanswered
-
-    Every broker is within the limit.
-
-    """
-  input = "p1: rack=1 rack=2\np2: rack=1 rack=2\np3: rack=1 rack=2\np4: rack=1 rack=2\np5: rack=1 rack=2\np6: rack=1 rack=2\np7: rack=1 rack=2\n"
-  with_tool(() => {
-    expect run_command("- --writes 0 --delay 1us --limit 10 --size rack=2=3", input)
-      == CommandResult { stdout: expected }
-  })
-}
-
-test "a size of 1 changes only the report's form" with scenarios {
-  with_tool(() => {
-    expect run_command("pair --size a=1").stdout.lines()[..4] == [
-      "2 brokers, 2 partitions",
-      "",
-      "broker  copies  led before  leads now  limit",
-      "a            2           2          1      1",
-    ]
-  })
-}
-
-test "a bad size is refused" with scenarios {
-  with_tool(() => {
-    for entry in [
-      "a", "3", "a=", "a=0", "a=-1", "a=1001", "a=1.5", "a=x", "a=2=", "a=99999999999999999999",
-    ] {
-      expect run_command("pair --size {entry}")
-        == refused("--size {entry}: expected BROKER=N, with a whole number from 1 to 1000")
-    }
-
-    expect run_command("pair --size c=2") == refused("there's no broker named c")
-    for second in ["a=2", "a=3"] {
-      expect run_command("pair --size a=2 --size {second}")
-        == refused("--size is given twice for a")
-    }
-
-    expect run_command("pair --size a=1000 --size b=1000").exit_code == 0
   })
 }
 
@@ -302,95 +213,6 @@ test "a long list of drained brokers is cut short" with scenarios {
     expect run_command("--brokers 9 --partitions 1 --replicas 1{options}").stdout
       .ends_with("\n\nSafe to stop: b1, b2, b3, b4, b5, b6, and 2 more\n")
   })
-}
-
-test "one run's saved layout starts the next" with scenarios {
-  drained = """
-    4 brokers, 3 partitions
-
-    broker  copies  led before  leads now  limit
-    a            2           1          0      0
-    b            3           1          1      1
-    c            3           1          1      1
-    d            1           0          1      1
-
-    Chains     0 direct, 1 longer (up to 2 handovers), 0 interrupted
-    Handovers  2 completed, 0 failed
-    Pauses     2, median 0.0 ms, longest 0.0 ms
-    Writes     0 acknowledged, 0 refused, 0 unanswered
-
-    Every broker is within the limit.
-
-    Safe to stop: a
-
-    """
-
-  stopped = """
-    4 brokers, 3 partitions
-
-    broker  copies  led before  leads now  limit
-    b            3           1          1      1
-    a            2           0          0      0
-    c            3           1          1      1
-    d            1           1          1      1
-
-    Chains     0 direct, 0 longer, 0 interrupted
-    Handovers  0 completed, 0 failed
-    Pauses     0
-    Writes     0 acknowledged, 0 refused, 0 unanswered
-
-    Every broker is within the limit.
-
-    Safe to stop: a
-
-    """
-
-  options = "cluster.txt --writes 0 --delay 1us --drain a"
-  with_tool(() => {
-    write_file("cluster.txt", "# before\nx: a b c\ny: b c d\nz: c b a\n")
-    expect run_command("{options} --save cluster.txt") == CommandResult { stdout: drained }
-    expect read_file("cluster.txt") == "x: b a c\ny: d b c\nz: c b a\n"
-    expect run_command("{options} --down a") == CommandResult { stdout: stopped }
-  })
-}
-
-test "a made-up layout is saved too, and saving changes nothing that's printed" with scenarios {
-  options = "--brokers 2 --partitions 2 --limit 2 --drain b0 --timeline"
-  with_tool(() => {
-    run = run_command("{options} --save out")
-    expect run == run_command(options) and run.exit_code == 1
-    expect read_file("out") == "p0: b1 b0\np1: b1 b0\n"
-  })
-}
-
-test "a saved layout leaves out brokers that hold no copy" with scenarios {
-  with_tool(() => {
-    expect run_command("--brokers 8 --partitions 1 --save out").stdout.starts_with("8 brokers, ")
-    expect run_command("out").stdout.starts_with("3 brokers, ")
-  })
-}
-
-test "a run that's refused saves nothing" with scenarios {
-  with_tool(() => {
-    expect run_command("pair --drain c --save {each("pair", "out")}").exit_code == 2
-    expect read_file("pair") == "x: a b\ny: a b\n" and read_file("out") is none
-  })
-}
-
-test "a save that fails exits with 2, prints no report, and leaves the old file" with scenarios {
-  with_tool(() => {
-    expect run_command("pair --timeline --save missing/out")
-      == refused("the layout wasn't saved: \"missing/out\": no such file or folder")
-
-    set_disk_fault(:full)
-    expect run_command("pair --save pair")
-      == refused("the layout wasn't saved: \"pair\": the disk is full")
-    expect read_file("pair") == "x: a b\ny: a b\n"
-  })
-}
-
-test "a crash or a failing disk leaves the old layout or the new one" with scenarios {
-  with_tool(() => check_all_or_nothing("pair --writes 0 --save pair"))
 }
 
 // The saved layout says who leads in the end, and the second run really has those brokers down.
