@@ -1,7 +1,6 @@
 // These tests run the real main on a simulated machine. So do those in command/, which has a file
 // for each subject.
-import server/scenarios { CommandResult, read_file, run_command, write_file }
-import ./helpers { SmallBroker, SmallCluster, SmallLimit, small_layout }
+import server/scenarios { CommandResult, run_command }
 
 pub fn with_tool(scene: fn()) {
   scenarios.run(main, autostart: false, files: [("pair", "x: a b\ny: a b\n")], scene)
@@ -87,109 +86,5 @@ test "the timeline comes before the same report" with scenarios {
     output = run_command("pair --timeline").stdout
     expect output.starts_with("  500.0 ms  plan: a -> b\n")
     expect output.ends_with("\n\n" + run_command("pair").stdout)
-  })
-}
-
-test "a preference whose handover kept failing is reported, and the exit code is 1" with scenarios {
-  expected = """
-    5 brokers, 1 partition
-
-    broker  copies  led before  leads now  limit
-    a            1           1          1      1
-    b            1           0          0      0
-    c            1           0          0      1
-    d            1           0          0      1
-    e            1           0          0      1
-
-    Chains     0 direct, 0 longer, 6 interrupted
-    Handovers  0 completed, 6 failed
-               6 because the successor didn't answer
-    Pauses     0
-    Writes     0 acknowledged, 0 refused, 0 unanswered
-
-    Every broker is within the limit.
-
-    Not as preferred:
-      x is led by a, not c: the successor didn't answer
-
-    Safe to stop: b
-
-    """
-  input = "x: a b c d e\n"
-  with_tool(() => {
-    expect run_command("- --writes 0 --delay 1us --prefer x=c --down c --drain b", input)
-      == CommandResult { exit_code: 1, stdout: expected }
-  })
-}
-
-test "an unmet preference has a true reason" with scenarios {
-  (input, options, line) = each(
-    ("x: a\ny: b", "x=b --limit 2", "x is led by a, not b: b has no copy of it"),
-    ("x: a b\ny: b a", "x=b", "x is led by a, not b: b has no room within its limit of 1"),
-    ("x: a b\ny: a", "x=a", "x is led by b, not a: a has no room within its limit of 1"),
-    ("x: a b c", "x=b --drain b", "x is led by a, not b: b is drained"),
-    ("x: a b c", "x=a --drain a", "x is led by b, not a: a is drained"),
-    ("x: a b c", "x=b --slow b", "x is led by a, not b: the successor lagged"),
-    ("x: a b c", "x=b --loss 100", "x is led by a, not b: the leader didn't answer"),
-    // Then y takes b's room, but x's handover had been given up by then.
-    (
-      "x: a b\ny: c b d",
-      "x=b --drain c --down a",
-      "x is led by a, not b: the leader didn't answer",
-    ),
-  )
-
-  with_tool(() => {
-    run = run_command("- --prefer {options}", input)
-    expect run.exit_code == 1
-    expect run.stdout.contains("within the limit.\n\nNot as preferred:\n  {line}\n")
-  })
-}
-
-test "all unmet preferences are listed, in the layout's order, before any outage" with scenarios {
-  input = List.filled_by(8, i => "p{i}: a b\n").join("")
-  options = List.filled_by(8, i => " --prefer p{7 - i}=b").join("")
-  lines = List.filled_by(8, i => "  p{i} is led by a, not b: the successor didn't answer\n")
-  with_tool(() => {
-    expect run_command("- --writes 0 --down b{options}", input).stdout.contains(
-      "    a -> b: the successor didn't answer\n\nNot as preferred:\n{lines.join("")}\nUnavailable:"
-    )
-  })
-}
-
-test "the report lists just the preferences that the saved layout doesn't meet" (
-  cluster: SmallCluster,
-  drawn: [SmallBroker?; 9],
-  limit: SmallLimit,
-  drained: SmallBroker?,
-  down: SmallBroker?,
-  is_faulty: Bool,
-) with scenarios {
-  small = small_layout(cluster)
-  input = saving.layout_text(small, small.first_leaders()) + "all: a b c d e\n"
-  var options = "--writes 0 --limit {limit} --save out"
-  for id in reverse 0..cluster.size {
-    if drawn[id] is some(broker) { options.add(" --prefer p{id}={small.brokers[broker]}") }
-  }
-
-  if drained is some(id) { options.add(" --drain {small.brokers[id]}") }
-  if down is some(id) { options.add(" --down {small.brokers[id]}") }
-  if is_faulty { options.add(" --loss 60 --crashes 50") }
-  with_tool(() => {
-    run = run_command("- {options}", input)
-    saved = read_file("out") else panic("nothing was saved")
-    var expected = List<Text>()
-    for id, line in saved.lines()[..cluster.size] {
-      preferred = small.brokers[drawn[id] else continue]
-      leader = line.words().list()[1]
-      if leader != preferred { expected.push("  p{id} is led by {leader}, not {preferred}") }
-    }
-
-    listed = run.stdout.lines().filter(line => line.contains(" is led by "))
-    expect listed.map(line => copy line.cut(':').0) == expected
-    expect run.stdout.contains("Not as preferred:") == not expected.is_empty()
-
-    is_bad = ["Can't be", "Unavailable", "Not safe"].any(words => run.stdout.contains(words))
-    expect run.exit_code == if is_bad or not expected.is_empty() { 1 } else { 0 }
   })
 }
