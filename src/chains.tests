@@ -1,4 +1,4 @@
-import ./helpers { SmallCluster, SmallLimits, is_best, small_layout, small_limits }
+import ./helpers { SmallCluster, SmallLimits, is_best, show, small_layout, small_limits }
 import ./limits { BrokerSize, Quota }
 
 // The first chain for a layout, as text. `cost` is given a handover in the same form.
@@ -8,11 +8,6 @@ fn first_chain(text: Str, limits: Limits, cost: fn(Str) -> Int?) -> Text? {
   graph = Graph(cluster, leaders, limits)
   chain = try graph.find_chain(handover => cost(show(cluster, handover)))
   chain.map(handover => show(cluster, handover)).join(", ")
-}
-
-fn show(cluster: Layout, handover: Handover) -> Text {
-  name = cluster.partitions[handover.partition].name
-  "{name} {cluster.brokers[handover.from]}>{cluster.brokers[handover.to]}"
 }
 
 test "a chain begins at the receiving end" {

@@ -1,7 +1,10 @@
 // Small generated clusters, and a slow model of the best that can be done with one.
+import ./chains { Handover }
 import ./layout { BrokerId, Layout, Partition, PartitionId }
 import ./limits { Limits, Quota }
 import ./preferences { Preferences }
+
+pub const small_brokers: List<Text> = ["a", "b", "c", "d", "e"]
 
 pub type SmallBroker = Int where 0 <= it < 5
 pub data SmallPartition { leader: SmallBroker, second: SmallBroker, third: SmallBroker? }
@@ -31,7 +34,33 @@ pub fn small_layout(cluster: SmallCluster) -> Layout {
     partitions.push(Partition { name: "p{index}", replicas, first_leader: drawn.leader })
   }
 
-  Layout { brokers: ["a", "b", "c", "d", "e"], partitions }
+  Layout { brokers: small_brokers, partitions }
+}
+
+pub fn listed(id: SmallBroker?) -> List<BrokerId> {
+  if id is some(only) { [only] } else { [] }
+}
+
+// The layout as the command reads it. It names only the brokers that hold a copy.
+pub fn small_text(cluster: SmallCluster) -> Text {
+  var text = ""
+  for partition in small_layout(cluster).partitions {
+    text.add("{partition.name}: {partition.replicas.map(id => small_brokers[id]).join(" ")}\n")
+  }
+
+  text
+}
+
+// With this line in a layout, an option can name any of the brokers.
+pub const line_for_all = "all: a b c d e\n"
+
+// The option once for each broker, as in " --down a --down c".
+pub fn option_for_each(option: Str, brokers: [BrokerId]) -> Text {
+  brokers.map(id => " {option} {small_brokers[id]}").join("")
+}
+
+pub fn fault_options(is_faulty: Bool) -> Text {
+  if is_faulty { " --loss 60 --crashes 50" } else { "" }
 }
 
 pub type SmallPartitionId = Int where 0 <= it < 9
@@ -44,6 +73,12 @@ pub fn small_preferences(layout: Layout, drawn: SmallPreferences) -> Preferences
   }
 
   Preferences { brokers }
+}
+
+// As in "x a>c".
+pub fn show(layout: Layout, handover: Handover) -> Text {
+  name = layout.partitions[handover.partition].name
+  "{name} {layout.brokers[handover.from]}>{layout.brokers[handover.to]}"
 }
 
 // Reads words such as `x=c`.

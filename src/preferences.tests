@@ -1,6 +1,6 @@
 import random
 import ./helpers {
-  SmallBroker, SmallCluster, SmallLimits, SmallPreferences, excess, is_best, least_excess,
+  SmallBroker, SmallCluster, SmallLimits, SmallPreferences, excess, is_best, least_excess, listed,
   preferring, small_layout, small_limits, small_preferences,
 }
 import ./limits { Quota }
@@ -118,7 +118,7 @@ test "whatever fails, a run ends, breaks no rule and gives true reasons" (
     writes_per_second: 10,
     network: Network { loss },
     crashes,
-    down: if down is some(id) { [id] } else { [] },
+    down: listed(down),
   })
 
   counts = cluster.tally(outcome.leaders)

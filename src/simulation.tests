@@ -2,7 +2,8 @@
 import ./failures { Link, link_of }
 import ./replica { Order }
 import ./helpers {
-  SmallBroker, SmallCluster, SmallLimits, is_best, preferring, small_layout, small_limits,
+  SmallBroker, SmallCluster, SmallLimits, is_best, listed, preferring, show, small_layout,
+  small_limits,
 }
 
 test "with no faults, a run reaches the best spread, briefly pauses, and answers every write" (
@@ -43,10 +44,6 @@ test "no rule breaks, whatever fails" (
   network = Network { loss, max_delay: 1ms + Int(delay_ms) * 1ms, slow: listed(slow) }
   settings = Settings { limits, seed, writes_per_second: 100, network, crashes, down: listed(down) }
   _ = run(small_layout(cluster), settings)
-}
-
-fn listed(id: SmallBroker?) -> List<BrokerId> {
-  if id is some(only) { [only] } else { [] }
 }
 
 test "through crashes, lag and loss, every pause ends, and only failed links hold the spread back" (
@@ -275,11 +272,6 @@ fn handovers_of(text: Str, preferred: Str, settings: Settings) -> List<Text> {
     :controller(:failed(handover, _)) => some("{show(cluster, handover)} fails")
     else => none
   })
-}
-
-fn show(cluster: Layout, handover: Handover) -> Text {
-  name = cluster.partitions[handover.partition].name
-  "{name} {cluster.brokers[handover.from]}>{cluster.brokers[handover.to]}"
 }
 
 test "a partition leaves its preferred broker if nothing else can relieve that" {

@@ -1,8 +1,10 @@
 // --drain, and the verdict on stopping the drained brokers.
 import server/scenarios { CommandResult, run_command }
-import ../helpers { SmallBroker, SmallCluster, small_layout }
+import ../helpers {
+  SmallBroker, SmallCluster, fault_options, line_for_all, listed, option_for_each, small_brokers,
+  small_text,
+}
 import ../main { refused, with_tool }
-import ../saving
 
 test "a drained broker is emptied, and the others share its partitions" with scenarios {
   with_tool(() => {
@@ -136,26 +138,20 @@ test "the verdict is what the next run finds with the drained brokers stopped" (
   down: SmallBroker?,
   is_faulty: Bool,
 ) with scenarios {
-  small = small_layout(cluster)
-  input = "all: a b c d e\n" + saving.layout_text(small, small.first_leaders())
-  drained = small.brokers.filter(name => {
-    small.brokers.find(name) == drawn.0 or small.brokers.find(name) == drawn.1
-  })
-
-  already_down = down.map(id => " --down {small.brokers[id]}") else ""
-  faults = if is_faulty { " --loss 60 --crashes 50" } else { "" }
+  drained = Set.of(listed(drawn.0) + listed(drawn.1)).keys().sorted()
+  names = drained.map(id => small_brokers[id]).join(", ")
+  options = "--writes 0" + option_for_each("--down", listed(down))
   with_tool(() => {
-    drains = drained.map(name => " --drain {name}").join("")
-    first = run_command("- --writes 0 --save out{drains}{already_down}{faults}", input)
-    stops = drained.map(name => " --down {name}").join("")
-    second = run_command("out --writes 0{stops}{already_down}")
+    drains = option_for_each("--drain", drained) + fault_options(is_faulty)
+    first = run_command("- {options} --save out{drains}", line_for_all + small_text(cluster))
+    second = run_command("out {options}" + option_for_each("--down", drained))
 
     if second.stdout.cut_text("\nUnavailable:\n").1 is some(lines) {
       foreseen = lines.replace(" have ", " would have ").replace(" has ", " would have ")
-      expect first.stdout.ends_with("\n\nNot safe to stop: {drained.join(", ")}\n{foreseen}")
+      expect first.stdout.ends_with("\n\nNot safe to stop: {names}\n{foreseen}")
       expect first.exit_code == 1
     } else {
-      expect first.stdout.ends_with("\n\nSafe to stop: {drained.join(", ")}\n")
+      expect first.stdout.ends_with("\n\nSafe to stop: {names}\n")
       expect first.exit_code == if first.stdout.contains("Can't be relieved") { 1 } else { 0 }
     }
   })

@@ -1,6 +1,9 @@
 // The report's list of unavailable partitions.
 import server/scenarios { CommandResult, run_command }
-import ../helpers { SmallBroker, SmallCluster, SmallLimit, small_layout }
+import ../helpers {
+  SmallBroker, SmallCluster, SmallLimit, option_for_each, small_layout, small_text,
+}
+import ../layout { BrokerId }
 import ../main { refused, with_tool }
 
 test "an outage is reported, and the exit code is 1" with scenarios {
@@ -136,15 +139,10 @@ test "the report lists each unavailable partition once, and no other" (
   drawn: List<SmallBroker>,
 ) with scenarios {
   small = small_layout(cluster)
-  down = drawn.filter(id => small.copy_counts()[id] > 0).map(id => small.brokers[id])
-  var input = ""
-  for partition in small.partitions {
-    input.add("{partition.name}: {partition.replicas.map(id => small.brokers[id]).join(" ")}\n")
-  }
-
-  options = down.map(name => " --down {name}").join("")
+  down = drawn.filter(id => small.copy_counts()[id] > 0).map(id => BrokerId(id))
+  options = "--writes 0 --limit {limit}" + option_for_each("--down", down)
   with_tool(() => {
-    run = run_command("- --writes 0 --limit {limit}{options}", input)
+    run = run_command("- {options}", small_text(cluster))
     if cluster.is_empty() {
       expect run == refused("a layout needs at least one partition")
       return
@@ -152,12 +150,12 @@ test "the report lists each unavailable partition once, and no other" (
 
     var leaderless = List<Text>(), outnumbered = List<Text>()
     for partition in small.partitions {
-      copies = partition.replicas.map(id => small.brokers[id])
+      copies = partition.replicas
 
       // A broker that's down can neither pass a partition on nor be given one.
       if down.has(copies[0]) {
         leaderless.push(partition.name)
-      } else if copies.count(name => not down.has(name)) <= copies.size / 2 {
+      } else if copies.count(id => not down.has(id)) <= copies.size / 2 {
         outnumbered.push(partition.name)
       }
     }

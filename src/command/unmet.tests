@@ -1,8 +1,10 @@
 // The report's list of preferences that aren't met.
 import server/scenarios { CommandResult, read_file, run_command }
-import ../helpers { SmallBroker, SmallCluster, SmallLimit, small_layout }
+import ../helpers {
+  SmallBroker, SmallCluster, SmallLimit, fault_options, line_for_all, listed, option_for_each,
+  small_brokers, small_text,
+}
 import ../main { with_tool }
-import ../saving
 
 test "a preference whose handover kept failing is reported, and the exit code is 1" with scenarios {
   expected = """
@@ -79,28 +81,26 @@ test "the report lists just the preferences that the saved layout doesn't meet" 
   down: SmallBroker?,
   is_faulty: Bool,
 ) with scenarios {
-  small = small_layout(cluster)
-  input = saving.layout_text(small, small.first_leaders()) + "all: a b c d e\n"
   var options = "--writes 0 --limit {limit} --save out"
   for id in reverse 0..cluster.size {
-    if drawn[id] is some(broker) { options.add(" --prefer p{id}={small.brokers[broker]}") }
+    if drawn[id] is some(broker) { options.add(" --prefer p{id}={small_brokers[broker]}") }
   }
 
-  if drained is some(id) { options.add(" --drain {small.brokers[id]}") }
-  if down is some(id) { options.add(" --down {small.brokers[id]}") }
-  if is_faulty { options.add(" --loss 60 --crashes 50") }
+  options.add(option_for_each("--drain", listed(drained)))
+  options.add(option_for_each("--down", listed(down)))
+  options.add(fault_options(is_faulty))
   with_tool(() => {
-    run = run_command("- {options}", input)
+    run = run_command("- {options}", small_text(cluster) + line_for_all)
     saved = read_file("out") else panic("nothing was saved")
     var expected = List<Text>()
     for id, line in saved.lines()[..cluster.size] {
-      preferred = small.brokers[drawn[id] else continue]
+      preferred = small_brokers[drawn[id] else continue]
       leader = line.words().list()[1]
       if leader != preferred { expected.push("  p{id} is led by {leader}, not {preferred}") }
     }
 
-    listed = run.stdout.lines().filter(line => line.contains(" is led by "))
-    expect listed.map(line => copy line.cut(':').0) == expected
+    reported = run.stdout.lines().filter(line => line.contains(" is led by "))
+    expect reported.map(line => copy line.cut(':').0) == expected
     expect run.stdout.contains("Not as preferred:") == not expected.is_empty()
 
     is_bad = ["Can't be", "Unavailable", "Not safe"].any(words => run.stdout.contains(words))
