@@ -88,3 +88,41 @@ test "the timeline comes before the same report" with scenarios {
     expect output.ends_with("\n\n" + run_command("pair").stdout)
   })
 }
+
+test "a seed gives the same report as it always has, whatever fails" with scenarios {
+  expected = """
+    5 brokers, 20 partitions, leader limit 4
+
+    broker  copies  led before  leads now
+    b0          12          12          8
+    b1          12           0          0
+    b2          12           0          0
+    b3          12           8          8
+    b4          12           0          4
+
+    Chains     4 direct, 0 longer, 24 interrupted
+    Handovers  4 completed, 24 failed
+               12 because the successor lagged
+               12 because the successor didn't answer
+    Crashes    1
+    Pauses     16, median 27.7 ms, longest 57.4 ms
+    Writes     2972 acknowledged, 15 refused, 1594 unanswered
+
+    Can't be relieved:
+      b0 leads 8: every chain needs a handover that kept failing
+        b0 -> b1: the successor lagged
+        b0 -> b2: the successor didn't answer
+        b3 -> b1: the successor lagged
+        b3 -> b2: the successor didn't answer
+      b3 leads 8: every chain needs a handover that kept failing
+        b3 -> b1: the successor lagged
+        b3 -> b2: the successor didn't answer
+        b0 -> b1: the successor lagged
+        b0 -> b2: the successor didn't answer
+
+    """
+  options = "--brokers 5 --partitions 20 --seed 7 --loss 20 --crashes 30 --slow b1 --down b2"
+  with_tool(() => {
+    expect run_command(options) == CommandResult { exit_code: 1, stdout: expected }
+  })
+}

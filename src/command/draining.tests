@@ -14,6 +14,32 @@ test "a drained broker is emptied, and the others share its partitions" with sce
   })
 }
 
+test "a broker that's down gets no share if it's drained too" with scenarios {
+  expected = """
+    3 brokers, 6 partitions
+
+    broker  copies  led before  leads now  limit
+    a            6           6          3      3
+    b            6           0          3      3
+    c            6           0          0      0
+
+    Chains     3 direct, 0 longer, 0 interrupted
+    Handovers  3 completed, 0 failed
+    Pauses     3, median 0.0 ms, longest 0.0 ms
+    Writes     0 acknowledged, 0 refused, 0 unanswered
+
+    Every broker is within the limit.
+
+    Safe to stop: c
+
+    """
+  input = "p1: a b c\np2: a b c\np3: a b c\np4: a b c\np5: a b c\np6: a b c\n"
+  with_tool(() => {
+    expect run_command("- --writes 0 --delay 1us --down c --drain c", input)
+      == CommandResult { stdout: expected }
+  })
+}
+
 test "draining every broker, or an unknown one, is refused" with scenarios {
   with_tool(() => {
     expect run_command("- --drain a --drain b", input: "x: a b\n")

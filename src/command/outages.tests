@@ -114,6 +114,37 @@ test "outages come after the brokers that can't be relieved" with scenarios {
   })
 }
 
+test "a leader that's down passes nothing on" with scenarios {
+  expected = """
+    3 brokers, 2 partitions, leader limit 1
+
+    broker  copies  led before  leads now
+    a            2           2          2
+    b            2           0          0
+    c            2           0          0
+
+    Chains     0 direct, 0 longer, 12 interrupted
+    Handovers  0 completed, 12 failed
+               12 because the leader didn't answer
+    Pauses     0
+    Writes     0 acknowledged, 0 refused, 0 unanswered
+
+    Can't be relieved:
+      a leads 2: every chain needs a handover that kept failing
+        a -> b: the leader didn't answer
+        a -> c: the leader didn't answer
+
+    Unavailable:
+      2 partitions have a leader that's down: x, y
+
+    """
+  input = "x: a b c\ny: a b c\n"
+  with_tool(() => {
+    expect run_command("- --writes 0 --delay 1us --down a", input)
+      == CommandResult { exit_code: 1, stdout: expected }
+  })
+}
+
 test "it's an outage if every broker is down" with scenarios {
   with_tool(() => {
     run = run_command("- --down a --down b", input: "x: a b\ny: b a\n")

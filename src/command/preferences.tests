@@ -245,3 +245,34 @@ test "an earlier preference is kept in place of a later one" with scenarios {
       == CommandResult { exit_code: 1, stdout: expected }
   })
 }
+
+test "a preference is undone once the chain that keeps it has been given up" with scenarios {
+  expected = """
+    3 brokers, 2 partitions, leader limit 1
+
+    broker  copies  led before  leads now
+    a            2           2          1
+    b            1           0          1
+    c            1           0          0
+
+    Chains     1 direct, 0 longer, 6 interrupted
+    Handovers  1 completed, 6 failed
+               6 because the successor didn't answer
+    Pauses     1, median 0.0 ms, longest 0.0 ms
+    Writes     0 acknowledged, 0 refused, 0 unanswered
+
+    Every broker is within the limit.
+
+    Not as preferred:
+      x is led by b, not a: a has no room within its limit of 1
+
+    Unavailable:
+      1 partition has too few copies up for a majority: y
+
+    """
+  input = "x: a b\ny: a c\n"
+  with_tool(() => {
+    expect run_command("- --writes 0 --delay 1us --prefer x=a --down c", input)
+      == CommandResult { exit_code: 1, stdout: expected }
+  })
+}

@@ -80,6 +80,28 @@ test "a CR that no LF follows is refused, even in a comment" with scenarios {
   })
 }
 
+test "no other line break ends a comment" with scenarios {
+  expected = """
+    2 brokers, 1 partition, leader limit 1
+
+    broker  copies  led before  leads now
+    a            1           1          1
+    b            1           0          0
+
+    Chains     0 direct, 0 longer, 0 interrupted
+    Handovers  0 completed, 0 failed
+    Pauses     0
+    Writes     0 acknowledged, 0 refused, 0 unanswered
+
+    Every broker is within the limit.
+
+    """
+  input = "\u{feff}# one\u{2028}y: c\r\nx: a b # two\u{85}z: d\r\n"
+  with_tool(() => {
+    expect run_command("- --writes 0 --delay 1us", input) == CommandResult { stdout: expected }
+  })
+}
+
 test "a # inside a word is refused, and the old file is left" with scenarios {
   input = "# hosts\nw: a b\n{each("x: kafka#1 kafka#2 kafka#3", "x#1: a", "x:# a", "x: a b# c")}\n"
   with_tool(() => {

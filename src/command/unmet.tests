@@ -62,6 +62,38 @@ test "an unmet preference has a true reason" with scenarios {
   })
 }
 
+test "each unmet preference has its own reason" with scenarios {
+  expected = """
+    4 brokers, 3 partitions
+
+    broker  copies  led before  leads now  limit
+    a            2           1          1      1
+    b            3           1          1      1
+    d            2           0          0      0
+    c            2           1          1      1
+
+    Chains     0 direct, 0 longer, 0 interrupted
+    Handovers  0 completed, 0 failed
+    Pauses     0
+    Writes     0 acknowledged, 0 refused, 0 unanswered
+
+    Every broker is within the limit.
+
+    Not as preferred:
+      x is led by a, not c: c has no copy of it
+      y is led by b, not d: d is drained
+      z is led by c, not a: a has no room within its limit of 1
+
+    Safe to stop: d
+
+    """
+  input = "x: a b d\ny: b c d\nz: c a b\n"
+  options = "--writes 0 --delay 1us --drain d --prefer z=a --prefer y=d --prefer x=c"
+  with_tool(() => {
+    expect run_command("- {options}", input) == CommandResult { exit_code: 1, stdout: expected }
+  })
+}
+
 test "all unmet preferences are listed, in the layout's order, before any outage" with scenarios {
   input = List.filled_by(8, i => "p{i}: a b\n").join("")
   options = List.filled_by(8, i => " --prefer p{7 - i}=b").join("")
