@@ -212,7 +212,7 @@ has sent.
 - Only a broker that has had a copy from the start ever leads. A leader waits in a pause only for a
   successor that's at most 32 writes behind, which is one message.
 - No pause is forgotten. A leader refuses writes only during a handover, or until it hears of its
-  new term. The controller keeps repeating its order to such a leader, unless that's `--down`, and
+  new term. The controller keeps repeating its order to such a leader, and
   ends an overdue handover with a new term. A leader takes writes as soon as it hears of that term.
 
 **The limits** (src/limits.stet). Given the sizes, the drained brokers and any `--limit`, each

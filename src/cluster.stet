@@ -194,22 +194,17 @@ pub fn Cluster.deliver_to_controller(
   actions
 }
 
-pub fn Cluster.tick_controller(
-  edit self,
-  now: Duration,
-  never_starts: [Bool],
-) -> List<controller.Action> {
+pub fn Cluster.tick_controller(edit self, now: Duration) -> List<controller.Action> {
   claim @sent == old @sent + controller.packets_in(result)
 
-  // Each partition that takes no writes gets an order for its current term, if its leader runs.
+  // Each partition that takes no writes gets an order for its current term.
   claim every partition, assignment in @controller.roster.assignments {
     @replica(assignment.leader, partition).takes_writes()
       or @controller.has_order_for(partition, result)
-      or never_starts.get(assignment.leader) == true
   }
 
   spec before = self
-  actions = @controller.tick(now, never_starts)
+  actions = @controller.tick(now)
   @sent = proof_only(@sent + controller.packets_in(actions))
   proof controller_keeps_sound(before, @controller, none, actions)
 

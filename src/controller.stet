@@ -4,12 +4,12 @@
 import ./chains { Graph, Handover, fits, helps, helps_relieve, relieves }
 import ./failures { Failures }
 import ./keeping
-import ./layout { Layout, PartitionId }
+import ./layout { BrokerId, Layout, PartitionId }
 import ./limits { Limits }
 import ./packets { Packet }
 import ./preferences { Preferences }
 import ./protocol { Record, controller_may_send, heard_about, is_record_step }
-import ./replica { Obstacle, Status, Term }
+import ./replica { Obstacle, Order, Status, Term }
 import ./roster { Roster }
 
 // How often `tick` is called, which repeats the orders that haven't been answered.
@@ -27,21 +27,36 @@ pub type Event =
   | completed(Handover, Term)
   | failed(Handover, Obstacle)
 
+// An order, and where it goes.
+pub data Dispatch { partition: PartitionId, leader: BrokerId, order: Order }
+
+pub fn Dispatch.packet(self) -> Packet {
+  Packet { from: :controller, to: :broker(@leader), partition: @partition, message: :order(@order) }
+}
+
 pub type Action =
   | send(Packet)
-  | send_in_vain(Size)  // It stands for this many orders, to brokers that will never get them.
+  | repeat(Frozen<List<Dispatch>>)  // Send each of these orders again.
   | log(Event)
+
+spec fn Action.packets(self) -> [Packet] {
+  match self {
+    :send(packet) => [packet]
+    :repeat(orders) => orders.value.map(order => order.packet())
+    :log(_) => []
+  }
+}
 
 pub spec fn packets_in(actions: [Action]) -> [Packet] {
   claim every packet in result {
-    any action in actions { action is :send(sent) and sent == packet }
+    any action in actions { action.packets().has(packet) }
   }
 
   claim every action in actions {
-    if action is :send(packet) { result.has(packet) }
+    every packet in action.packets() { result.has(packet) }
   }
 
-  actions.filter_map(action => if action is :send(packet) { some(packet) } else { none })
+  actions.flat_map(action => action.packets())
 }
 
 // A crash loses `chain` and the two times. The rest is on disk.
@@ -57,6 +72,10 @@ pub type Controller {
   actions: List<Action> = [],
   graph: Graph? = none,  // The last search's, until a leader changes. Failures change none.
 
+  // The orders for `unanswered`, until one changes. There can be thousands, and writing them out
+  // in every tick would make a run three times as slow.
+  repeats: Frozen<List<Dispatch>>? = none,
+
   // It has begun to take partitions from their preferred brokers, to relieve others. None is passed
   // back until that's over, or each interruption would undo a chain, and a long one never finish.
   is_overruling: Bool = false,
@@ -68,6 +87,7 @@ pub type Controller {
   }
 
   claim if @graph is some(graph) { @is_current(graph) }
+  claim if @repeats is some(orders) { @are_unanswered(orders.value) }
 
   // Each handover of a chain fits when its turn comes, so the roster never refuses one.
   claim fits(@layout, @roster.expected(), @roster.limits, @chain.items())
@@ -90,6 +110,17 @@ spec fn Controller.is_current(self, graph: Graph) -> Bool {
     and graph.limits == @roster.limits
 }
 
+// These are just the current orders of the partitions whose terms are unanswered.
+spec fn Controller.are_unanswered(self, orders: [Dispatch]) -> Bool {
+  orders.map(dispatch => dispatch.partition) == @unanswered.keys() and every dispatch in orders {
+    @roster.assignments.get(dispatch.partition) is some(assignment)
+      and dispatch.leader == assignment.leader
+      and dispatch.order.term == assignment.term
+      and dispatch.order.successor
+        == if @record(dispatch.partition).is_handing_over { @roster.handover?.to } else { none }
+  }
+}
+
 pub spec fn Controller.record(self, partition: PartitionId) -> Record {
   Record {
     assignment: @roster.assignments.get(partition) else roster.Assignment(0),
@@ -106,18 +137,19 @@ pub spec fn Controller.is_waiting_on(self, partition: PartitionId) -> Bool {
 pub spec fn Controller.has_order_for(self, partition: PartitionId, actions: [Action]) -> Bool {
   assignment = @record(partition).assignment
   any action in actions {
-    action is :send(packet)
-      and packet.partition == partition
-      and packet.to == :broker(assignment.leader)
-      and packet.message is :order(order)
-      and order.term == assignment.term
+    any packet in action.packets() {
+      packet.partition == partition
+        and packet.to == :broker(assignment.leader)
+        and packet.message is :order(order)
+        and order.term == assignment.term
+    }
   }
 }
 
 // Each packet that it sends is an order that its records allow.
 pub spec fn Controller.may_take(self, actions: [Action]) -> Bool {
   every action in actions {
-    if action is :send(packet) {
+    every packet in action.packets() {
       packet.partition < @roster.assignments.size
         and controller_may_send(@record(packet.partition), packet)
     }
@@ -191,16 +223,12 @@ pub fn Controller.is_done(self, now: Duration) -> Bool {
   @search_at is none and @unanswered.all((_, since) => now - since >= patience)
 }
 
-// `never_starts` changes nothing that the controller does. It only saves writing out each of the
-// orders to those brokers, which can be thousands in every tick.
-pub fn Controller.tick(edit self, now: Duration, never_starts: [Bool] = []) -> List<Action> {
+pub fn Controller.tick(edit self, now: Duration) -> List<Action> {
   claim @follows(old self, none) and @may_take(result)
 
   // It repeats each order that's unanswered or has a handover, and ends a handover that's overdue.
   claim every partition in 0..@roster.assignments.size {
-    if @is_waiting_on(partition) {
-      @has_order_for(partition, result) or @is_unheard(partition, never_starts)
-    }
+    if @is_waiting_on(partition) { @has_order_for(partition, result) }
   }
 
   claim if old @roster.handover is some(handover) and now >= old @deadline {
@@ -208,24 +236,7 @@ pub fn Controller.tick(edit self, now: Duration, never_starts: [Bool] = []) -> L
       > (old @roster.assignments)[handover.partition].term
   }
 
-  var in_vain = 0
-  for partition, _ in @unanswered {
-    invariant every earlier, _ in @unanswered {
-      _rest.has(earlier) or @has_order_for(earlier, @actions) or @is_unheard(earlier, never_starts)
-    }
-
-    if @is_unheard(partition, never_starts) {
-      in_vain += 1
-      continue
-    }
-
-    if in_vain > 0 { @actions.push(:send_in_vain(in_vain)) }
-    in_vain = 0
-    @actions.push(:send(@order_packet(partition)))
-  }
-
-  if in_vain > 0 { @actions.push(:send_in_vain(in_vain)) }
-
+  @repeat_unanswered()
   if @roster.handover is some(handover) {
     if now >= @deadline {
       @call_off(handover, :silent_leader, now)
@@ -235,17 +246,21 @@ pub fn Controller.tick(edit self, now: Duration, never_starts: [Bool] = []) -> L
   }
 
   prove every partition in 0..@roster.assignments.size {
-    if @is_waiting_on(partition) {
-      @has_order_for(partition, @actions) or @is_unheard(partition, never_starts)
-    }
+    if @is_waiting_on(partition) { @has_order_for(partition, @actions) }
   }
 
   @proceed(now)
   replace(edit @actions, [])
 }
 
-fn Controller.is_unheard(self, partition: PartitionId, never_starts: [Bool]) -> Bool {
-  never_starts.get(@roster.assignments[partition].leader) == true
+fn Controller.repeat_unanswered(edit self) {
+  claim identical(self, Controller { ..old self, repeats: @repeats, actions: @actions })
+  claim every partition, _ in @unanswered { @has_order_for(partition, @actions) }
+
+  if @unanswered.is_empty() { return }
+  orders = @repeats else Frozen.of(@unanswered.keys().map(partition => @dispatch(partition)))
+  @repeats = orders
+  @actions.push(:repeat(orders))
 }
 
 pub fn Controller.receive(edit self, packet: Packet, now: Duration) -> List<Action> {
@@ -253,7 +268,7 @@ pub fn Controller.receive(edit self, packet: Packet, now: Duration) -> List<Acti
 
   :status(status) = packet.message else panic("only a status is sent to the controller")
   if status.term != @roster.assignments[packet.partition].term { return [] }
-  _ = @unanswered.swap_remove(packet.partition)
+  if @unanswered.swap_remove(packet.partition) is not none { @repeats = none }
 
   if @roster.handover is some(handover) and handover.partition == packet.partition {
     @hear_about(handover, status, now)
@@ -290,6 +305,7 @@ fn Controller.hear_about(edit self, handover: Handover, status: Status, now: Dur
     @call_off(handover, obstacle, now)
   } else if @roster.complete(handover.partition, status) {
     @graph = none
+    @repeats = none
     @failures.note_success(handover)
     @actions.push(:log(:completed(handover, @roster.assignments[handover.partition].term)))
     @announce_term(handover.partition, now)
@@ -300,6 +316,7 @@ fn Controller.hear_about(edit self, handover: Handover, status: Status, now: Dur
 
 fn Controller.call_off(edit self, handover: Handover, obstacle: Obstacle, now: Duration) {
   @roster.call_off()
+  @repeats = none
   @chain.clear()
   @failures.add(handover, obstacle, now)
   @actions.push(:log(:failed(handover, obstacle)))
@@ -312,6 +329,7 @@ fn Controller.proceed(edit self, now: Duration) {
   if @chain.is_empty() and @search_at is some(due) and now >= due { @search(now) }
   handover = @chain.pop_front() else return
   if not @roster.begin(@layout, handover) { panic("the search only finds handovers that fit") }
+  @repeats = none
   @deadline = now + answer_time
   @actions.push(:log(:began(handover)))
   @send_order(handover.partition)
@@ -398,16 +416,17 @@ fn Controller.usual_chain(self, graph: Graph, now: Duration) -> List<Handover>? 
 }
 
 fn Controller.announce_term(edit self, partition: PartitionId, now: Duration) {
+  proved require @repeats is none
+
   @unanswered[partition] = now
   @send_order(partition)
 }
 
 fn Controller.send_order(edit self, partition: PartitionId) {
-  @actions.push(:send(@order_packet(partition)))
+  @actions.push(:send(@dispatch(partition).packet()))
 }
 
-fn Controller.order_packet(self, partition: PartitionId) -> Packet {
+fn Controller.dispatch(self, partition: PartitionId) -> Dispatch {
   leader = @roster.assignments[partition].leader
-  message = packets.Message.order(@roster.order(partition))
-  Packet { from: :controller, to: :broker(leader), partition, message }
+  Dispatch { partition, leader, order: @roster.order(partition) }
 }

@@ -6,14 +6,19 @@ const cluster = layout.parse("x: a b\ny: b c\nz: a")
 
 // Each order that's sent, as in "b y 1>c", and each failure.
 fn show(actions: [Action]) -> List<Text> {
-  actions.filter_map(action => match action {
-    :send(Packet { to: :broker(id), partition, message: :order(order), .. }) => {
-      successor = order.successor.map(to => ">{cluster.brokers[to]}") else ""
-      some("{cluster.brokers[id]} {cluster.partitions[partition].name} {order.term}{successor}")
-    }
-    :log(:failed(_, obstacle)) => some("failed: {obstacle.name}")
-    else => none
+  actions.flat_map(action => match action {
+    :send(packet) => [show_order(packet)]
+    :repeat(orders) => orders.value.map(order => show_order(order.packet()))
+    :log(:failed(_, obstacle)) => ["failed: {obstacle.name}"]
+    :log(_) => []
   })
+}
+
+fn show_order(packet: Packet) -> Text {
+  Packet { to: :broker(id), partition, message: :order(order), .. } =
+    packet else panic("the controller only sends orders")
+  successor = order.successor.map(to => ">{cluster.brokers[to]}") else ""
+  "{cluster.brokers[id]} {cluster.partitions[partition].name} {order.term}{successor}"
 }
 
 fn Controller.hear(
@@ -60,12 +65,17 @@ test "a leader that says nothing gets its partition back, and its late release i
   expect controller.roster.leaders() == [0, 1, 0]
 }
 
-test "repeated orders to a broker that never starts are only counted" {
+test "an unanswered order is repeated as it now stands" {
   var controller = Controller(cluster, :uniform(1))
   _ = controller.tick(0s)
   _ = controller.tick(200ms)
-  expect controller.tick(210ms, never_starts: [false, true, false]) == [:send_in_vain(1)]
-  expect show(controller.tick(220ms, never_starts: [true, false, true])) == ["b y 2"]
+  expect show(controller.tick(210ms)) == ["b y 2"]
+  expect show(controller.tick(300ms)) == ["b y 2", "b y 2>c"]
+  expect show(controller.tick(310ms)) == ["b y 2>c"]
+  expect show(controller.tick(500ms)) == ["b y 2>c", "failed: silent_leader", "b y 3"]
+  expect show(controller.tick(510ms)) == ["b y 3"]
+  expect controller.hear(1, 1, 3, :serving) == []
+  expect show(controller.tick(520ms)) == []
 }
 
 test "after a restart, it finishes the handover that it had begun, and finds the rest again" {

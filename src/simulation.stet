@@ -4,7 +4,7 @@ import ./audit { Audit }
 import ./broker { Timer }
 import ./chains { Handover }
 import ./cluster { Cluster }
-import ./controller
+import ./controller { Dispatch }
 import ./failures { Failures }
 import ./idle { IdleTimer, IdleTimers, Turn }
 import ./layout { BrokerId, Layout, PartitionId }
@@ -193,10 +193,7 @@ fn World.perform(edit self, task: Task) {
     :deliver(packet) => if not @down.has(packet.to) { @deliver(packet) }
     :wake(id, timer) => @wake(id, timer)
     :tick => {
-      if not @down.has(:controller) {
-        @act_for_controller(@cluster.tick_controller(@now, @never_starts))
-      }
-
+      if not @down.has(:controller) { @act_for_controller(@cluster.tick_controller(@now)) }
       @schedule(controller.tick_interval, :tick)
     }
     :write => if @is_writing { @start_write() }
@@ -277,13 +274,29 @@ fn World.act_for_controller(edit self, take actions: List<controller.Action>) {
   for action in take actions {
     match take action {
       :send(packet) => @send(packet)
-      :send_in_vain(packets) => @settings.network.lose(packets, edit @rng)
+      :repeat(orders) => @repeat(orders.value)
       :log(event) => {
         if event is :began(handover) { @maybe_plan_crash(handover) }
         @record(:controller(event))
       }
     }
   }
+}
+
+// Like `send` for each order, but those to leaders that never start are only counted.
+fn World.repeat(edit self, orders: [Dispatch]) {
+  proved require every order in orders { @cluster.sent.has(order.packet()) }
+
+  var rest = orders
+  while rest.find_where(order => not @never_starts[order.leader]) is some(at) {
+    invariant every order in rest { @cluster.sent.has(order.packet()) }
+
+    @settings.network.lose(at, edit @rng)
+    @send(rest[at].packet())
+    rest = rest[at + 1..]
+  }
+
+  @settings.network.lose(rest.size, edit @rng)
 }
 
 // Crashes are aimed at handovers, since one at a random time and place would seldom meet one.
