@@ -69,9 +69,9 @@ type World {
   rng: random.Rng,
   cluster: Cluster,
   audit: Audit,
-  down: Set<Node>,
-  never_starts: List<Bool>,  // For each broker.
-  idle: IdleTimers,          // These are kept out of the agenda.
+  is_down: List<Bool>,         // `settings.down` by broker, which is looked up for each packet.
+  crashed: Set<Node> = Set(),  // Those that aren't back yet.
+  idle: IdleTimers,            // These are kept out of the agenda.
   now: Duration = 0s,
   agenda: Heap<Scheduled> = Heap(),
   scheduled: Int = 0,
@@ -79,6 +79,8 @@ type World {
   answers: List<Answer> = [],
   log: List<Entry> = [],
 }
+  claim every id, is_down in @is_down { is_down == @settings.down.has(id) }
+
   // The network makes up no packets.
   claim every due in @agenda.items() { is_genuine(@cluster, due.task) }
   claim every method { (old @cluster.sent).is_prefix_of(@cluster.sent) }
@@ -116,8 +118,7 @@ fn World.new(layout: read Layout, take settings: Settings) -> World {
     rng: random.stream(settings.seed, 1),
     cluster: Cluster(layout, settings.limits, settings.preferences),
     audit: Audit(layout, settings.limits),
-    down: Set.of(settings.down.map(id => Node.broker(id))),
-    never_starts: List.filled_by(layout.brokers.size, id => settings.down.has(id)),
+    is_down: List.filled_by(layout.brokers.size, id => settings.down.has(id)),
     idle: IdleTimers(layout.partitions.size),
   }
 }
@@ -190,35 +191,40 @@ fn World.perform(edit self, task: Task) {
   proved require is_genuine(@cluster, task)
 
   match task {
-    :deliver(packet) => if not @down.has(packet.to) { @deliver(packet) }
+    :deliver(packet) => if not @crashed.has(packet.to) { @deliver(packet) }
     :wake(id, timer) => @wake(id, timer)
     :tick => {
-      if not @down.has(:controller) { @act_for_controller(@cluster.tick_controller(@now)) }
+      if not @crashed.has(:controller) { @act_for_controller(@cluster.tick_controller(@now)) }
       @schedule(controller.tick_interval, :tick)
     }
     :write => if @is_writing { @start_write() }
-    :crash(node) => if not @down.has(node) { @crash(node) }
+    :crash(node) => if not @crashed.has(node) and not @never_starts(node) { @crash(node) }
     :restart(node) => @restart(node)
   }
 }
 
 fn World.wake(edit self, id: BrokerId, timer: Timer) {
   actions = @cluster.wake_broker(id, timer)
-  is_idle = actions.last() == :set_timer(broker.repair_interval, timer)
-    and actions[..actions.size - 1].all(action => action is :send(packet) and @is_in_vain(packet))
-  if not is_idle {
+  if @idle_packets(timer, actions) is some(packets) {
+    @settings.network.lose(packets, edit @rng)
+    turn = @take_turn(broker.repair_interval)
+    @idle.add(IdleTimer { turn, broker: id, partition: timer.partition, packets })
+  } else {
     @act_for_broker(id, actions)
     @observe(id, timer.partition)
-    return
   }
-
-  packets = actions.size - 1
-  @settings.network.lose(packets, edit @rng)
-  turn = @take_turn(broker.repair_interval)
-  @idle.add(IdleTimer { turn, broker: id, partition: timer.partition, packets })
 }
 
-fn World.is_in_vain(self, packet: Packet) -> Bool { packet.to is :broker(id) and @never_starts[id] }
+// How many packets a timer sent, if it's idle: it only set itself again and sent to brokers that
+// never start. Then its replica is as it was, since a repair changes one only by acknowledging a
+// write to a client. No answer will come either, so the timer will do just the same next time.
+fn World.idle_packets(self, timer: Timer, actions: [broker.Action]) -> Size? {
+  if not actions.has(:set_timer(broker.repair_interval, timer)) { return none }
+  packets = actions.count(action => action is :send(packet) and @never_starts(packet.to))
+  if packets + 1 == actions.size { packets } else { none }
+}
+
+fn World.never_starts(self, node: Node) -> Bool { node is :broker(id) and @is_down[id] }
 
 fn World.deliver(edit self, packet: Packet) {
   proved require @cluster.may_arrive(packet)
@@ -251,8 +257,13 @@ fn World.start_write(edit self) {
 fn World.send(edit self, take packet: Packet) {
   proved require @cluster.may_arrive(packet)
 
+  // A packet that the network doesn't lose is put on its way, unless it's for a `--down` broker.
+  claim after Network.transit(_, _, _) returned some(_) {
+    World.schedule called or (packet.to is :broker(id) and @settings.down.has(id))
+  }
+
   if packet.message is :acknowledged(write) { @audit.note_acknowledged(packet.partition, write) }
-  if @settings.network.transit(packet, edit @rng) is some(delay) and not @is_in_vain(packet) {
+  if @settings.network.transit(packet, edit @rng) is some(delay) and not @never_starts(packet.to) {
     @schedule(delay, :deliver(packet))
   }
 }
@@ -286,9 +297,12 @@ fn World.act_for_controller(edit self, take actions: List<controller.Action>) {
 // Like `send` for each order, but those to leaders that never start are only counted.
 fn World.repeat(edit self, orders: [Dispatch]) {
   proved require every order in orders { @cluster.sent.has(order.packet()) }
+  claim every order in orders {
+    @settings.down.has(order.leader) or World.send(_, order.packet()) called
+  }
 
   var rest = orders
-  while rest.find_where(order => not @never_starts[order.leader]) is some(at) {
+  while rest.find_where(order => not @is_down[order.leader]) is some(at) {
     invariant every order in rest { @cluster.sent.has(order.packet()) }
 
     @settings.network.lose(at, edit @rng)
@@ -308,7 +322,7 @@ fn World.maybe_plan_crash(edit self, handover: Handover) {
 }
 
 fn World.crash(edit self, node: Node) {
-  @down.add(node)
+  @crashed.add(node)
   @agenda.retain(due => not (due.task is :wake(id, _) and node == :broker(id)), is_earlier)
   if node is :broker(id) { @idle.cancel(id) }
   @record(:crashed(node))
@@ -316,7 +330,7 @@ fn World.crash(edit self, node: Node) {
 }
 
 fn World.restart(edit self, node: Node) {
-  _ = @down.swap_remove(node)
+  _ = @crashed.swap_remove(node)
   @record(:restarted(node))
   match node {
     :controller => @cluster.restart_controller(@now)

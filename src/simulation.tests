@@ -136,7 +136,7 @@ test "a broker that's down gives the same run as one that crashed at the start" 
   network = Network { loss, max_delay: if is_instant { 1us } else { 5ms }, slow: listed(slow) }
   settings = Settings { limits: small_limits(drawn), seed, writes_per_second: 10, network, crashes }
   var model = World(layout, settings)
-  for id in down { model.down.add(:broker(id)) }
+  for id in down { model.crashed.add(:broker(id)) }
   expect run(layout, Settings { ..settings, down: down.map(id => id) }) == model.run()
 }
 
@@ -368,7 +368,7 @@ test "the audit stops a run that has a second leader" {
 // Broker 0 has just paused partition 0, for a write that broker 1 won't get in time.
 fn paused_world() -> World {
   var world = quiet_world()
-  world.down.add_all(Set.of([Node.broker(1), :controller]))
+  world.crashed.add_all(Set.of([Node.broker(1), :controller]))
   order = packets.Message.order(Order { term: 1, successor: 1 })
   world.deliver(Packet { from: :client, to: :broker(0), partition: 0, message: :write(0) })
   world.deliver(Packet { from: :controller, to: :broker(0), partition: 0, message: order })
@@ -397,6 +397,6 @@ test "a crash cancels that deadline, and the audit sees the pause end when the l
 test "a pause that never ends is in the outcome" {
   var world = paused_world()
   world.agenda.clear()
-  world.down = Set.of([Node.broker(0)])
+  world.crashed = Set.of([Node.broker(0)])
   expect world.run().still_paused == [0]
 }
