@@ -14,6 +14,7 @@ import ./saving
 import ./simulation { Outcome }
 import ./stuck
 import ./timeline
+import ./unmet
 
 fn complain(exit_code: u8, message: Str) -> u8 {
   io.report(exit_code, "leaders: {system.unquoted_line(message)}")
@@ -106,7 +107,7 @@ fn print_report(layout: Layout, outcome: Outcome, down: [BrokerId]) -> u8 {
 
   // The report is given just the unmet preferences.
   claim before report.summary(_, _, _, listed, _, _) {
-    outcome.preferences.are_listed(outcome.leaders, listed)
+    unmet.are_listed(outcome.preferences, outcome.leaders, listed)
   }
 
   // The report's verdict is "Safe to stop" just when that's so.
@@ -117,12 +118,13 @@ fn print_report(layout: Layout, outcome: Outcome, down: [BrokerId]) -> u8 {
   unrelieved = stuck.find(layout, outcome.leaders, outcome.limits, outcome.failures)
   prove if unrelieved.size > 0 { leaves_one_over(outcome) }
 
-  unmet = outcome.preferences.unmet(layout, outcome.leaders, outcome.limits, outcome.failures)
+  unmet_preferences =
+    unmet.find(outcome.preferences, layout, outcome.leaders, outcome.limits, outcome.failures)
   unavailable = outages.find(layout, outcome.leaders, down)
   if_stopped = outages.find(layout, outcome.leaders, down + outcome.limits.drained())
-  text = report.summary(layout, outcome, unrelieved, unmet, unavailable, if_stopped)
+  text = report.summary(layout, outcome, unrelieved, unmet_preferences, unavailable, if_stopped)
   Console.print(text.trim_end())
 
   is_available = unavailable.is_empty() and if_stopped.is_empty()
-  if unrelieved.is_empty() and unmet.is_empty() and is_available { 0 } else { 1 }
+  if unrelieved.is_empty() and unmet_preferences.is_empty() and is_available { 0 } else { 1 }
 }

@@ -3,21 +3,17 @@ import ./chains {
   Graph, Handover, fits, giver_of, helps, helps_relieve, is_as_urgent, is_chain, is_possible,
   is_same_way, is_simple, is_usable,
 }
-import ./failures { Failures, Link, link_of }
+import ./failures { Failures, link_of }
 import ./layout { BrokerId, Layout, PartitionId }
 import ./limits { Limits }
-import ./replica { Obstacle }
 
 pub data Preferences { brokers: Map<PartitionId, BrokerId> = Map() }  // In the order given.
-
-pub type Reason = no_copy | kept_failing(Obstacle) | drained | no_room
-pub data Unmet { partition: PartitionId, preferred: BrokerId, reason: Reason }
 
 pub spec fn Preferences.are_met(self, leaders: [BrokerId]) -> Bool {
   every partition, leader in leaders { not @is_unmet(partition, leader) }
 }
 
-spec fn Preferences.is_unmet(self, partition: Int, leader: BrokerId) -> Bool {
+pub spec fn Preferences.is_unmet(self, partition: Int, leader: BrokerId) -> Bool {
   @brokers.get(partition) is some(preferred) and preferred != leader
 }
 
@@ -252,74 +248,4 @@ pub fn Preferences.relief_sparing(
   })
 
   if graph.is_relief(chain) { chain } else { none }
-}
-
-spec fn Unmet.is_true(
-  self,
-  layout: Layout,
-  leaders: [BrokerId],
-  limits: Limits,
-  failures: Failures,
-) -> Bool {
-  leaders.get(@partition) is some(leader) and match @reason {
-    :no_copy =>
-      layout.partitions.get(@partition) is some(listed) and not listed.replicas.has(@preferred)
-    :kept_failing(obstacle) => failures.final_obstacle(@partition, @preferred) == obstacle
-      or (failures.streaks.get(Link { from: leader, to: @preferred }) is some(streak)
-        and streak.is_final()
-        and streak.last_obstacle == obstacle)
-    :drained => limits.quota(@preferred).is_drained
-    :no_room => leaders.count_of(@preferred) >= limits.of(@preferred)
-  }
-}
-
-// `found` has just the unmet preferences, once each and in the layout's order.
-pub spec fn Preferences.are_listed(self, leaders: [BrokerId], found: [Unmet]) -> Bool {
-  found.map(unmet => unmet.partition)
-      == range_list(0, leaders.size).filter(partition => @is_unmet(partition, leaders[partition]))
-    and every unmet in found { @brokers.get(unmet.partition) == unmet.preferred }
-}
-
-// The preferences that aren't met when the controller is done, in the layout's order.
-pub fn Preferences.unmet(
-  self,
-  layout: Layout,
-  leaders: [BrokerId],
-  limits: Limits,
-  failures: Failures,
-) -> List<Unmet> {
-  proved require @are_settled(layout, leaders, limits, failures)
-  claim @are_listed(leaders, result) and result.is_empty() == @are_met(leaders)
-  claim every unmet in result { unmet.is_true(layout, leaders, limits, failures) }
-
-  counts = layout.tally(leaders)
-  var found = List<Unmet>()
-  for partition, leader in leaders {
-    invariant every unmet in found { unmet.is_true(layout, leaders, limits, failures) }
-
-    preferred = @brokers.get(partition) else continue
-    if preferred == leader { continue }
-    reason: Reason = if not layout.partitions[partition].replicas.has(preferred) {
-      :no_copy
-    } else if failures.final_obstacle(partition, preferred) is some(obstacle) {
-      :kept_failing(obstacle)
-    } else if limits.quota(preferred).is_drained {
-      :drained
-    } else if counts[preferred] >= limits.of(preferred) {
-      :no_room
-    } else {
-      :kept_failing(failures.last_obstacle(Link { from: leader, to: preferred }))
-    }
-
-    prove not @call_for(layout, leaders, limits, failures, Handover {
-      partition,
-      from: leader,
-      to: preferred,
-    })
-
-    prove Unmet { partition, preferred, reason }.is_true(layout, leaders, limits, failures)
-    found.push(Unmet { partition, preferred, reason })
-  }
-
-  found
 }

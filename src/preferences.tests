@@ -1,7 +1,7 @@
 import random
 import ./helpers {
-  SmallBroker, SmallCluster, SmallLimits, SmallPreferences, excess, is_best, least_excess, listed,
-  preferring, small_layout, small_limits, small_preferences,
+  SmallCluster, SmallLimits, SmallPreferences, excess, is_best, least_excess, preferring,
+  small_layout, small_limits, small_preferences,
 }
 import ./limits { Quota }
 import ./network { Network, Percent }
@@ -97,45 +97,6 @@ test "with no faults, preferences come first, and are undone only if the limits 
   expect leaders == outcome.leaders and excess(counts, limits) == least
   expect within_reach(cluster, leaders, limits, preferences) == []
   expect is_best(pinned(cluster, leaders, preferences), counts, limits)
-}
-
-test "whatever fails, a run ends, breaks no rule and gives true reasons" (
-  drawn_cluster: SmallCluster,
-  drawn_limits: SmallLimits,
-  drawn: SmallPreferences,
-  seed: Int,
-  loss: Percent,
-  crashes: Percent,
-  down: SmallBroker?,
-) {
-  cluster = small_layout(drawn_cluster)
-  limits = small_limits(drawn_limits)
-  preferences = small_preferences(cluster, drawn)
-  outcome = simulation.run(cluster, Settings {
-    limits,
-    preferences,
-    seed,
-    writes_per_second: 10,
-    network: Network { loss },
-    crashes,
-    down: listed(down),
-  })
-
-  counts = cluster.tally(outcome.leaders)
-  expect outcome.failures.streaks.any((_, streak) => streak.is_final())
-    or excess(counts, limits) == least_excess(cluster, limits)
-
-  for unmet in preferences.unmet(cluster, outcome.leaders, limits, outcome.failures) {
-    to = unmet.preferred
-    match unmet.reason {
-      :no_copy => expect not cluster.partitions[unmet.partition].replicas.has(to)
-      :drained => expect limits.quota(to).is_drained
-      :no_room => expect counts[to] >= limits.of(to)
-      :kept_failing(obstacle) => expect outcome.failures.streaks.any((link, streak) => {
-        link.to == to and streak.is_final() and streak.last_obstacle == obstacle
-      })
-    }
-  }
 }
 
 test "whatever fails, each step of a chain passes the first partition that prefers its receiver" (

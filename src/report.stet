@@ -3,10 +3,10 @@ import unicode
 import ./failures { Link }
 import ./layout { BrokerId, Layout, PartitionId }
 import ./outages { Outages }
-import ./preferences { Unmet }
 import ./replica { Obstacle }
 import ./simulation { Outcome }
 import ./stuck { Stuck }
+import ./unmet { Unmet }
 
 // A longer list ends with a count of the rest.
 const max_listed = 6
