@@ -59,6 +59,13 @@ pub spec fn packets_in(actions: [Action]) -> [Packet] {
   actions.flat_map(action => action.packets())
 }
 
+// Once it has begun to undo preferences to relieve brokers, it does nothing else until no more can
+// be relieved. Otherwise it would pass those partitions back whenever a chain was interrupted, and
+// a long one would never finish.
+type Phase =
+  | usual
+  | undoing(Set<PartitionId>)  // The preferences that it chose to keep.
+
 // A crash loses `chain` and the two times. The rest is on disk.
 pub type Controller {
   pub readonly layout: read Layout,
@@ -69,17 +76,13 @@ pub type Controller {
   chain: Deque<Handover> = Deque(),                // The handovers that haven't begun.
   deadline: Duration = 0s,                         // For the handover that has.
   search_at: Duration? = 0s,                       // None once there's nothing left to try.
+  phase: Phase = :usual,
   actions: List<Action> = [],
   graph: Graph? = none,  // The last search's, until a leader changes. Failures change none.
 
   // The orders for `unanswered`, until one changes. There can be thousands, and writing them out
   // in every tick would make a run three times as slow.
   repeats: Frozen<List<Dispatch>>? = none,
-
-  // It has begun to take partitions from their preferred brokers, to relieve others. None is passed
-  // back until that's over, or each interruption would undo a chain, and a long one never finish.
-  is_overruling: Bool = false,
-  kept: Set<PartitionId> = Set(),  // The preferences that it chose to keep, when that began.
 }
   claim @may_take(@actions)
   claim every partition, assignment in @roster.assignments {
@@ -351,7 +354,7 @@ fn Controller.search(edit self, now: Duration) {
 
 fn Controller.next_chain(edit self, graph: Graph, now: Duration) -> List<Handover>? {
   proved require @is_current(graph)
-  claim identical(self, Controller { ..old self, is_overruling: @is_overruling, kept: @kept })
+  claim identical(self, Controller { ..old self, phase: @phase })
   claim if result is some(chain) { fits(@layout, @roster.named(), @roster.limits, chain) }
   claim if result is some(chain) { @preferences.are_favored_by(@layout, @roster.named(), chain) }
   claim if @has_no_usual_chain() and @has_no_relief() { result is none }
@@ -370,28 +373,36 @@ fn Controller.next_chain(edit self, graph: Graph, now: Duration) -> List<Handove
     }
   }
 
-  if not @is_overruling and @usual_chain(graph, now) is some(chain) { return chain }
-
-  // A limit outranks a preference, but a link that's resting may yet open a way round.
-  if @failures.next_retry(now) is not none { return none }
-  if not @is_overruling {
-    @kept = keeping.choose(
-      @preferences,
-      @layout,
-      @roster.leaders(),
-      @roster.limits,
-      handover => @failures.cost(handover, now),
-    )
+  if @phase is :undoing(kept) {
+    if @may_yet_keep_all(now) { return none }
+    if @relief(kept, graph, now) is some(chain) { return chain }
+    @phase = :usual
+    return @usual_chain(graph, now)
   }
 
-  if @preferences.relief(@kept, graph, handover => @failures.cost(handover, now)) is some(chain) {
-    @is_overruling = true
-    return @preferences.favor(graph, chain)
-  }
+  if @usual_chain(graph, now) is some(chain) { return chain }
+  if @may_yet_keep_all(now) { return none }
+  kept = keeping.choose(
+    @preferences,
+    @layout,
+    @roster.leaders(),
+    @roster.limits,
+    handover => @failures.cost(handover, now),
+  )
 
-  if not @is_overruling { return none }
-  @is_overruling = false
-  @usual_chain(graph, now)
+  chain = try @relief(kept, graph, now)
+  @phase = :undoing(kept)
+  chain
+}
+
+// A limit outranks a preference, but a link that's resting may yet open a way that undoes none.
+fn Controller.may_yet_keep_all(self, now: Duration) -> Bool {
+  @failures.next_retry(now) is not none
+}
+
+fn Controller.relief(self, kept: Set<PartitionId>, graph: Graph, now: Duration) -> List<Handover>? {
+  chain = try @preferences.relief(kept, graph, handover => @failures.cost(handover, now))
+  @preferences.favor(graph, chain)
 }
 
 // A preference comes first. While its link rests there's no chain, since one could take its room.

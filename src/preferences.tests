@@ -80,9 +80,9 @@ test "with no faults, preferences come first, and are undone only if the limits 
   var leaders = cluster.first_leaders(), has_undone = false
   for entry in outcome.log {
     :controller(:planned(chain)) = entry.event else continue
-    is_overruling = has_undone and excess(cluster.tally(leaders), limits) > least
+    is_undoing = has_undone and excess(cluster.tally(leaders), limits) > least
     if within_reach(cluster, leaders, limits, preferences).first() is some(first) {
-      expect is_overruling or chain == [first]
+      expect is_undoing or chain == [first]
     }
 
     if chain.any(step => preferences.brokers.get(step.partition) == step.from) {
