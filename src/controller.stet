@@ -177,7 +177,7 @@ spec fn Controller.has_no_usual_chain(self) -> Bool {
   @preferences.are_settled(@layout, @roster.named(), @roster.limits, @failures)
     and every chain: List<Handover> {
       if helps(@layout, @roster.named(), @roster.limits, chain)
-          and @preferences.are_kept_by(chain) {
+          and @preferences.are_all_kept_by(chain) {
         @failures.blocks(chain)
       }
     }
@@ -363,11 +363,11 @@ fn Controller.next_chain(edit self, graph: Graph, now: Duration) -> List<Handove
   }
 
   // A partition only leaves its preferred broker to relieve one that's over its limit, and only if
-  // each such chain that goes round has a link that's given up.
-  claim if result is some(chain) and not @preferences.are_kept_by(chain) {
+  // each such chain that keeps every preference has a link that's given up.
+  claim if result is some(chain) and not @preferences.are_all_kept_by(chain) {
     relieves(@layout, @roster.named(), @roster.limits, chain) and every other: List<Handover> {
       if helps_relieve(@layout, @roster.named(), @roster.limits, other)
-          and @preferences.are_kept_by(other) {
+          and @preferences.are_all_kept_by(other) {
         @failures.blocks(other)
       }
     }
@@ -410,7 +410,7 @@ fn Controller.usual_chain(self, graph: Graph, now: Duration) -> List<Handover>? 
   proved require @is_current(graph)
   claim if result is some(chain) {
     fits(@layout, @roster.named(), @roster.limits, chain)
-      and @preferences.are_kept_by(chain)
+      and @preferences.are_all_kept_by(chain)
       and @preferences.are_favored_by(@layout, @roster.named(), chain)
       and not @has_no_usual_chain()
   } else {
@@ -422,7 +422,7 @@ fn Controller.usual_chain(self, graph: Graph, now: Duration) -> List<Handover>? 
     return [handover]
   }
 
-  chain = try @preferences.chain_round(graph, handover => @failures.cost(handover, now))
+  chain = try @preferences.chain_keeping_all(graph, handover => @failures.cost(handover, now))
   @preferences.favor(graph, chain)
 }
 

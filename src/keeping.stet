@@ -114,7 +114,7 @@ pub fn choose(
   kept
 }
 
-// The leaders once chains that spare `kept` have relieved every broker, or none if they can't.
+// The leaders once chains that keep `kept` have relieved every broker, or none if they can't.
 fn within_limits(
   preferences: Preferences,
   kept: Set<PartitionId>,
@@ -141,7 +141,7 @@ fn within_limits(
     graph = Graph(layout, leaders, copy limits)
     if not graph.has_one_over() { return leaders }
     proof choice_needs_a_chain(preferences, kept, layout, leaders, limits)
-    chain = try preferences.relief_sparing(kept, graph, cost)
+    chain = try preferences.relief_keeping(kept, graph, cost)
     for handover in chain { leaders[handover.partition] = handover.to }
   }
 }

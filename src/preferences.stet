@@ -1,4 +1,6 @@
 // The brokers that were chosen to lead some partitions, and what that means for the chains.
+// A chain undoes a preference if it takes that partition from its preferred broker, and otherwise
+// keeps it.
 import ./chains {
   Graph, Handover, fits, giver_of, helps, helps_relieve, is_as_urgent, is_chain, is_possible,
   is_same_way, is_simple, is_usable,
@@ -17,15 +19,14 @@ pub spec fn Preferences.is_unmet(self, partition: Int, leader: BrokerId) -> Bool
   @brokers.get(partition) is some(preferred) and preferred != leader
 }
 
-// None of the chain's partitions is on its preferred broker.
-pub spec fn Preferences.are_kept_by(self, chain: [Handover]) -> Bool {
+pub spec fn Preferences.are_all_kept_by(self, chain: [Handover]) -> Bool {
   every handover in chain { @brokers.get(handover.partition) != handover.from }
 }
 
-// The same, of just these partitions.
-pub spec fn Preferences.are_spared_by(self, spared: Set<PartitionId>, chain: [Handover]) -> Bool {
+// The chain keeps the preferences of these partitions.
+pub spec fn Preferences.are_kept_by(self, kept: Set<PartitionId>, chain: [Handover]) -> Bool {
   every handover in chain {
-    not spared.has(handover.partition) or @brokers.get(handover.partition) != handover.from
+    not kept.has(handover.partition) or @brokers.get(handover.partition) != handover.from
   }
 }
 
@@ -82,13 +83,23 @@ pub spec fn Preferences.are_settled(
   every handover: Handover { not @call_for(layout, leaders, limits, failures, handover) }
 }
 
-// The handover would take a partition from its preferred broker.
-pub fn Preferences.is_undone_by(self, handover: Handover) -> Bool {
-  @brokers.get(handover.partition) == handover.from
-}
-
+// Where the partition's preference is in the order given. Those that have none come last.
 pub fn Preferences.rank(self, partition: PartitionId) -> Int {
   @brokers.position(partition) else @brokers.size
+}
+
+// The rank of the preference that the handover would undo, if any. A search asks this of every
+// copy, so it takes just one lookup.
+inline fn Preferences.rank_undone_by(self, handover: Handover) -> Int? {
+  claim (result is not none) == (@brokers.get(handover.partition) == handover.from)
+  claim if result is some(rank) { rank == @rank(handover.partition) }
+
+  rank = try @brokers.position(handover.partition)
+  if @brokers.value_at(rank) == handover.from { rank } else { none }
+}
+
+fn Preferences.is_undone_by(self, handover: Handover) -> Bool {
+  @rank_undone_by(handover) is not none
 }
 
 // The handover for the first preference that one could meet, though its link may be resting.
@@ -134,7 +145,7 @@ pub fn Preferences.favor(self, graph: Graph, chain: [Handover]) -> List<Handover
   claim is_same_way(result, chain) and is_chain(graph.layout, graph.leaders, result)
   claim fits(graph.layout, graph.leaders, graph.limits, result)
   claim @are_favored_by(graph.layout, graph.leaders, result)
-  claim if @are_kept_by(chain) { @are_kept_by(result) }
+  claim if @are_all_kept_by(chain) { @are_all_kept_by(result) }
 
   favored = chain.map(handover => @first_choice(graph, handover))
   proof chains.same_way_fits(graph, chain, favored)
@@ -153,13 +164,17 @@ fn Preferences.first_choice(self, graph: Graph, handover: Handover) -> Handover 
   Handover { ..handover, partition: wanted.min_by(id => @rank(id)) else handover.partition }
 }
 
-// A chain that goes round the partitions that are on their preferred brokers.
-pub fn Preferences.chain_round(self, graph: Graph, cost: fn(Handover) -> Int?) -> List<Handover>? {
-  claim if result is some(chain) { graph.offers(chain, cost) and @are_kept_by(chain) }
+// A chain that undoes no preference.
+pub fn Preferences.chain_keeping_all(
+  self,
+  graph: Graph,
+  cost: fn(Handover) -> Int?,
+) -> List<Handover>? {
+  claim if result is some(chain) { graph.offers(chain, cost) and @are_all_kept_by(chain) }
   claim every other: List<Handover> {
     if helps(graph.layout, graph.leaders, graph.limits, other)
         and is_usable(other, cost)
-        and @are_kept_by(other) {
+        and @are_all_kept_by(other) {
       result is some(chain)
         and is_as_urgent(graph.leaders, graph.limits, giver_of(chain), giver_of(other))
     }
@@ -169,9 +184,8 @@ pub fn Preferences.chain_round(self, graph: Graph, cost: fn(Handover) -> Int?) -
   graph.find_chain(handover => if @is_undone_by(handover) { none } else { cost(handover) })
 }
 
-// A chain for a broker that's over its limit. If none can go round, it takes partitions from their
-// preferred brokers, but not those in `kept`. Failing that, it spares each that it can, the
-// earliest given first.
+// A chain for a broker that's over its limit, which keeps every preference if any chain can, and
+// otherwise those in `kept`, which keeping.stet chose.
 pub fn Preferences.relief(
   self,
   kept: Set<PartitionId>,
@@ -182,59 +196,81 @@ pub fn Preferences.relief(
     graph.offers(chain, cost) and helps_relieve(graph.layout, graph.leaders, graph.limits, chain)
   }
 
-  // It finds one if there is one, and goes round if any does.
+  // It finds one if there is one, and keeps every preference if any does.
   claim every other: List<Handover> {
     if helps_relieve(graph.layout, graph.leaders, graph.limits, other) and is_usable(other, cost) {
-      result is some(chain) and (@are_kept_by(chain) or not @are_kept_by(other))
+      result is some(chain) and (@are_all_kept_by(chain) or not @are_all_kept_by(other))
     }
   }
 
-  // It spares `kept` if any does.
+  // It keeps `kept` if any does.
   claim every other: List<Handover> {
     if helps_relieve(graph.layout, graph.leaders, graph.limits, other)
         and is_usable(other, cost)
-        and @are_spared_by(kept, other) {
-      result is some(chain) and @are_spared_by(kept, chain)
+        and @are_kept_by(kept, other) {
+      result is some(chain) and @are_kept_by(kept, chain)
     }
   }
 
-  if @chain_round(graph, cost) is some(chain) and graph.is_relief(chain) { return chain }
-  if not kept.is_empty() and @relief_sparing(kept, graph, cost) is some(chain) { return chain }
+  if @chain_keeping_all(graph, cost) is some(chain) and graph.is_relief(chain) { return chain }
+  if not kept.is_empty() and @relief_keeping(kept, graph, cost) is some(chain) { return chain }
 
-  var spared = Set<PartitionId>()
-  var chain = try @relief_sparing(spared, graph, cost)
+  // The choice is no guide if it's empty, as it is when the limits can't all be met. And it may
+  // need a link that has been given up. In both cases, some brokers may still be relieved.
+  @relief_keeping_earliest(graph, cost)
+}
+
+// A chain for the most urgent broker that's over its limit. It keeps each preference that it can,
+// the earliest given first.
+fn Preferences.relief_keeping_earliest(
+  self,
+  graph: Graph,
+  cost: fn(Handover) -> Int?,
+) -> List<Handover>? {
+  claim if result is some(chain) {
+    graph.offers(chain, cost) and helps_relieve(graph.layout, graph.leaders, graph.limits, chain)
+  }
+
+  claim every other: List<Handover> {
+    if helps_relieve(graph.layout, graph.leaders, graph.limits, other) and is_usable(other, cost) {
+      result is not none
+    }
+  }
+
+  var kept = Set<PartitionId>()
+  var chain = try @relief_keeping(kept, graph, cost)
   for partition, _ in @brokers {
-    spared.add(partition)
+    kept.add(partition)
     if not chain.any(step => step.partition == partition and @is_undone_by(step)) { continue }
-    if @relief_sparing(spared, graph, cost) is some(other)
+    if @relief_keeping(kept, graph, cost) is some(other)
         and other.last()?.from == chain.last()?.from {
       chain = other
     } else {
-      _ = spared.swap_remove(partition)
+      _ = kept.swap_remove(partition)
     }
   }
 
   chain
 }
 
-// A chain for a broker that's over its limit, which leaves `spared` on their preferred brokers.
-// An earlier preference costs more to undo, or `relief` might search once for each on a link.
-pub fn Preferences.relief_sparing(
+// A chain for a broker that's over its limit, which keeps the preferences in `kept`. An earlier one
+// costs more to undo, or `relief_keeping_earliest` might search once for each on a link.
+pub fn Preferences.relief_keeping(
   self,
-  spared: Set<PartitionId>,
+  kept: Set<PartitionId>,
   graph: Graph,
   cost: fn(Handover) -> Int?,
 ) -> List<Handover>? {
   claim if result is some(chain) {
     graph.offers(chain, cost)
       and helps_relieve(graph.layout, graph.leaders, graph.limits, chain)
-      and @are_spared_by(spared, chain)
+      and @are_kept_by(kept, chain)
   }
 
   claim every other: List<Handover> {
     if helps_relieve(graph.layout, graph.leaders, graph.limits, other)
         and is_usable(other, cost)
-        and @are_spared_by(spared, other) {
+        and @are_kept_by(kept, other) {
       result is some(chain)
         and is_as_urgent(graph.leaders, graph.limits, giver_of(chain), giver_of(other))
     }
@@ -242,9 +278,8 @@ pub fn Preferences.relief_sparing(
 
   chain = try graph.find_chain(handover => {
     price = try cost(handover)
-    rank = @brokers.position(handover.partition) else return price
-    if @brokers.value_at(rank) != handover.from { return price }
-    if spared.has(handover.partition) { none } else { @brokers.size - rank }
+    rank = @rank_undone_by(handover) else return price
+    if kept.has(handover.partition) { none } else { @brokers.size - rank }
   })
 
   if graph.is_relief(chain) { chain } else { none }

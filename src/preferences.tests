@@ -21,17 +21,17 @@ test "the preference that was given last is the one that's undone" {
   expect relief_of(text, :uniform(1), "y=a x=a") == "x"
 }
 
-test "a chain that has to undo one preference still goes round the others" {
+test "a chain that has to undo one preference still keeps the others" {
   text = "v: a\nw: a b\nx: b c\ny: b d\nz: d c\nfill: a\nmore: d"
   expect relief_of(text, :uniform(2), "w=a") == "x w"
   expect relief_of(text, :uniform(2), each("w=a x=b", "x=b w=a")) == "z y w"
 }
 
-test "a broker that can be relieved by going round comes first" {
+test "a broker that can be relieved with every preference kept comes first" {
   expect relief_of("v: a c\nw: a\nx: a\ny: b c\nz: b", :uniform(1), "v=a") == "y"
 }
 
-test "sparing a preference doesn't change which broker is relieved" {
+test "keeping a preference doesn't change which broker is relieved" {
   expect relief_of("v: a c\nw: a\nx: a\ny: b c\nz: b", :uniform(1), "v=a y=b") == "v"
 }
 

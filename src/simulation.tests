@@ -278,7 +278,7 @@ test "a partition leaves its preferred broker if nothing else can relieve that" 
   expect handovers_of("x: a b\ny: a", "x=a", Settings { limits: :uniform(1) }) == ["x a>b"]
 }
 
-test "it only leaves once the way round has been given up" {
+test "it only leaves once the chain that keeps it has been given up" {
   expect handovers_of("x: a b\ny: a c", "x=a", Settings { limits: :uniform(1), down: [2] })
     == List<Text>.filled(6, "y a>c fails") + ["x a>b"]
 }

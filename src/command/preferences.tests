@@ -113,7 +113,7 @@ test "a partition isn't moved off its preferred broker to even out the spread" w
   })
 }
 
-test "a chain goes round a partition that's on its preferred broker" with scenarios {
+test "a longer chain is used to keep a preference" with scenarios {
   expected = """
     3 brokers, 3 partitions, leader limit 1
 

@@ -15,21 +15,21 @@ proof fn choice_needs_a_chain(
         and is_within(layout, choice, limits)
         and keeps(preferences, kept, choice) {
       any chain: List<Handover> {
-        helps_relieve(layout, leaders, limits, chain) and preferences.are_spared_by(kept, chain)
+        helps_relieve(layout, leaders, limits, chain) and preferences.are_kept_by(kept, chain)
       }
     }
   } by {
     prove every broker: BrokerId {
       if leaders.count_of(broker) > limits.of(broker) {
         any chain: List<Handover> {
-          helps_relieve(layout, leaders, limits, chain) and preferences.are_spared_by(kept, chain)
+          helps_relieve(layout, leaders, limits, chain) and preferences.are_kept_by(kept, chain)
         }
       }
     } by {
       chain = chain_toward(layout, leaders, choice, broker)
       prove chain.size <= layout.partitions.size
       chains.start_of_relief_helps(layout, leaders, limits, chain)
-      prove preferences.are_spared_by(kept, chain[..chains.helpful_size(leaders, limits, chain)])
+      prove preferences.are_kept_by(kept, chain[..chains.helpful_size(leaders, limits, chain)])
     }
   }
 }
