@@ -6,6 +6,7 @@
 import cli
 import io
 import system
+import ./chains { is_one_over }
 import ./layout { BrokerId, Layout }
 import ./options { Options }
 import ./outages { can_all_take_writes }
@@ -25,20 +26,15 @@ fn save(path: Path, text: Str) { io.save_or_print(path, add => add(text)) }
 
 // Every partition would be available with the drained brokers down, and those that are already.
 spec fn is_safe_to_stop(layout: Layout, outcome: Outcome, down: [BrokerId]) -> Bool {
+  // So none is unavailable now. With no broker drained, that's all that it says.
+  claim if result { can_all_take_writes(layout, outcome.leaders, down) }
+
   can_all_take_writes(layout, outcome.leaders, down + outcome.limits.drained())
 }
 
-spec fn leaves_one_over(outcome: Outcome) -> Bool {
-  any broker: BrokerId { outcome.leaders.count_of(broker) > outcome.limits.of(broker) }
-}
-
 fn main() -> u8 {
-  // An outage is never reported as a success.
-  claim every simulation.run(layout, settings) returned outcome {
-    if result == 0 { can_all_take_writes(layout, outcome.leaders, settings.down) }
-  }
-
-  // Nor is one that stopping the drained brokers would cause.
+  // An outage is never reported as a success, even one that stopping the drained brokers would
+  // cause.
   claim every simulation.run(layout, settings) returned outcome {
     if result == 0 { is_safe_to_stop(layout, outcome, settings.down) }
   }
@@ -53,7 +49,7 @@ fn main() -> u8 {
   claim save failed _ or every simulation.run(layout, settings) returned outcome {
     result == 0
       or not is_safe_to_stop(layout, outcome, settings.down)
-      or leaves_one_over(outcome)
+      or is_one_over(outcome.leaders, outcome.limits)
       or not settings.preferences.are_met(outcome.leaders)
   }
 
@@ -96,12 +92,10 @@ fn main() -> u8 {
 fn print_report(layout: Layout, outcome: Outcome, down: [BrokerId]) -> u8 {
   proved require outcome.is_final(layout)
   claim if result == 0 {
-    can_all_take_writes(layout, outcome.leaders, down)
-      and is_safe_to_stop(layout, outcome, down)
-      and outcome.preferences.are_met(outcome.leaders)
+    is_safe_to_stop(layout, outcome, down) and outcome.preferences.are_met(outcome.leaders)
   } else {
     not is_safe_to_stop(layout, outcome, down)
-      or leaves_one_over(outcome)
+      or is_one_over(outcome.leaders, outcome.limits)
       or not outcome.preferences.are_met(outcome.leaders)
   }
 
@@ -116,7 +110,7 @@ fn print_report(layout: Layout, outcome: Outcome, down: [BrokerId]) -> u8 {
   }
 
   unrelieved = stuck.find(layout, outcome.leaders, outcome.limits, outcome.failures)
-  prove if unrelieved.size > 0 { leaves_one_over(outcome) }
+  prove if unrelieved.size > 0 { is_one_over(outcome.leaders, outcome.limits) }
 
   unmet_preferences =
     unmet.find(outcome.preferences, layout, outcome.leaders, outcome.limits, outcome.failures)
@@ -125,6 +119,7 @@ fn print_report(layout: Layout, outcome: Outcome, down: [BrokerId]) -> u8 {
   text = report.summary(layout, outcome, unrelieved, unmet_preferences, unavailable, if_stopped)
   Console.print(text.trim_end())
 
-  is_available = unavailable.is_empty() and if_stopped.is_empty()
-  if unrelieved.is_empty() and unmet_preferences.is_empty() and is_available { 0 } else { 1 }
+  // A partition that's unavailable now is in `if_stopped` too.
+  is_success = unrelieved.is_empty() and unmet_preferences.is_empty() and if_stopped.is_empty()
+  if is_success { 0 } else { 1 }
 }

@@ -40,7 +40,7 @@ pub fn summary(
     "{brokers}, {partitions}{limit}\n",
     leader_counts(layout, outcome),
     statistics(layout, outcome),
-    verdict(layout, outcome, unrelieved),
+    limits_section(layout, outcome, unrelieved),
   ]
 
   if not unmet.is_empty() { sections.push(not_as_preferred(layout, outcome, unmet)) }
@@ -129,7 +129,7 @@ fn writes(outcome: Outcome) -> Text {
   counts.join(", ")
 }
 
-fn verdict(layout: Layout, outcome: Outcome, unrelieved: [Stuck]) -> Text {
+fn limits_section(layout: Layout, outcome: Outcome, unrelieved: [Stuck]) -> Text {
   if unrelieved.is_empty() { return "Every broker is within the limit.\n" }
   counts = layout.tally(outcome.leaders)
   var text = "Can't be relieved:\n"
