@@ -98,43 +98,44 @@ pub fn parse(text: Str) -> Layout {
       not earlier.has('\r') and keeps_words_whole(earlier.bytes)
     }
 
-    // It may have been meant to end the line, and then a comment would swallow the next.
-    if line.has('\r') {
-      fail InvalidLayout { line_number: index + 1, mistake: :lone_cr }
-    }
+    {
+      content = without_comment(line)
+      prove entries(text.lines()[..index + 1])
+        == entries(text.lines()[..index]) + if content.is_blank() { [] } else { [content.bytes] }
 
-    (content, comment) = line.cut('#')
-    prove entries(text.lines()[..index + 1])
-      == entries(text.lines()[..index]) + if content.is_blank() { [] } else { [content.bytes] }
-
-    // This comes first, since a line that has nothing else would count as blank.
-    if content.chars.any(is_odd_space) {
-      fail InvalidLayout { line_number: index + 1, mistake: :odd_space }
-    }
-
-    if comment is not none and content.bytes.last() is some(last) and last is not ' ' | '\t' {
-      fail InvalidLayout { line_number: index + 1, mistake: :stray_hash }
-    }
-
-    prove keeps_words_whole(line.bytes) by {
-      if comment is not none { cut_keeps_words(line.bytes, content.size) }
-    }
-
-    if content.is_blank() { continue }
-    partition = parse_partition(content, edit ids) catch mistake {
+      if content.is_blank() { continue }
+      partition = parse_partition(content, edit ids)
+      if names.has(partition.name) { fail Mistake.same_partition }
+      names.add(partition.name)
+      partitions.push(partition)
+    } catch mistake {
       fail InvalidLayout { line_number: index + 1, mistake }
     }
-
-    if names.has(partition.name) {
-      fail InvalidLayout { line_number: index + 1, mistake: :same_partition }
-    }
-
-    names.add(partition.name)
-    partitions.push(partition)
   }
 
   proof lines_show_lone_crs(text.bytes)
   Layout { brokers: ids.keys(), partitions }
+}
+
+// Refuses a line in which a person might see other words than the program does.
+fn without_comment(line: Str) -> Str {
+  claim if succeeds {
+    result.bytes == line.bytes.cut('#').0 and not line.has('\r') and keeps_words_whole(line.bytes)
+  }
+
+  // It may have been meant to end the line, and then a comment would swallow the next.
+  if line.has('\r') { fail Mistake.lone_cr }
+
+  // This can't wait for `parse_partition`, since a line that has nothing else counts as blank.
+  (content, comment) = line.cut('#')
+  if content.chars.any(is_odd_space) { fail Mistake.odd_space }
+
+  if comment is not none {
+    if content.bytes.last() is some(last) and last is not ' ' | '\t' { fail Mistake.stray_hash }
+    proof cut_keeps_words(line.bytes, content.size)
+  }
+
+  content
 }
 
 // These look like a space, or like nothing, so a reader couldn't tell where a name ends. The
