@@ -9,6 +9,7 @@ pub const small_brokers: List<Text> = ["a", "b", "c", "d", "e"]
 pub type SmallBroker = Int where 0 <= it < 5
 pub data SmallPartition { leader: SmallBroker, second: SmallBroker, third: SmallBroker? }
 pub type SmallCluster = List<SmallPartition> where it.size <= 9
+pub type RunnableCluster = SmallCluster where it.size > 0  // No run has an empty layout.
 pub type SmallLimit = Int where 0 <= it <= 4
 pub type SmallSize = Int where 1 <= it <= 5
 pub data SmallQuota { limit: SmallLimit, size: SmallSize, is_drained: Bool }
@@ -68,10 +69,7 @@ pub type SmallPreferences = List<(SmallPartitionId, SmallBroker)> where it.size 
 
 pub fn small_preferences(layout: Layout, drawn: SmallPreferences) -> Preferences {
   var brokers = Map<PartitionId, BrokerId>()
-  for (partition, broker) in drawn {
-    if not layout.partitions.is_empty() { brokers[partition % layout.partitions.size] = broker }
-  }
-
+  for (partition, broker) in drawn { brokers[partition % layout.partitions.size] = broker }
   Preferences { brokers }
 }
 

@@ -211,11 +211,10 @@ pub fn after_restarts(brokers: u32, partitions: u32, copies: u32, seed: Int) -> 
 
 // The lowest limit that leaves room for every partition's leader.
 pub fn Layout.fair_share(self) -> Size {
-  claim if @brokers.size > 0 {
-    (result - 1) * @brokers.size < @partitions.size <= result * @brokers.size
-  }
+  require @brokers.size > 0
+  claim (result - 1) * @brokers.size < @partitions.size <= result * @brokers.size
 
-  if @brokers.is_empty() { 0 } else { @partitions.size.ceil_div(@brokers.size) }
+  @partitions.size.ceil_div(@brokers.size)
 }
 
 pub fn Layout.first_leaders(self) -> List<BrokerId> {

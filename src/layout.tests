@@ -159,7 +159,6 @@ test "joiners may be inside a name" {
 }
 
 test "the fair share is rounded up" {
-  expect parse("").fair_share() == 0
   expect parse("x: a b\ny: a b").fair_share() == 1
   expect parse("x: a b\ny: a b\nz: a b").fair_share() == 2
 }

@@ -77,7 +77,7 @@ fn Options.generated_layout(self) -> Layout {
 
 pub fn Options.settings(self, cluster: Layout) -> Settings {
   drained = Set.of(find_brokers(cluster, @drain))
-  if not drained.is_empty() and drained.size == cluster.brokers.size {
+  if drained.size == cluster.brokers.size {
     fail BadInput { message: "--drain can't name every broker" }
   }
 

@@ -1,6 +1,6 @@
 import random
 import ./helpers {
-  SmallCluster, SmallLimits, SmallPreferences, excess, is_best, least_excess, preferring,
+  RunnableCluster, SmallLimits, SmallPreferences, excess, is_best, least_excess, preferring,
   small_layout, small_limits, small_preferences,
 }
 import ./limits { Quota }
@@ -67,7 +67,7 @@ fn within_reach(
 }
 
 test "with no faults, preferences come first, and are undone only if the limits need it" (
-  drawn_cluster: SmallCluster,
+  drawn_cluster: RunnableCluster,
   drawn_limits: SmallLimits,
   drawn: SmallPreferences,
 ) {
@@ -100,7 +100,7 @@ test "with no faults, preferences come first, and are undone only if the limits 
 }
 
 test "whatever fails, each step of a chain passes the first partition that prefers its receiver" (
-  drawn_cluster: SmallCluster,
+  drawn_cluster: RunnableCluster,
   drawn_limits: SmallLimits,
   is_preferred: [Bool; 9],
   seed: Int,

@@ -100,6 +100,7 @@ spec fn is_genuine(cluster: Cluster, task: Task) -> Bool {
 
 // Fails with an audit.Violation if the nodes break a rule.
 pub fn run(layout: Layout, settings: Settings) -> Outcome {
+  require layout.partitions.size > 0
   claim if succeeds { result.limits == settings.limits and result.is_final(layout) }
   claim if succeeds { identical(result.preferences, settings.preferences) }
 
@@ -131,7 +132,7 @@ fn World.run(take self) -> Outcome {
   }
 
   @schedule(warm_up, :tick)
-  if @settings.writes_per_second > 0 and not @layout.partitions.is_empty() { @schedule(0s, :write) }
+  if @settings.writes_per_second > 0 { @schedule(0s, :write) }
 
   while not @cluster.controller.is_done(@now) { @advance(controller.tick_interval) }
   @is_writing = false

@@ -2,12 +2,12 @@
 import ./failures { Link, link_of }
 import ./replica { Order }
 import ./helpers {
-  SmallBroker, SmallCluster, SmallLimits, is_best, listed, preferring, show, small_layout,
-  small_limits,
+  RunnableCluster, SmallBroker, SmallCluster, SmallLimits, is_best, listed, preferring, show,
+  small_layout, small_limits,
 }
 
 test "with no faults, a run reaches the best spread, briefly pauses, and answers every write" (
-  cluster: SmallCluster,
+  cluster: RunnableCluster,
   drawn: SmallLimits,
   seed: Int,
 ) {
@@ -31,7 +31,7 @@ test "a fifth of the packets can be lost, and the leaders still end up even" {
 }
 
 test "no rule breaks, whatever fails" (
-  cluster: SmallCluster,
+  cluster: RunnableCluster,
   drawn: SmallLimits,
   seed: Int,
   loss: Percent,
@@ -47,7 +47,7 @@ test "no rule breaks, whatever fails" (
 }
 
 test "through crashes, lag and loss, every pause ends, and only failed links hold the spread back" (
-  cluster: SmallCluster,
+  cluster: RunnableCluster,
   drawn: SmallLimits,
   seed: Int,
   slow: SmallBroker?,
@@ -62,7 +62,7 @@ test "through crashes, lag and loss, every pause ends, and only failed links hol
 }
 
 test "the outcome's leaders and failures are what the timeline adds up to" (
-  cluster: SmallCluster,
+  cluster: RunnableCluster,
   drawn: SmallLimits,
   seed: Int,
   down: SmallBroker?,
@@ -122,7 +122,7 @@ test "waiting for brokers that are down takes no tasks" (
 
 // A broker that has crashed for good gets no shortcuts, so it serves as a slow model.
 test "a broker that's down gives the same run as one that crashed at the start" (
-  cluster: SmallCluster,
+  cluster: RunnableCluster,
   drawn: SmallLimits,
   down: List<SmallBroker>,
   seed: Int,

@@ -1,4 +1,4 @@
-import ./helpers { SmallBroker, SmallCluster, SmallLimits, small_layout, small_limits }
+import ./helpers { RunnableCluster, SmallBroker, SmallLimits, small_layout, small_limits }
 import ./simulation { Settings }
 
 fn stuck_after_run(text: Str, settings: Settings) -> List<Stuck> {
@@ -39,7 +39,7 @@ test "a link isn't named if no chain could go on from it to a broker with room" 
 }
 
 test "every broker that's over its limit is listed, with a true reason" (
-  cluster: SmallCluster,
+  cluster: RunnableCluster,
   drawn: SmallLimits,
   down: SmallBroker,
 ) {

@@ -1,12 +1,12 @@
 import ./helpers {
-  SmallBroker, SmallCluster, SmallLimits, SmallPreferences, excess, least_excess, listed,
+  RunnableCluster, SmallBroker, SmallLimits, SmallPreferences, excess, least_excess, listed,
   small_layout, small_limits, small_preferences,
 }
 import ./network { Network, Percent }
 import ./simulation { Settings }
 
 test "whatever fails, a run ends, breaks no rule and gives true reasons" (
-  drawn_cluster: SmallCluster,
+  drawn_cluster: RunnableCluster,
   drawn_limits: SmallLimits,
   drawn: SmallPreferences,
   seed: Int,
