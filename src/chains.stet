@@ -359,11 +359,11 @@ pub fn Graph.handovers_of(self, from: BrokerId) -> List<Handover> {
 }
 
 fn trace_back(receiver: BrokerId, arrivals: Map<BrokerId, Handover>) -> List<Handover> {
-  claim is_traced(receiver, arrivals, result) and not arrivals.has(end_of(receiver, result))
+  claim is_traced_back(receiver, arrivals, result) and not arrivals.has(end_of(receiver, result))
 
   var chain = List<Handover>(), at = receiver
   while arrivals.get(at) is some(handover) {
-    invariant is_traced(receiver, arrivals, chain) and at == end_of(receiver, chain)
+    invariant is_traced_back(receiver, arrivals, chain) and at == end_of(receiver, chain)
 
     chain.push(handover)
     at = handover.from

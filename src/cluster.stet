@@ -68,8 +68,8 @@ pub proof fn Cluster.acknowledges_by_majority(self, packet: Packet, write: repli
 
   group = group_of(@controller, @brokers, packet.partition)
   prove group.is_sound() and group.bears_out(packet)
-  if range_list(0, group.named().log.size)
-        .first_where(at => group.named().log[at] == write and group.majority_holds(at + 1))
+  if range_list(0, group.leader_replica().log.size)
+        .first_where(at => group.leader_replica().log[at] == write and group.majority_holds(at + 1))
       is some(at) {
     majority_has_write(self, packet.partition, write, at)
   }

@@ -109,7 +109,7 @@ pub type Controller {
 
 spec fn Controller.is_current(self, graph: Graph) -> Bool {
   identical(graph.layout, @layout)
-    and graph.leaders == @roster.named()
+    and graph.leaders == @roster.named_leaders()
     and graph.limits == @roster.limits
 }
 
@@ -174,9 +174,9 @@ pub spec fn Controller.is_settled(self) -> Bool {
 }
 
 spec fn Controller.has_no_usual_chain(self) -> Bool {
-  @preferences.are_settled(@layout, @roster.named(), @roster.limits, @failures)
+  @preferences.are_settled(@layout, @roster.named_leaders(), @roster.limits, @failures)
     and every chain: List<Handover> {
-      if helps(@layout, @roster.named(), @roster.limits, chain)
+      if helps(@layout, @roster.named_leaders(), @roster.limits, chain)
           and @preferences.are_all_kept_by(chain) {
         @failures.blocks(chain)
       }
@@ -185,7 +185,9 @@ spec fn Controller.has_no_usual_chain(self) -> Bool {
 
 spec fn Controller.has_no_relief(self) -> Bool {
   every chain: List<Handover> {
-    if helps_relieve(@layout, @roster.named(), @roster.limits, chain) { @failures.blocks(chain) }
+    if helps_relieve(@layout, @roster.named_leaders(), @roster.limits, chain) {
+      @failures.blocks(chain)
+    }
   }
 }
 
@@ -193,9 +195,9 @@ spec fn Controller.has_no_relief(self) -> Bool {
 pub proof fn Controller.leaves_no_relief(self) {
   require @is_settled()
   claim every chain: List<Handover> {
-    if relieves(@layout, @roster.named(), @roster.limits, chain) { @failures.blocks(chain) }
+    if relieves(@layout, @roster.named_leaders(), @roster.limits, chain) { @failures.blocks(chain) }
   } by {
-    chains.start_of_relief_helps(@layout, @roster.named(), @roster.limits, chain)
+    chains.start_of_relief_helps(@layout, @roster.named_leaders(), @roster.limits, chain)
   }
 }
 
@@ -355,8 +357,14 @@ fn Controller.search(edit self, now: Duration) {
 fn Controller.next_chain(edit self, graph: Graph, now: Duration) -> List<Handover>? {
   proved require @is_current(graph)
   claim identical(self, Controller { ..old self, phase: @phase })
-  claim if result is some(chain) { fits(@layout, @roster.named(), @roster.limits, chain) }
-  claim if result is some(chain) { @preferences.are_favored_by(@layout, @roster.named(), chain) }
+  claim if result is some(chain) {
+    fits(@layout, @roster.named_leaders(), @roster.limits, chain)
+  }
+
+  claim if result is some(chain) {
+    @preferences.are_favored_by(@layout, @roster.named_leaders(), chain)
+  }
+
   claim if @has_no_usual_chain() and @has_no_relief() { result is none }
   claim if result is none and @failures.next_retry(now) is none {
     @has_no_usual_chain() and @has_no_relief()
@@ -365,12 +373,13 @@ fn Controller.next_chain(edit self, graph: Graph, now: Duration) -> List<Handove
   // A partition only leaves its preferred broker to relieve one that's over its limit, and only if
   // each such chain that keeps every preference has a link that's given up.
   claim if result is some(chain) and not @preferences.are_all_kept_by(chain) {
-    relieves(@layout, @roster.named(), @roster.limits, chain) and every other: List<Handover> {
-      if helps_relieve(@layout, @roster.named(), @roster.limits, other)
-          and @preferences.are_all_kept_by(other) {
-        @failures.blocks(other)
+    relieves(@layout, @roster.named_leaders(), @roster.limits, chain)
+      and every other: List<Handover> {
+        if helps_relieve(@layout, @roster.named_leaders(), @roster.limits, other)
+            and @preferences.are_all_kept_by(other) {
+          @failures.blocks(other)
+        }
       }
-    }
   }
 
   if @phase is :undoing(kept) {
@@ -409,9 +418,9 @@ fn Controller.relief(self, kept: Set<PartitionId>, graph: Graph, now: Duration) 
 fn Controller.usual_chain(self, graph: Graph, now: Duration) -> List<Handover>? {
   proved require @is_current(graph)
   claim if result is some(chain) {
-    fits(@layout, @roster.named(), @roster.limits, chain)
+    fits(@layout, @roster.named_leaders(), @roster.limits, chain)
       and @preferences.are_all_kept_by(chain)
-      and @preferences.are_favored_by(@layout, @roster.named(), chain)
+      and @preferences.are_favored_by(@layout, @roster.named_leaders(), chain)
       and not @has_no_usual_chain()
   } else {
     @failures.next_retry(now) is not none or @has_no_usual_chain()

@@ -13,7 +13,7 @@ spec fn is_choice(layout: Layout, leaders: [BrokerId]) -> Bool {
     and every id, leader in leaders { layout.partitions[id].replicas.has(leader) }
 }
 
-spec fn is_within(layout: Layout, leaders: [BrokerId], limits: Limits) -> Bool {
+spec fn meets_limits(layout: Layout, leaders: [BrokerId], limits: Limits) -> Bool {
   is_choice(layout, leaders)
     and every broker: BrokerId { leaders.count_of(broker) <= limits.of(broker) }
 }
@@ -47,7 +47,7 @@ spec fn is_hopeless(
   limits: Limits,
 ) -> Bool {
   every choice: List<BrokerId> {
-    if is_within(layout, choice, limits) { not keeps_up_to(preferences, kept, id, choice) }
+    if meets_limits(layout, choice, limits) { not keeps_up_to(preferences, kept, id, choice) }
   }
 }
 
@@ -69,7 +69,7 @@ pub fn choose(
   // They can all be kept together.
   claim if is_choice(layout, leaders) and result.size > 0 {
     any choice: List<BrokerId> {
-      is_within(layout, choice, limits) and keeps(preferences, result, choice)
+      meets_limits(layout, choice, limits) and keeps(preferences, result, choice)
     }
   }
 
@@ -89,7 +89,7 @@ pub fn choose(
   for partition, broker in preferences.brokers {
     invariant keeps(preferences, kept, leaders) and keeps(preferences, kept, choice)
     invariant every id in kept { not _rest.has(id) }
-    invariant if is_choice(layout, leaders) { is_within(layout, choice, limits) }
+    invariant if is_choice(layout, leaders) { meets_limits(layout, choice, limits) }
     invariant if is_choice(layout, leaders) and allows_all(cost) {
       every id, leader in leaders {
         if preferences.brokers.get(id) == leader and not kept.has(id) and not _rest.has(id) {
@@ -126,12 +126,12 @@ fn within_limits(
   proved require keeps(preferences, kept, leaders)
   claim if result is some(choice) {
     keeps(preferences, kept, choice)
-      and if is_choice(layout, old leaders) { is_within(layout, choice, limits) }
+      and if is_choice(layout, old leaders) { meets_limits(layout, choice, limits) }
   }
 
   claim if result is none and is_choice(layout, old leaders) and allows_all(cost) {
     every choice: List<BrokerId> {
-      if is_within(layout, choice, limits) { not keeps(preferences, kept, choice) }
+      if meets_limits(layout, choice, limits) { not keeps(preferences, kept, choice) }
     }
   }
 

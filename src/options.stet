@@ -45,12 +45,12 @@ pub Options is cli.Cli {
 pub data BadInput { message: Text }
 
 pub fn Options.layout(self) -> Layout {
-  cluster = if @file is some(file) { @read_layout(file) } else { @generated_layout() }
-  if cluster.partitions.is_empty() {
+  layout = if @file is some(file) { @read_layout(file) } else { @generated_layout() }
+  if layout.partitions.is_empty() {
     fail BadInput { message: "a layout needs at least one partition" }
   }
 
-  cluster
+  layout
 }
 
 fn Options.read_layout(self, file: cli.FileOrDash) -> Layout {
@@ -75,31 +75,31 @@ fn Options.generated_layout(self) -> Layout {
   layout.after_restarts(brokers, @partitions else 48, replicas, @seed)
 }
 
-pub fn Options.settings(self, cluster: Layout) -> Settings {
-  drained = Set.of(find_brokers(cluster, @drain))
-  if drained.size == cluster.brokers.size {
+pub fn Options.settings(self, layout: Layout) -> Settings {
+  drained = Set.of(find_brokers(layout, @drain))
+  if drained.size == layout.brokers.size {
     fail BadInput { message: "--drain can't name every broker" }
   }
 
   Settings {
-    limits: share_out(cluster, @limit, read_sizes(cluster, @size), drained),
-    preferences: read_preferences(cluster, @prefer),
+    limits: share_out(layout, @limit, read_sizes(layout, @size), drained),
+    preferences: read_preferences(layout, @prefer),
     seed: @seed,
     writes_per_second: @writes,
-    network: Network { loss: @loss, max_delay: @delay, slow: find_brokers(cluster, @slow) },
+    network: Network { loss: @loss, max_delay: @delay, slow: find_brokers(layout, @slow) },
     crashes: @crashes,
-    down: find_brokers(cluster, @down),
+    down: find_brokers(layout, @down),
   }
 }
 
-fn read_sizes(cluster: Layout, entries: [Text]) -> Map<BrokerId, BrokerSize> {
+fn read_sizes(layout: Layout, entries: [Text]) -> Map<BrokerId, BrokerSize> {
   var sizes = Map<BrokerId, BrokerSize>()
   for entry in entries {
     (name, size) = split_size(entry) else fail BadInput {
       message: "--size {entry}: expected BROKER=N, with a whole number from 1 to {max_size}",
     }
 
-    broker = find_broker(cluster, name)
+    broker = find_broker(layout, name)
     if sizes.has(broker) {
       fail BadInput { message: "--size is given twice for {name}" }
     }
@@ -116,10 +116,10 @@ fn split_size(entry: Str) -> (Str, BrokerSize)? {
   (name, try BrokerSize.of(try digits.to_int()))
 }
 
-fn read_preferences(cluster: Layout, entries: [Text]) -> Preferences {
+fn read_preferences(layout: Layout, entries: [Text]) -> Preferences {
   if entries.is_empty() { return Preferences {} }
   var ids = Map<Text, PartitionId>(), brokers = Map<PartitionId, BrokerId>()
-  for id, partition in cluster.partitions { ids[partition.name] = id }
+  for id, partition in layout.partitions { ids[partition.name] = id }
 
   for entry in entries {
     (name, some(broker)) = entry.cut_last('=')
@@ -130,16 +130,16 @@ fn read_preferences(cluster: Layout, entries: [Text]) -> Preferences {
       fail BadInput { message: "--prefer is given twice for {name}" }
     }
 
-    brokers[partition] = find_broker(cluster, broker)
+    brokers[partition] = find_broker(layout, broker)
   }
 
   Preferences { brokers }
 }
 
-fn find_brokers(cluster: Layout, names: [Text]) -> List<BrokerId> {
-  names.map(name => find_broker(cluster, name))
+fn find_brokers(layout: Layout, names: [Text]) -> List<BrokerId> {
+  names.map(name => find_broker(layout, name))
 }
 
-fn find_broker(cluster: Layout, name: Str) -> BrokerId {
-  cluster.brokers.find(name) else fail BadInput { message: "there's no broker named {name}" }
+fn find_broker(layout: Layout, name: Str) -> BrokerId {
+  layout.brokers.find(name) else fail BadInput { message: "there's no broker named {name}" }
 }

@@ -86,18 +86,20 @@ fn Roster.led_by(self, broker: BrokerId) -> Int {
 }
 
 pub fn Roster.leaders(self) -> List<BrokerId> {
-  claim result == @named()
+  claim result == @named_leaders()
 
   @assignments.map(assignment => assignment.leader)
 }
 
 // The leader of each partition.
-pub spec fn Roster.named(self) -> [BrokerId] { @assignments.map(assignment => assignment.leader) }
+pub spec fn Roster.named_leaders(self) -> [BrokerId] {
+  @assignments.map(assignment => assignment.leader)
+}
 
 // The same, once any handover that's under way is complete.
 pub spec fn Roster.expected(self) -> [BrokerId] {
-  handover = @handover else return @named()
-  @named().with_item_at(handover.partition, handover.to)
+  handover = @handover else return @named_leaders()
+  @named_leaders().with_item_at(handover.partition, handover.to)
 }
 
 // Returns false, and changes nothing, if the handover isn't allowed now.
@@ -108,8 +110,8 @@ pub fn Roster.begin(edit self, layout: Layout, handover: Handover) -> Bool {
   // It's allowed just if the successor already has a copy, and has room.
   claim result
     == (old @handover is none
-      and is_possible(layout, @named(), handover)
-      and @named().count_of(handover.to) < @limits.of(handover.to))
+      and is_possible(layout, @named_leaders(), handover)
+      and @named_leaders().count_of(handover.to) < @limits.of(handover.to))
 
   is_allowed = @handover is none
     and @assignments[handover.partition].leader == handover.from

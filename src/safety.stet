@@ -19,7 +19,7 @@ pub spec data Group {
 pub spec fn Group.term(self) -> Int { @record.assignment.term }
 
 // The replica of the broker that the controller has named.
-pub spec fn Group.named(self) -> Replica {
+pub spec fn Group.leader_replica(self) -> Replica {
   @replicas.get(@record.assignment.leader) else replica.idle()
 }
 
@@ -33,7 +33,7 @@ pub spec fn Group.majority_holds(self, size: Int) -> Bool {
 
 // Nobody is ahead of the controller's term, or in it before its leader is.
 pub spec fn Group.has_begun(self, term: Int) -> Bool {
-  term < @term() or (term == @term() and @named().term == term)
+  term < @term() or (term == @term() and @leader_replica().term == term)
 }
 
 pub spec fn Group.is_sound(self) -> Bool {
@@ -41,10 +41,10 @@ pub spec fn Group.is_sound(self) -> Bool {
     and (every id, _ in @replicas { @is_sound_at(id) })
     // The controller keeps asking until its leader is in the current term, and that leader then
     // serves unless it's asked to hand over.
-    and (@record.is_unanswered or @named().term == @term())
-    and (@named().term < @term()
-      or @named().role is :serving
-      or (@record.is_handing_over and @named().role is not :follower))
+    and (@record.is_unanswered or @leader_replica().term == @term())
+    and (@leader_replica().term < @term()
+      or @leader_replica().role is :serving
+      or (@record.is_handing_over and @leader_replica().role is not :follower))
     // An order to a former leader is too old for it to obey.
     and every term, id in @record.assignment.history {
       id < @replicas.size and (id == @record.assignment.leader or term <= @replicas[id].term)
@@ -53,7 +53,7 @@ pub spec fn Group.is_sound(self) -> Bool {
 
 pub spec fn Group.is_sound_at(self, id: Int) -> Bool {
   replica = @replicas.get(id) else return false
-  is_prefix(replica.log, @named().log)
+  is_prefix(replica.log, @leader_replica().log)
     and @has_begun(replica.term)
     and (replica.role is :follower or @record.assignment.history.get(replica.term) == id)
     and (not replica.role.leads() or id == @record.assignment.leader)
@@ -71,16 +71,18 @@ pub spec fn Group.is_sound_at(self, id: Int) -> Bool {
 pub spec fn Group.bears_out(self, packet: Packet) -> Bool {
   match packet.message {
     :write(_) | :refused(_) => true
-    :acknowledged(write) => any i in 0..@named().log.size {
-      @named().log[i] == write and @majority_holds(i + 1)
+    :acknowledged(write) => any i in 0..@leader_replica().log.size {
+      @leader_replica().log[i] == write and @majority_holds(i + 1)
     }
     :append(append) => @has_begun(append.term)
-      and is_part_of(append, @named().log)
+      and is_part_of(append, @leader_replica().log)
       and @majority_holds(append.acknowledged)
     :holds(size) => packet.from is :broker(id) and @holds(id, size)
     :order(_) => controller_may_send(@record, packet)
     :status(status) => @has_begun(status.term)
-      and (status.term < @term() or status.role is not :released(_) or @named().status() == status)
+      and (status.term < @term()
+        or status.role is not :released(_)
+        or @leader_replica().status() == status)
   }
 }
 
@@ -107,8 +109,8 @@ pub proof fn broker_step_is_safe(before: Group, after: Group, id: BrokerId, hear
   claim after.keeps(before)
 
   prove before.is_sound_at(id) and before.is_sound_at(before.record.assignment.leader)
-  prove is_prefix(before.named().log, after.named().log)
-  prove is_prefix(after.replicas[id].log, after.named().log)
+  prove is_prefix(before.leader_replica().log, after.leader_replica().log)
+  prove is_prefix(after.replicas[id].log, after.leader_replica().log)
   prove every size: Size {
     if before.majority_holds(size) { after.majority_holds(size) }
   } by {
@@ -157,7 +159,7 @@ pub proof fn controller_step_is_safe(before: Group, after: Group, heard: Packet?
   // A release that still stands means that the successor has the old leader's whole log.
   prove after.record.assignment.leader < after.replicas.size
     and before.is_sound_at(after.record.assignment.leader)
-    and after.named().log == before.named().log
+    and after.leader_replica().log == before.leader_replica().log
 }
 
 // A leader counts itself and the peers that it has heard from, and those do hold that much.

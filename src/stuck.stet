@@ -196,19 +196,19 @@ fn leads_to_room(graph: Graph, links: [List<Link>], start: BrokerId, near: Set<B
 
 // The source, and each broker that a chain of open links leads to from there.
 fn reach(links: [List<Link>], source: BrokerId, is_open: fn(Link) -> Bool) -> Set<BrokerId> {
-  claim result.has(source) and is_traced(links, source, result.keys(), is_open)
+  claim result.has(source) and is_search_order(links, source, result.keys(), is_open)
   claim every broker in result { is_followed(links, broker, result, is_open) }
 
   var reached = Set.of([source]), waiting: List<BrokerId> = [source]
   while waiting.pop() is some(from) {
-    invariant reached.has(source) and is_traced(links, source, reached.keys(), is_open)
+    invariant reached.has(source) and is_search_order(links, source, reached.keys(), is_open)
     invariant every broker in waiting { reached.has(broker) }
     invariant every broker in reached {
       waiting.has(broker) or is_followed(links, broker, reached, is_open)
     }
 
     for done, link in links[from] {
-      invariant reached.has(source) and is_traced(links, source, reached.keys(), is_open)
+      invariant reached.has(source) and is_search_order(links, source, reached.keys(), is_open)
       invariant reached.has(from) and every broker in waiting { reached.has(broker) }
       invariant every broker in reached {
         broker == from or waiting.has(broker) or is_followed(links, broker, reached, is_open)

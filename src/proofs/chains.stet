@@ -149,7 +149,7 @@ spec fn end_of(receiver: BrokerId, chain: [Handover]) -> BrokerId {
   if chain.size == 0 { receiver } else { chain[chain.size - 1].from }
 }
 
-spec fn is_traced(
+spec fn is_traced_back(
   receiver: BrokerId,
   arrivals: Map<BrokerId, Handover>,
   chain: [Handover],
@@ -166,7 +166,7 @@ proof fn trace_has_no_loop(
   i: Int,
   j: Int,
 ) {
-  require is_traced(receiver, arrivals, chain), not arrivals.has(end_of(receiver, chain))
+  require is_traced_back(receiver, arrivals, chain), not arrivals.has(end_of(receiver, chain))
   require 0 <= i < j < chain.size
   decreases chain.size - j
   claim chain[i].from != chain[j].from
@@ -214,7 +214,7 @@ proof fn traced_chain_fits(
   require graph.leads_back_to(source, arrivals, cost), not arrivals.has(source)
   require arrivals.has(receiver)
   require can_help(graph.leaders, graph.limits, source, receiver)
-  require is_traced(receiver, arrivals, chain), not arrivals.has(end_of(receiver, chain))
+  require is_traced_back(receiver, arrivals, chain), not arrivals.has(end_of(receiver, chain))
   claim graph.offers(chain, cost) and giver_of(chain) == source
 
   prove every i in 0..chain.size { arrivals.get(chain[i].to) == chain[i] }

@@ -111,7 +111,9 @@ proof fn majority_has_write(
 ) {
   spec group = group_of(cluster.controller, cluster.brokers, partition)
 
-  require group.is_sound(), 0 <= at < group.named().log.size, group.named().log[at] == write
+  require group.is_sound(),
+    0 <= at < group.leader_replica().log.size,
+    group.leader_replica().log[at] == write
   require group.majority_holds(at + 1)
 
   claim 2 * group.members.count(id => cluster.replica(id, partition).log.has(write))

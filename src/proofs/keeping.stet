@@ -12,7 +12,7 @@ proof fn choice_needs_a_chain(
   require keeps(preferences, kept, leaders), is_one_over(leaders, limits)
   claim every choice: List<BrokerId> {
     if is_choice(layout, leaders)
-        and is_within(layout, choice, limits)
+        and meets_limits(layout, choice, limits)
         and keeps(preferences, kept, choice) {
       any chain: List<Handover> {
         helps_relieve(layout, leaders, limits, chain) and preferences.are_kept_by(kept, chain)

@@ -1,6 +1,10 @@
 // The reasons for the claims in stuck.stet.
 part of stuck
 
+// The most items that a List can hold. The claims are about chains that are Lists, but a proof's
+// own lists have no such limit, so a lemma that builds a chain has to know that it's short enough.
+const max_list_size = 1 << 48
+
 // For each broker, `links` has just the links that it could pass a partition along.
 spec fn are_links_of(graph: Graph, links: [List<Link>]) -> Bool {
   (every handover: Handover {
@@ -16,7 +20,7 @@ spec fn are_links_of(graph: Graph, links: [List<Link>]) -> Bool {
 }
 
 // Each broker but the source has an open link to it from an earlier one.
-spec fn is_traced(
+spec fn is_search_order(
   links: [List<Link>],
   source: BrokerId,
   order: [BrokerId],
@@ -43,7 +47,7 @@ spec fn is_open_chain(
 }
 
 // A chain of open links, with at most `most` handovers, leads from one broker to the other.
-spec fn is_within(
+spec fn is_in_reach(
   graph: Graph,
   from: BrokerId,
   to: BrokerId,
@@ -55,7 +59,7 @@ spec fn is_within(
   }
 }
 
-proof fn chain_is_within(
+proof fn chain_is_in_reach(
   graph: Graph,
   from: BrokerId,
   to: BrokerId,
@@ -63,8 +67,8 @@ proof fn chain_is_within(
   chain: List<Handover>,
   is_open: fn(Link) -> Bool,
 ) {
-  require chain.size <= most, most <= 1 << 48, is_open_chain(graph, from, to, chain, is_open)
-  claim is_within(graph, from, to, most, is_open)
+  require chain.size <= most, most <= max_list_size, is_open_chain(graph, from, to, chain, is_open)
+  claim is_in_reach(graph, from, to, most, is_open)
 }
 
 proof fn one_link_further(
@@ -74,30 +78,30 @@ proof fn one_link_further(
   most: Int,
   is_open: fn(Link) -> Bool,
 ) {
-  require 0 < most <= 1 << 48, is_within(graph, source, link.from, most - 1, is_open)
+  require 0 < most <= max_list_size, is_in_reach(graph, source, link.from, most - 1, is_open)
   require is_link(graph.layout, graph.leaders, link), is_open(link)
-  claim is_within(graph, source, link.to, most, is_open)
+  claim is_in_reach(graph, source, link.to, most, is_open)
 
   prove every handover: Handover {
     if is_possible(graph.layout, graph.leaders, handover) and link_of(handover) == link {
-      is_within(graph, source, link.to, most, is_open)
+      is_in_reach(graph, source, link.to, most, is_open)
     }
   } by {
     if link.from == source {
-      chain_is_within(graph, source, link.to, most, [handover], is_open)
+      chain_is_in_reach(graph, source, link.to, most, [handover], is_open)
     }
 
     prove every chain: List<Handover> {
       if chain.size < most and is_open_chain(graph, source, link.from, chain, is_open) {
-        is_within(graph, source, link.to, most, is_open)
+        is_in_reach(graph, source, link.to, most, is_open)
       }
     } by {
-      chain_is_within(graph, source, link.to, most, [handover] + chain, is_open)
+      chain_is_in_reach(graph, source, link.to, most, [handover] + chain, is_open)
     }
   }
 }
 
-proof fn trace_has_chain(
+proof fn order_has_chain(
   graph: Graph,
   links: [List<Link>],
   source: BrokerId,
@@ -105,24 +109,24 @@ proof fn trace_has_chain(
   at: Int,
   is_open: fn(Link) -> Bool,
 ) {
-  require are_links_of(graph, links), is_traced(links, source, order, is_open)
-  require 0 <= at < order.size <= 1 << 48
+  require are_links_of(graph, links), is_search_order(links, source, order, is_open)
+  require 0 <= at < order.size <= max_list_size
   decreases at
-  claim is_within(graph, source, order[at], at, is_open)
+  claim is_in_reach(graph, source, order[at], at, is_open)
 
   prove every j in 0..at {
     every link: Link {
       if order[j] < links.size and links[order[j]].has(link) and is_open(link) {
-        is_within(graph, source, link.to, at, is_open)
+        is_in_reach(graph, source, link.to, at, is_open)
       }
     }
   } by {
-    trace_has_chain(graph, links, source, order, j, is_open)
+    order_has_chain(graph, links, source, order, j, is_open)
     one_link_further(graph, source, link, at, is_open)
   }
 }
 
-proof fn trace_has_chains(
+proof fn order_has_chains(
   graph: Graph,
   links: [List<Link>],
   source: BrokerId,
@@ -130,10 +134,10 @@ proof fn trace_has_chains(
   is_open: fn(Link) -> Bool,
 ) {
   require are_links_of(graph, links),
-    is_traced(links, source, order, is_open),
-    order.size <= 1 << 48
-  claim every at, broker in order { is_within(graph, source, broker, order.size, is_open) } by {
-    trace_has_chain(graph, links, source, order, at, is_open)
+    is_search_order(links, source, order, is_open),
+    order.size <= max_list_size
+  claim every at, broker in order { is_in_reach(graph, source, broker, order.size, is_open) } by {
+    order_has_chain(graph, links, source, order, at, is_open)
   }
 }
 
@@ -145,14 +149,14 @@ proof fn room_needs_a_link(
   exits: [Link],
 ) {
   require are_links_of(graph, links),
-    is_traced(links, broker, group, _ => true),
-    group.size <= 1 << 48
+    is_search_order(links, broker, group, _ => true),
+    group.size <= max_list_size
   require graph.leaders.count_of(broker) > graph.limits.of(broker)
   require any member in group { graph.leaders.count_of(member) < graph.limits.of(member) }
   require are_in_the_way(graph.layout, graph.leaders, graph.limits, broker, exits)
   claim exits.size > 0
 
-  trace_has_chains(graph, links, broker, group, _ => true)
+  order_has_chains(graph, links, broker, group, _ => true)
 }
 
 proof fn near_has_no_room(
@@ -162,13 +166,13 @@ proof fn near_has_no_room(
   near: [BrokerId],
   failures: Failures,
 ) {
-  require are_links_of(graph, links), near.size <= 1 << 48
-  require is_traced(links, broker, near, link => not failures.is_given_up(link))
+  require are_links_of(graph, links), near.size <= max_list_size
+  require is_search_order(links, broker, near, link => not failures.is_given_up(link))
   require graph.leaders.count_of(broker) > graph.limits.of(broker)
   require failures.blocks_all_relief(graph.layout, graph.leaders, graph.limits)
   claim every member in near { graph.leaders.count_of(member) >= graph.limits.of(member) }
 
-  trace_has_chains(graph, links, broker, near, link => not failures.is_given_up(link))
+  order_has_chains(graph, links, broker, near, link => not failures.is_given_up(link))
 }
 
 // This broker has room, or a chain that doesn't pass through `near` leads to one that has.
@@ -188,13 +192,13 @@ proof fn beyond_is_joined(
   near: Set<BrokerId>,
   beyond: [BrokerId],
 ) {
-  require are_links_of(graph, links), beyond.size <= 1 << 48
-  require is_traced(links, start, beyond, link => not near.has(link.from))
+  require are_links_of(graph, links), beyond.size <= max_list_size
+  require is_search_order(links, start, beyond, link => not near.has(link.from))
   claim every broker in beyond {
     if graph.leaders.count_of(broker) < graph.limits.of(broker) { finds_room(graph, start, near) }
   }
 
-  trace_has_chains(graph, links, start, beyond, link => not near.has(link.from))
+  order_has_chains(graph, links, start, beyond, link => not near.has(link.from))
 }
 
 proof fn beyond_is_closed(
@@ -247,7 +251,7 @@ proof fn chain_has_exit(graph: Graph, near: Set<BrokerId>, chain: List<Handover>
 }
 
 proof fn chain_finds_room(graph: Graph, near: Set<BrokerId>, chain: List<Handover>) {
-  require chain.size <= 1 << 48
+  require chain.size <= max_list_size
   require is_chain(graph.layout, graph.leaders, chain),
     graph.leaders.count_of(chain[0].to) < graph.limits.of(chain[0].to)
   require every handover in chain { not near.has(handover.from) }
@@ -262,8 +266,8 @@ proof fn exits_are_in_the_way(
   failures: Failures,
   named: [Link],
 ) {
-  require are_links_of(graph, links), near.has(broker), near.keys().size <= 1 << 48
-  require is_traced(links, broker, near.keys(), link => not failures.is_given_up(link))
+  require are_links_of(graph, links), near.has(broker), near.keys().size <= max_list_size
+  require is_search_order(links, broker, near.keys(), link => not failures.is_given_up(link))
   require every member in near { graph.leaders.count_of(member) >= graph.limits.of(member) }
   require every link in named {
     near.has(link.from)
@@ -283,7 +287,7 @@ proof fn exits_are_in_the_way(
 
   claim are_in_the_way(graph.layout, graph.leaders, graph.limits, broker, named)
 
-  trace_has_chains(graph, links, broker, near.keys(), link => not failures.is_given_up(link))
+  order_has_chains(graph, links, broker, near.keys(), link => not failures.is_given_up(link))
   prove every chain: List<Handover> {
     if relieves(graph.layout, graph.leaders, graph.limits, chain) and giver_of(chain) == broker {
       not avoids(chain, named)
