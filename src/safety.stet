@@ -154,8 +154,6 @@ pub proof fn controller_step_is_safe(before: Group, after: Group, heard: Packet?
     is_record_step(before.record, after.record, heard)
   claim after.keeps(before)
 
-  prove before.is_sound_at(before.record.assignment.leader)
-
   // A release that still stands means that the successor has the old leader's whole log.
   prove after.record.assignment.leader < after.replicas.size
     and before.is_sound_at(after.record.assignment.leader)

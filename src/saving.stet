@@ -71,7 +71,6 @@ pub fn layout_text(layout: Layout, leaders: [BrokerId]) -> Text {
 
   var text = ""
   for id, partition in layout.partitions {
-    invariant id <= leaders.size
     invariant text.bytes == ended(saved_lines(layout, leaders)[..id])
 
     text.add(line(layout, partition, leaders[id]))

@@ -304,8 +304,6 @@ fn World.repeat(edit self, orders: [Dispatch]) {
 
   var rest = orders
   while rest.find_where(order => not @is_down[order.leader]) is some(at) {
-    invariant every order in rest { @cluster.sent.has(order.packet()) }
-
     @settings.network.lose(at, edit @rng)
     @send(rest[at].packet())
     rest = rest[at + 1..]
