@@ -153,10 +153,10 @@ The two can't be stopped together:
 counts as a direct chain. It's split at the last `=`, and can be repeated. An unknown partition or
 broker, a missing `=`, or naming one partition twice is refused.
 
-Preferences are seen to first, in the order given, and then the leaders are evened out. A chain *undoes*
-a preference if it takes the partition from its preferred broker, and otherwise *keeps* it. None is
-undone just for a more even spread. When a chain has one broker pass a partition to another, and
-some that it could pass prefer the receiver, it passes the one whose preference was given first.
+Preferences are seen to first, in the order given, and then the leaders are evened out. A chain
+*undoes* a preference if it takes the partition from its preferred broker, and otherwise *keeps* it.
+None is undone just for a more even spread. When a chain has one broker pass a partition to another,
+and some that it could pass prefer the receiver, it passes the one whose preference was given first.
 
     $ printf 'orders: a b c\nclicks: a b c\naudit: a b c\n' > cluster.txt
     $ tmp/main cluster.txt --prefer orders=c --save cluster.txt | tail -1
